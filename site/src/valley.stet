@@ -1,0 +1,57 @@
+// The lie of the land, and what can be seen across it. Distances are in paces. The fields are on
+// the left, home is on the right, and the cat lies along the top.
+
+pub const width = 1200
+pub const height = 720
+
+// The rickyard's fence. Hay that crosses it is home, and the cat takes no notice of the yard.
+pub const fence_x = 1090
+
+// The cat may lie anywhere along the ridge, but its eyes are always this far down.
+pub const eye_y = 150
+
+pub data Point { x: Int, y: Int }
+
+pub fn Point.is_within(self, distance: Int, of: Point) -> Bool {
+  (dx, dy) = (@x - of.x, @y - of.y)
+  dx * dx + dy * dy <= distance * distance
+}
+
+// A barn blocks the view along its front wall, which runs from `left` to `right`.
+pub data Barn { left: Int, right: Int, y: Int }
+
+// Whether the straight line from the cat's eyes to `point` runs into this barn on the way.
+pub fn Barn.hides(self, point: Point, eye_x: Int) -> Bool {
+  claim if point.y <= @y { not result }
+  claim if point.x == eye_x and eye_y < @y < point.y { result == (@left <= eye_x <= @right) }
+
+  if not (eye_y < @y < point.y) { return false }
+
+  // Everything is multiplied by the point's depth, so that nothing has to be divided or rounded.
+  depth = point.y - eye_y
+  crossing = eye_x * depth + (point.x - eye_x) * (@y - eye_y)
+  @left * depth <= crossing <= @right * depth
+}
+
+pub fn is_hidden(point: Point, barns: [Barn], eye_x: Int) -> Bool {
+  barns.any(barn => barn.hides(point, eye_x))
+}
+
+pub fn is_in_valley(point: Point) -> Bool { 0 <= point.x < fence_x }
+
+// A road crosses the whole valley. `bends` has its y at the left edge and then at even steps.
+pub data Road { bends: [Int; 5] }
+
+const stretch = width / 4
+
+pub fn Road.point_at(self, x: Int) -> Point {
+  claim result.x == x
+
+  inside = x.clamp(0, width - 1)
+  (from, to) = (@bends[inside / stretch], @bends[inside / stretch + 1])
+
+  // This curve is level at both ends, so one stretch runs smoothly into the next.
+  along = inside % stretch
+  eased = along * along * (3 * stretch - 2 * along)
+  Point { x, y: from + (to - from) * eased / (stretch * stretch * stretch) }
+}

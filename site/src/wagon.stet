@@ -1,0 +1,83 @@
+// One wagon: how it rolls, and how tempting it looks as it does.
+import ./loads { Load, Speed, hairs_per_pace, top_speed }
+import ./valley { Point, Road }
+
+pub type Fate = rolling | home | batted
+
+// The cat crouches when its interest in one wagon reaches this.
+pub const full_interest = 100_000
+
+pub type Interest = Int where 0 <= it <= full_interest
+
+// Surprise is the number of ticks for which a wagon's movement will still seem sudden.
+const surprise_from_hiding = 72
+const surprise_from_standing = 48
+
+pub type Surprise = Int where 0 <= it <= surprise_from_hiding
+
+// An empty cart that leaves by the fields comes round again by a lane that's out of the picture.
+const circuit = 1320 * hairs_per_pace
+const circuit_start = -60 * hairs_per_pace
+
+pub data Wagon {
+  load: Load,
+  road: Road,
+  hairs_across: Int,
+  speed: Speed = 0,
+  quiet_ticks: Int = 0,
+  surprise: Surprise = 0,
+  interest: Interest = 0,
+  fate: Fate = :rolling,
+}
+
+pub fn Wagon.new(load: Load, take road: Road, x: Int) -> Wagon {
+  Wagon { load, road, hairs_across: x * hairs_per_pace }
+}
+
+pub fn Wagon.place(self) -> Point { @road.point_at(@hairs_across.floor_div(hairs_per_pace)) }
+
+pub fn Wagon.is_loaded(self) -> Bool { @load.bales > 0 }
+
+// Moves the wagon on by a tick. Hay heads right, for home, and empty carts head back to the fields.
+pub fn Wagon.roll(edit self, is_horn_blowing: Bool) {
+  claim @load == old @load and @fate == old @fate and @interest == old @interest
+  claim if is_horn_blowing { @speed < old @speed or @speed == 0 } else { @speed >= old @speed }
+
+  if is_horn_blowing {
+    @speed = @load.slowed(@speed)
+    @quiet_ticks = 0
+  } else {
+    @speed = @load.hastened(@speed, @quiet_ticks)
+    @quiet_ticks = min(@quiet_ticks + 1, @load.delay)
+  }
+
+  if @is_loaded() {
+    @hairs_across += @speed
+  } else {
+    @hairs_across = circuit_start + (@hairs_across - @speed - circuit_start).floor_mod(circuit)
+  }
+}
+
+// Where the wagon will be in `ticks` ticks, if nobody blows the horn.
+pub fn Wagon.place_after(self, ticks: Int) -> Point {
+  var ahead = copy self
+  for _ in 0..ticks { ahead.roll(false) }
+
+  // A cart that has come round again is, as far as the cat can tell, just leaving.
+  if not @is_loaded() and ahead.hairs_across > @hairs_across { return @road.point_at(0) }
+  ahead.place()
+}
+
+// Surprise builds up behind a barn or at a standstill, and wears off with moving in the open.
+pub fn Wagon.next_surprise(self, is_hidden: Bool) -> Surprise {
+  if is_hidden { return surprise_from_hiding }
+  if @speed == 0 { return min(@surprise + 3, surprise_from_standing) }
+  max(@surprise - 1, 0)
+}
+
+// How much interest a tick of watching this wagon would add. It goes by the square of the speed, so
+// a creeping wagon is far duller than a trotting one.
+pub fn Wagon.temptation(self) -> Int {
+  pace = @speed * @speed * 100 / (top_speed * top_speed)
+  @load.lure * pace * (20 + @surprise) / 36
+}
