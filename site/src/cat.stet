@@ -1,0 +1,83 @@
+// The order of a pounce. The cat watches, crouches, leaps, paws at the ground and goes back.
+import ./valley { Point }
+
+pub const crouch_ticks = 66
+pub const leap_ticks = 24
+pub const return_ticks = 50
+
+// A cat that has caught something plays with it. One that has missed soon gives up.
+pub const miss_ticks = 110
+pub const catch_ticks = 250
+
+// The paws bat every wagon that's this close to where they land.
+pub const reach = 52
+
+// Each mood but the first holds the landing spot.
+pub type Mood =
+  | watching
+  | crouching(Point)
+  | leaping(Point)
+  | pawing(spot: Point, has_catch: Bool)
+  | returning(Point)
+
+// `ticks` is how long the cat has been in this mood, and `pounces` is how many it has finished.
+pub type Cat { pub readonly mood: Mood, pub readonly ticks: Int, pub readonly pounces: Int }
+  claim every method { may_follow(old self, self) }
+
+// Whatever is done to the cat, a leap follows a whole crouch, and the landing spot never moves.
+pub fn may_follow(before: Cat, after: Cat) -> Bool {
+  if before.mood == after.mood { return before.ticks <= after.ticks <= before.ticks + 1 }
+
+  after.ticks == 0 and match (before.mood, after.mood) {
+    (:watching, :crouching(_)) => true
+    (:crouching(aim), :leaping(spot)) => spot == aim and before.ticks + 1 >= crouch_ticks
+    (:leaping(aim), :pawing(spot, _)) => spot == aim and before.ticks + 1 >= leap_ticks
+    (:pawing(aim, _), :returning(spot)) => spot == aim
+    (:returning(_), :watching) => true
+    else => false
+  }
+}
+
+pub fn Cat.new() -> Cat { Cat { mood: :watching, ticks: 0, pounces: 0 } }
+
+pub fn Cat.is_pouncing(self) -> Bool { @mood is :crouching(_) | :leaping(_) }
+
+// The spot that the paws come down on in this tick, if they do.
+pub fn Cat.landing(self) -> Point? {
+  if @mood is :leaping(spot) and @ticks + 1 >= leap_ticks { spot } else { none }
+}
+
+// How many more ticks it will be until the cat is watching again, once it has landed.
+pub fn Cat.ticks_distracted(self) -> Int {
+  match @mood {
+    :pawing(_, has_catch) => pawing_ticks(has_catch) - @ticks + return_ticks
+    :returning(_) => return_ticks - @ticks
+    else => 0
+  }
+}
+
+pub fn pawing_ticks(has_catch: Bool) -> Int {
+  if has_catch { catch_ticks } else { miss_ticks }
+}
+
+// A cat that's busy with one pounce can't begin another.
+pub fn Cat.crouch(edit self, spot: Point) {
+  if @mood == :watching { self = @in_mood(:crouching(spot)) }
+}
+
+// Lets a tick pass. `has_catch` only matters in the tick in which the cat lands.
+pub fn Cat.tick(edit self, has_catch: Bool) {
+  elapsed = @ticks + 1
+  match @mood {
+    :crouching(spot) if elapsed >= crouch_ticks => self = @in_mood(:leaping(spot))
+    :leaping(spot) if elapsed >= leap_ticks => self = @in_mood(:pawing(spot, has_catch))
+    :pawing(spot, is_playing) if elapsed >= pawing_ticks(is_playing) => {
+      @pounces += 1
+      self = @in_mood(:returning(spot))
+    }
+    :returning(_) if elapsed >= return_ticks => self = @in_mood(:watching)
+    else => @ticks = elapsed
+  }
+}
+
+fn Cat.in_mood(self, take mood: Mood) -> Cat { Cat { mood, ticks: 0, pounces: @pounces } }

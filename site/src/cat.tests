@@ -1,0 +1,51 @@
+const spot = Point { x: 400, y: 500 }
+
+// Each mood of one pounce, with how many ticks it lasted.
+fn pounce(has_catch: Bool) -> List<(Mood, Int)> {
+  var cat = Cat(), moods = List<(Mood, Int)>()
+  cat.crouch(spot)
+  while cat.mood != :watching {
+    if cat.ticks == 0 { moods.push((cat.mood, 0)) }
+    moods[moods.size - 1].1 += 1
+    cat.tick(has_catch)
+  }
+
+  moods
+}
+
+test "a pounce is a crouch, a leap, some pawing and a walk back" {
+  expect pounce(false) == [
+    (:crouching(spot), 66),
+    (:leaping(spot), 24),
+    (:pawing(spot, false), 110),
+    (:returning(spot), 50),
+  ]
+}
+
+test "a catch keeps the cat busy for longer" {
+  expect pounce(true)[2] == (:pawing(spot, true), 250)
+}
+
+test "a crouching cat can't be given another spot" {
+  var cat = Cat()
+  cat.crouch(spot)
+  cat.crouch(Point { x: 0, y: 0 })
+  expect cat.mood == :crouching(spot)
+}
+
+test "the cat lands once, and then counts down to watching again" {
+  var cat = Cat(), landings = 0
+  cat.crouch(spot)
+  for _ in 0..90 {
+    if cat.landing() == spot { landings += 1 }
+    cat.tick(true)
+  }
+
+  expect landings == 1
+  for left in reverse 1..=300 {
+    expect cat.ticks_distracted() == left
+    cat.tick(false)
+  }
+
+  expect cat.mood == :watching and cat.pounces == 1
+}
