@@ -1,0 +1,45 @@
+// What the cat looks at, and how its interest grows and fades.
+import ./valley { Barn }
+import ./wagon { Interest, Wagon, full_interest }
+
+// Interest in a wagon that the cat isn't watching would fade from full in about eight seconds.
+const fading = 200
+
+pub fn is_seen_moving(wagon: Wagon, barns: [Barn], eye_x: Int) -> Bool {
+  place = wagon.place()
+  wagon.fate == :rolling
+    and wagon.speed > 0
+    and valley.is_in_valley(place)
+    and not valley.is_hidden(place, barns, eye_x)
+}
+
+// The wagon that moves most temptingly of those that the cat can see. The first wins a tie.
+pub fn choose(wagons: [Wagon], barns: [Barn], eye_x: Int) -> Int? {
+  claim (result is none) == (not wagons.any(wagon => is_seen_moving(wagon, barns, eye_x)))
+  claim if result is some(chosen) { is_most_tempting(chosen, wagons, barns, eye_x) }
+
+  var best: Int? = none
+  for index, wagon in wagons {
+    if not is_seen_moving(wagon, barns, eye_x) { continue }
+    if best is some(rival) and wagons[rival].temptation() >= wagon.temptation() { continue }
+    best = index
+  }
+
+  best
+}
+
+pub spec fn is_most_tempting(chosen: Int, wagons: [Wagon], barns: [Barn], eye_x: Int) -> Bool {
+  0 <= chosen < wagons.size
+    and is_seen_moving(wagons[chosen], barns, eye_x)
+    and every other in wagons {
+      if is_seen_moving(other, barns, eye_x) { other.temptation() <= wagons[chosen].temptation() }
+    }
+}
+
+// The cat has only one gaze, so a cart that holds it lets every other wagon be forgotten.
+pub fn next_interest(wagon: Wagon, is_watched: Bool) -> Interest {
+  claim if not is_watched { result <= wagon.interest }
+
+  change = if is_watched { wagon.temptation() } else { -fading }
+  (wagon.interest + change).clamp(0, full_interest)
+}
