@@ -43,3 +43,15 @@ pub fn next_interest(wagon: Wagon, is_watched: Bool) -> Interest {
   change = if is_watched { wagon.temptation() } else { -fading }
   (wagon.interest + change).clamp(0, full_interest)
 }
+
+pub fn with_interest(wagons: [Wagon], gaze: Int?) -> List<Wagon> {
+  claim result.size == wagons.size
+  claim every i in 0..wagons.size {
+    result[i] == Wagon { ..wagons[i], interest: next_interest(wagons[i], gaze == i) }
+  }
+
+  List.filled_by(wagons.size, i => Wagon {
+    ..wagons[i],
+    interest: next_interest(wagons[i], gaze == i),
+  })
+}

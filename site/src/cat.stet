@@ -25,7 +25,7 @@ pub type Cat { pub readonly mood: Mood, pub readonly ticks: Int, pub readonly po
   claim every method { may_follow(old self, self) }
 
 // Whatever is done to the cat, a leap follows a whole crouch, and the landing spot never moves.
-pub fn may_follow(before: Cat, after: Cat) -> Bool {
+pub spec fn may_follow(before: Cat, after: Cat) -> Bool {
   if before.mood == after.mood { return before.ticks <= after.ticks <= before.ticks + 1 }
 
   after.ticks == 0 and match (before.mood, after.mood) {

@@ -13,6 +13,9 @@ pub type Interest = Int where 0 <= it <= full_interest
 const surprise_from_hiding = 72
 const surprise_from_standing = 48
 
+// Anything slower than this is as good as standing.
+const crawl = top_speed / 10
+
 pub type Surprise = Int where 0 <= it <= surprise_from_hiding
 
 // An empty cart that leaves by the fields comes round again by a lane that's out of the picture.
@@ -71,7 +74,7 @@ pub fn Wagon.place_after(self, ticks: Int) -> Point {
 // Surprise builds up behind a barn or at a standstill, and wears off with moving in the open.
 pub fn Wagon.next_surprise(self, is_hidden: Bool) -> Surprise {
   if is_hidden { return surprise_from_hiding }
-  if @speed == 0 { return min(@surprise + 3, surprise_from_standing) }
+  if @speed < crawl { return min(@surprise + 4, surprise_from_standing) }
   max(@surprise - 1, 0)
 }
 
@@ -79,5 +82,5 @@ pub fn Wagon.next_surprise(self, is_hidden: Bool) -> Surprise {
 // a creeping wagon is far duller than a trotting one.
 pub fn Wagon.temptation(self) -> Int {
   pace = @speed * @speed * 100 / (top_speed * top_speed)
-  @load.lure * pace * (20 + @surprise) / 36
+  @load.lure * pace * (16 + @surprise) / 29
 }

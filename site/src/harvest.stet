@@ -1,0 +1,137 @@
+// One evening's play. `Harvest.step` is the only way to change it, and claims the game's rules.
+import ./attention
+import ./cat { Cat }
+import ./valley { Barn, Point }
+import ./wagon { Fate, Wagon, full_interest }
+
+pub data Tally { traveling: Int, delivered: Int, scattered: Int }
+
+// `perches` has the places along the ridge where the cat lies. It moves on after each pounce.
+pub data Setting { barns: List<Barn>, perches: List<Int>, daylight_ticks: Int }
+
+pub type Harvest {
+  pub readonly setting: Setting,
+  pub readonly bales: Int,
+  pub readonly wagons: List<Wagon>,
+  pub readonly cat: Cat,
+  pub readonly gaze: Int?,
+  pub readonly ticks: Int,
+}
+  claim @wagons.sum(wagon => wagon.load.bales) == @bales
+
+pub fn Harvest.new(take setting: Setting, take wagons: List<Wagon>) -> Harvest {
+  require not setting.perches.is_empty()
+
+  bales = wagons.sum(wagon => wagon.load.bales)
+  Harvest { setting, bales, wagons, cat: Cat(), gaze: none, ticks: 0 }
+}
+
+pub fn Harvest.tally(self) -> Tally {
+  // Every bale that set out is counted, once.
+  claim result.traveling + result.delivered + result.scattered == @bales
+
+  Tally {
+    traveling: @bales_that_are(:rolling),
+    delivered: @bales_that_are(:home),
+    scattered: @bales_that_are(:batted),
+  }
+}
+
+fn Harvest.bales_that_are(self, fate: Fate) -> Int {
+  @wagons.sum(wagon => if wagon.fate == fate { wagon.load.bales } else { 0 })
+}
+
+pub fn Harvest.eye_x(self) -> Int { @perch_after(@cat.pounces) }
+
+pub fn Harvest.perch_after(self, pounces: Int) -> Int {
+  @setting.perches[pounces.floor_mod(@setting.perches.size)]
+}
+
+// The evening ends at nightfall or with the last load, but a pounce that has begun is played out.
+pub fn Harvest.is_over(self) -> Bool {
+  is_hay_out = @wagons.any(wagon => wagon.fate == :rolling and wagon.is_loaded())
+  (@ticks >= @setting.daylight_ticks or not is_hay_out) and not @cat.is_pouncing()
+}
+
+pub fn Harvest.step(edit self, is_horn_blowing: Bool) {
+  claim cat.may_follow(old @cat, @cat)
+  claim @bales == old @bales and @wagons.size == old @wagons.size
+  claim every i in 0..@wagons.size { is_fair_fate(old @wagons[i], @wagons[i], old @cat.landing()) }
+
+  // One horn slows every wagon that's still on the road.
+  claim if is_horn_blowing and not old @is_over() {
+    every i in 0..@wagons.size {
+      @wagons[i].fate != :rolling
+        or @wagons[i].speed < old @wagons[i].speed
+        or @wagons[i].speed == 0
+    }
+  }
+
+  // The cat only crouches at the most tempting motion that it can see.
+  claim if old @cat.mood == :watching and @cat.mood is :crouching(spot) {
+    @gaze is some(target)
+      and attention.is_most_tempting(target, @wagons, @setting.barns, @eye_x())
+      and @wagons[target].interest == full_interest
+      and spot == aim_at(@wagons[target])
+  }
+
+  // When it's all over, the cat still has to get back to bed.
+  if @is_over() {
+    @gaze = none
+    @cat.tick(false)
+    return
+  }
+
+  @ticks += 1
+  landing = @cat.landing()
+  eye_x = @eye_x()
+  has_catch = @wagons.any(wagon => is_struck(wagon, landing))
+  @wagons = @wagons.map(wagon => advance(wagon, is_horn_blowing, landing, @setting.barns, eye_x))
+
+  is_watching = @cat.mood == :watching
+  @gaze = if is_watching { attention.choose(@wagons, @setting.barns, eye_x) } else { none }
+  @wagons = attention.with_interest(@wagons, @gaze)
+  if @gaze is some(target) and @wagons[target].interest == full_interest {
+    @cat.crouch(aim_at(@wagons[target]))
+  } else {
+    @cat.tick(has_catch)
+  }
+}
+
+// Hay is only lost under the cat's paws as they land, and only delivered at the fence. Whatever
+// the paws land on is lost, and what's delivered or lost stays so.
+spec fn is_fair_fate(before: Wagon, after: Wagon, landing: Point?) -> Bool {
+  is_under_paws = landing is some(spot) and before.place().is_within(cat.reach, spot)
+  after.load == before.load and match before.fate {
+    :rolling => (after.fate == :batted) == is_under_paws
+      and if after.fate == :home { after.place().x >= valley.fence_x }
+    else => after.fate == before.fate
+  }
+}
+
+// The cat aims for where its target will be by the time that it lands, if the horn stays quiet.
+fn aim_at(target: Wagon) -> Point { target.place_after(cat.crouch_ticks + cat.leap_ticks - 1) }
+
+fn is_struck(wagon: Wagon, landing: Point?) -> Bool {
+  wagon.fate == :rolling and landing is some(spot) and wagon.place().is_within(cat.reach, spot)
+}
+
+fn advance(
+  wagon: Wagon,
+  is_horn_blowing: Bool,
+  landing: Point?,
+  barns: [Barn],
+  eye_x: Int,
+) -> Wagon {
+  if wagon.fate != :rolling { return wagon }
+  if is_struck(wagon, landing) { return Wagon { ..wagon, fate: :batted } }
+
+  var next = copy wagon
+  next.roll(is_horn_blowing)
+  next.surprise = next.next_surprise(valley.is_hidden(next.place(), barns, eye_x))
+  if next.is_loaded() and next.place().x >= valley.fence_x { next.fate = :home }
+
+  // A pounce, even one that misses, puts everything else out of the cat's mind.
+  if landing is not none { next.interest = 0 }
+  next
+}
