@@ -2,8 +2,8 @@
 import ./valley { Barn }
 import ./wagon { Interest, Wagon, full_interest }
 
-// Interest in a wagon that the cat isn't watching would fade from full in about eight seconds.
-const fading = 200
+// Interest in a wagon that the cat isn't watching would fade from full in 24 seconds.
+const fading = 70
 
 pub fn is_seen_moving(wagon: Wagon, barns: [Barn], eye_x: Int) -> Bool {
   place = wagon.place()

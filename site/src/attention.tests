@@ -33,7 +33,7 @@ test "of two that are alike, the cat watches the first" {
 
 test "interest grows while a wagon is watched, and otherwise fades" {
   wain = Wagon { ..moving(:full, 200), interest: 1000 }
-  expect next_interest(wain, true) == 1441
-  expect next_interest(wain, false) == 800
+  expect next_interest(wain, true) == 1640
+  expect next_interest(wain, false) == 930
   expect next_interest(moving(:full, 200), false) == 0
 }

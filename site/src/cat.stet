@@ -5,9 +5,9 @@ pub const crouch_ticks = 66
 pub const leap_ticks = 24
 pub const return_ticks = 50
 
-// A cat that has caught something plays with it. One that has missed soon gives up.
-pub const miss_ticks = 110
-pub const catch_ticks = 250
+// A cat that has caught an empty cart plays with it. It soon tires of loose hay or bare ground.
+pub const miss_ticks = 90
+pub const catch_ticks = 220
 
 // The paws bat every wagon that's this close to where they land.
 pub const reach = 52

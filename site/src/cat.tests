@@ -17,13 +17,13 @@ test "a pounce is a crouch, a leap, some pawing and a walk back" {
   expect pounce(false) == [
     (:crouching(spot), 66),
     (:leaping(spot), 24),
-    (:pawing(spot, false), 110),
+    (:pawing(spot, false), 90),
     (:returning(spot), 50),
   ]
 }
 
 test "a catch keeps the cat busy for longer" {
-  expect pounce(true)[2] == (:pawing(spot, true), 250)
+  expect pounce(true)[2] == (:pawing(spot, true), 220)
 }
 
 test "a crouching cat can't be given another spot" {
@@ -42,7 +42,7 @@ test "the cat lands once, and then counts down to watching again" {
   }
 
   expect landings == 1
-  for left in reverse 1..=300 {
+  for left in reverse 1..=270 {
     expect cat.ticks_distracted() == left
     cat.tick(false)
   }

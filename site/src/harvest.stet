@@ -85,7 +85,7 @@ pub fn Harvest.step(edit self, is_horn_blowing: Bool) {
   @ticks += 1
   landing = @cat.landing()
   eye_x = @eye_x()
-  has_catch = @wagons.any(wagon => is_struck(wagon, landing))
+  has_catch = @wagons.any(wagon => is_struck(wagon, landing) and not wagon.is_loaded())
   @wagons = @wagons.map(wagon => advance(wagon, is_horn_blowing, landing, @setting.barns, eye_x))
 
   is_watching = @cat.mood == :watching

@@ -82,5 +82,5 @@ pub fn Wagon.next_surprise(self, is_hidden: Bool) -> Surprise {
 // a creeping wagon is far duller than a trotting one.
 pub fn Wagon.temptation(self) -> Int {
   pace = @speed * @speed * 100 / (top_speed * top_speed)
-  @load.lure * pace * (16 + @surprise) / 29
+  @load.lure * pace * (20 + @surprise) / 25
 }

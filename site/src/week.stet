@@ -1,0 +1,133 @@
+// The seven evenings of harvest week.
+import ./harvest { Harvest, Setting }
+import ./loads { Load, ticks_per_second }
+import ./valley { Barn, Road }
+import ./wagon { Wagon }
+
+// The last two columns are the bales that earn one star and two. The third is for every bale.
+pub table Day | title: Str  | heading: Str        | one_star: Int | two_stars: Int {
+  monday      | "Monday"    | "The first load"    | 9             | 12
+  tuesday     | "Tuesday"   | "Heavy going"       | 9             | 15
+  wednesday   | "Wednesday" | "Barn to barn"      | 12            | 18
+  thursday    | "Thursday"  | "The narrows"       | 12            | 18
+  friday      | "Friday"    | "One cart to spare" | 15            | 18
+  saturday    | "Saturday"  | "A restless cat"    | 15            | 21
+  sunday      | "Sunday"    | "Harvest home"      | 21            | 30
+}
+
+pub table advice(day: Day) -> Str {
+  :monday    => "Blow short blasts. The empty carts dart off after each one and catch the cat’s eye, while the hay only creeps. When it pounces, let everything run."
+  :tuesday   => "A wain rolls on long after the horn, and once the cat crouches it’s too late. Blow while the ring over it is still filling."
+  :wednesday => "The cat can’t see into the shade behind a barn, but it loves whatever bursts out. Ease the hay into the light, and let the carts trot out."
+  :thursday  => "The paws bat everything inside the circle. Don’t tempt the cat with a cart that’s passing close to the hay."
+  :friday    => "A batted cart is gone for the evening. Blow as the cat crouches and the cart will stop short, to tempt it another time."
+  :saturday  => "After each pounce the cat lies down somewhere new, and the shade swings round with it."
+  :sunday    => "All that’s left in the fields, and a cat that won’t lie still. Bring it home."
+}
+
+// All the wagons on a road have the same load, so they move alike and never run into each other.
+// `starts` has the x at which each begins.
+pub data Lane { load: Load, road: Road, starts: List<Int> }
+
+pub data Evening { lanes: List<Lane>, setting: Setting }
+
+pub fn Day.begin(self) -> Harvest {
+  evening = @evening()
+  wagons = evening.lanes.flat_map(lane => lane.starts.map(x => Wagon(lane.load, lane.road, x)))
+  Harvest(evening.setting, wagons)
+}
+
+pub fn Day.next(self) -> Day? { Day.all.get(Int(self) + 1) }
+
+pub fn Day.stars_for(self, delivered: Int) -> Int {
+  [@one_star, @two_stars, @bales()].count(needed => delivered >= needed)
+}
+
+pub fn Day.bales(self) -> Int {
+  @evening().lanes.sum(lane => lane.load.bales * lane.starts.size)
+}
+
+pub fn Day.evening(self) -> Evening {
+  match self {
+    :monday => evening(seconds: 75, perches: [600], barns: [barn(880, 500)], lanes: [
+      lane(:empty, [400, 375, 395, 365, 385], [1000, 740, 480, 220, 1240]),
+      lane(:half, [590, 620, 590, 600, 575], [150, -50, -250, -450, -650]),
+    ])
+    :tuesday => evening(
+      seconds: 55,
+      perches: [560],
+      barns: [barn(300, 452), barn(740, 590)],
+      lanes: [
+        lane(:empty, [355, 345, 365, 340, 350], [1000, 670, 340, 10]),
+        lane(:half, [490, 505, 480, 470, 490], [60, -400]),
+        lane(:full, [630, 650, 640, 655, 630], [130, -200]),
+      ],
+    )
+    :wednesday => evening(
+      seconds: 54,
+      perches: [620],
+      barns: [barn(330, 385), barn(620, 372), barn(850, 392)],
+      lanes: [
+        lane(:half, [440, 440, 425, 445, 435], [70, -200, -420]),
+        lane(:empty, [545, 550, 540, 555, 545], [1000, 670, 340, 10]),
+        lane(:full, [655, 660, 650, 665, 650], [-40, -560]),
+      ],
+    )
+    :thursday => evening(
+      seconds: 54,
+      perches: [600],
+      barns: [barn(560, 395), barn(160, 600)],
+      lanes: [
+        lane(:half, [350, 455, 455, 445, 350], [90, -160, -410]),
+        lane(:empty, [490, 500, 500, 545, 490], [1020, 690, 360, 30]),
+        lane(:full, [650, 655, 600, 590, 640], [20, -500]),
+      ],
+    )
+    :friday => evening(
+      seconds: 54,
+      perches: [660],
+      barns: [barn(420, 455), barn(820, 590)],
+      lanes: [
+        lane(:half, [350, 340, 360, 345, 355], [80, -180, -440]),
+        lane(:empty, [495, 510, 500, 480, 495], [1040]),
+        lane(:full, [640, 630, 655, 650, 635], [10, -290]),
+      ],
+    )
+    :saturday => evening(
+      seconds: 55,
+      perches: [420, 760, 560],
+      barns: [barn(290, 452), barn(600, 445), barn(860, 458)],
+      lanes: [
+        lane(:empty, [345, 340, 335, 350, 340], [1000, 560, 120]),
+        lane(:half, [500, 505, 495, 510, 495], [90, -200, -490]),
+        lane(:full, [630, 615, 645, 625, 645], [20, -300, -620]),
+      ],
+    )
+    :sunday => evening(
+      seconds: 60,
+      perches: [600, 400, 780],
+      barns: [barn(390, 402), barn(790, 400), barn(590, 622)],
+      lanes: [
+        lane(:empty, [330, 315, 335, 312, 330], [1000, 340]),
+        lane(:full, [440, 450, 440, 448, 435], [70, -220, -510, -800]),
+        lane(:empty, [550, 555, 490, 555, 550], [670, 10]),
+        lane(:half, [660, 650, 672, 655, 660], [120, -140, -400, -660]),
+      ],
+    )
+  }
+}
+
+fn evening(
+  seconds: Int,
+  take perches: List<Int>,
+  take barns: List<Barn>,
+  take lanes: List<Lane>,
+) -> Evening {
+  Evening { lanes, setting: Setting { barns, perches, daylight_ticks: seconds * ticks_per_second } }
+}
+
+fn lane(load: Load, bends: [Int; 5], take starts: List<Int>) -> Lane {
+  Lane { load, road: Road { bends }, starts }
+}
+
+fn barn(middle: Int, y: Int) -> Barn { Barn { left: middle - 58, right: middle + 58, y } }
