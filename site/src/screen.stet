@@ -1,0 +1,52 @@
+// The canvas, and the loop that plays and paints each frame.
+import browser
+import ./picture/land
+import ./picture/paint { Pen }
+import ./picture/scene
+import ./session
+import ./valley
+import ./week
+
+pub view Screen() {
+  <canvas
+    id="valley"
+    role="img"
+    aria-label="A valley at harvest time, with a giant cat lying across it"
+    on.mount={await animate(element)}
+  ></canvas>
+}
+
+fn animate(canvas: HTMLCanvasElement) {
+  backdrop = document.create_element("canvas").as<HTMLCanvasElement>() else return
+  var painted: (week.Day, Int)? = none
+  loop {
+    _ = await Window.next_frame()
+    pixels = pixels_across()
+    if painted != (session.day, pixels) {
+      painted = (session.day, pixels)
+      _ = resized(canvas, pixels)
+      if resized(backdrop, pixels) is some(pen) {
+        land.draw(pen, session.day.evening(), Int(session.day))
+      }
+    }
+
+    if canvas.get_context("2d") is some(pen) { scene.draw(pen, session.game, backdrop) }
+  }
+}
+
+// Enough for a sharp picture at the largest size that fits the window.
+fn pixels_across() -> Int {
+  (width, height) = Window.size()
+  fitted = min(width, height * valley.width / valley.height)
+  (F64(fitted) * window.device_pixel_ratio).to_int_clamped(600, 2400)
+}
+
+// Clears a canvas to a new size, and gives a pen that measures it in paces.
+fn resized(canvas: HTMLCanvasElement, pixels: Int) -> Pen? {
+  canvas.width = pixels
+  canvas.height = pixels * valley.height / valley.width
+  pen = try canvas.get_context("2d")
+  scale = F64(pixels) / F64(valley.width)
+  pen.scale(scale, scale)
+  pen
+}
