@@ -2,7 +2,7 @@
 import browser
 import ./picture/land
 import ./picture/paint { Pen }
-import ./picture/scene
+import ./picture/scene { Scene }
 import ./session
 import ./valley
 import ./week
@@ -19,8 +19,16 @@ pub view Screen() {
 fn animate(canvas: HTMLCanvasElement) {
   backdrop = document.create_element("canvas").as<HTMLCanvasElement>() else return
   var painted: (week.Day, Int)? = none
+  var scene = Scene {}
+  var last_frame = await Window.next_frame()
   loop {
-    _ = await Window.next_frame()
+    now = await Window.next_frame()
+
+    // A hidden tab gets no frames, so a long gap counts as a short one.
+    seconds = min(now - last_frame, 100.0) / 1000.0
+    last_frame = now
+    session.pass(seconds)
+    scene.follow(session.game, seconds)
     pixels = pixels_across()
     if painted != (session.day, pixels) {
       painted = (session.day, pixels)

@@ -1,21 +1,72 @@
 // The whole picture, from back to front.
 import browser
+import ../cat
 import ../harvest { Harvest }
 import ../valley { Barn }
 import ../wagon { Wagon }
 import ./barns
-import ./blend { color_along, share_of }
+import ./blend { Place, color_along, ease, mix, share_of }
+import ./expression { Expression }
+import ./figure
 import ./paint { Pen }
+import ./pose { Pose }
 import ./sky
 import ./wagons
 
-pub fn draw(pen: Pen, game: Harvest, land: HTMLCanvasElement) {
+// What the picture remembers from frame to frame. None of it affects the game.
+pub data Scene { seconds: F64 = 0.0, expression: Expression = Expression {} }
+
+pub fn Scene.follow(edit self, game: Harvest, seconds: F64) {
+  @seconds += seconds
+  @expression.follow(game, seconds)
+}
+
+pub fn Scene.draw(self, pen: Pen, game: Harvest, land: HTMLCanvasElement) {
   dusk = share_of(game.ticks, game.setting.daylight_ticks)
-  sky.draw(pen, dusk, 0.0)
+  sky.draw(pen, dusk, @seconds)
   pen.draw_image(land, 0, 0, valley.width, valley.height)
-  barns.draw_shade(pen, game.setting.barns, F64(game.eye_x()), 1.0)
-  draw_standing_things(pen, game)
+  draw_shade(pen, game)
+  if game.cat.mood is :watching | :crouching(_) {
+    @draw_cat(pen, game)
+    draw_standing_things(pen, game)
+  } else {
+    draw_standing_things(pen, game)
+    @draw_cat(pen, game)
+    draw_wagons_through_cat(pen, game, pose.of(game, @seconds))
+  }
+
   draw_twilight(pen, dusk)
+}
+
+fn Scene.draw_cat(self, pen: Pen, game: Harvest) {
+  figure.draw(pen, pose.of(game, @seconds), game.cat.mood, @expression, @seconds)
+}
+
+// The shade pales while the cat is off the ridge, and swings to its next perch as it goes back.
+fn draw_shade(pen: Pen, game: Harvest) {
+  eye_x = F64(game.eye_x())
+  (from_x, strength) = match game.cat.mood {
+    :watching | :crouching(_) => (eye_x, 1.0)
+    :leaping(_) => (eye_x, mix(1.0, 0.4, share_of(game.cat.ticks, cat.leap_ticks)))
+    :pawing(_, _) => (eye_x, 0.4)
+    :returning(_) => {
+      share = ease(share_of(game.cat.ticks, cat.return_ticks))
+      (mix(F64(game.perch_after(game.cat.pounces - 1)), eye_x, share), mix(0.4, 1.0, share))
+    }
+  }
+
+  barns.draw_shade(pen, game.setting.barns, from_x, strength)
+}
+
+// The cat is big enough to cover several wagons, and the player mustn't lose track of them.
+fn draw_wagons_through_cat(pen: Pen, game: Harvest, body: Pose) {
+  pen.save()
+  pen.global_alpha = 0.45
+  for wagon in on_the_road(game) {
+    if body.covers(Place.of(wagon.place())) { wagons.draw(pen, wagon) }
+  }
+
+  pen.restore()
 }
 
 type Thing = barn(Barn) | wagon(Wagon)
