@@ -1,5 +1,111 @@
 @import "stet/look";
 
-@palette { color: #e8a62c; gray: warm }
+@palette { color: #f2b134; gray: warm }
 
+:root {
+  --night: #241c2e;
+  --dusk: #372c44;
+  --paper: #fff6e0;
+  --ink: #3b2a22;
+  --hay: #ffcf4a;
+  --cart: #6fd3da;
+  --loss: #ff8f78;
+  --dim: #c3b5cc;
+  --font-heading: "Iowan Old Style", "Palatino Linotype", Palatino, Georgia, serif;
+}
+
+body { color: var(--paper); background: var(--night); }
+
+/* The page is as wide as the largest picture that leaves room for the bars above and below it. */
+.game {
+  display: grid;
+  grid-template:
+    "header header header" auto
+    "stage  stage  stage" auto
+    "remark remark remark" auto
+    "bales  horn   supplies" auto / 1fr minmax(12rem, 19rem) 1fr;
+  align-content: center;
+  column-gap: 1rem;
+  width: min(100% - 2rem, max((100dvh - 11.25rem) * 5 / 3, 44rem));
+  min-height: 100dvh;
+  margin: 0 auto;
+  padding: 0 0 0.75rem;
+  color: inherit;
+  background: none;
+}
+
+.game > header { grid-area: header; display: flex; align-items: center; gap: 1rem; padding: 0.5rem 0; }
+h1 { margin: 0; font-size: 1.6rem; font-style: italic; color: var(--hay); white-space: nowrap; }
+.switches { display: flex; margin-left: auto; }
+
+.stage, .horn { touch-action: none; user-select: none; -webkit-user-select: none; -webkit-touch-callout: none; }
+.stage { grid-area: stage; overflow: hidden; border-radius: 14px; box-shadow: 0 10px 40px #0007; }
 canvas { display: block; width: 100%; aspect-ratio: 5 / 3; }
+
+/* The horn */
+
+.horn { grid-area: horn; }
+.horn button {
+  display: flex;
+  align-items: center;
+  justify-content: center;
+  gap: 0.8rem;
+  width: 100%;
+  height: 100%;
+  min-height: 4rem;
+  color: #40260a;
+  background: linear-gradient(#ffdd7a, #eda62c);
+  border-radius: 2rem;
+  box-shadow: 0 5px 0 #9c6414;
+  transition: translate 50ms, box-shadow 50ms;
+}
+.horn button[aria-pressed="true"] { translate: 0 4px; background: #fff0b8; box-shadow: 0 1px 0 #9c6414, 0 0 28px #ffcf4a99; }
+.horn button:disabled { opacity: 0.4; }
+.horn svg { width: 1.9rem; height: 1.9rem; }
+.horn span { display: grid; min-width: 9.5rem; text-align: left; line-height: 1.2; }
+.horn strong { font: bold 1.35rem/1.15 var(--font-heading); }
+.horn small { color: inherit; }
+
+/* The tallies */
+
+.figures { display: flex; align-items: center; gap: clamp(0.9rem, 2.2vw, 2rem); margin: 0; }
+.figures div { display: flex; flex-direction: column-reverse; }
+.figures dt { margin: 0; font-size: 0.8rem; color: var(--dim); white-space: nowrap; }
+.figures dd { margin: 0; font: bold 1.9rem/1.1 var(--font-heading); font-variant-numeric: lining-nums tabular-nums; color: inherit; white-space: nowrap; }
+.bales { grid-area: bales; }
+.supplies { grid-area: supplies; justify-content: end; text-align: right; }
+.delivered { color: var(--hay); }
+.scattered, .daylight.low { color: var(--loss); }
+.carts { color: var(--cart); }
+.daylight { min-width: 4rem; }
+
+/* The cards */
+
+.notice {
+  grid-area: stage;
+  place-self: end center;
+  z-index: 1;
+  display: grid;
+  gap: 0.55rem;
+  width: min(35rem, 100% - 2rem);
+  margin-bottom: 1.25rem;
+  padding: 1.1rem 1.5rem 1.2rem;
+  text-align: center;
+  color: var(--ink);
+  color-scheme: light;
+  background: var(--paper);
+  border-radius: 14px;
+  box-shadow: 0 8px 30px #2a1a0a66;
+}
+.notice h2 { margin: 0; font-size: 1.5rem; }
+.notice p { margin: 0; line-height: 1.45; }
+.notice footer { display: flex; flex-wrap: wrap; justify-content: center; gap: 0.6rem; margin-top: 0.3rem; }
+.notice button { min-height: 2.6rem; padding-inline: 1.2rem; font-size: 1rem; color: var(--ink); background: none; border: 1px solid #b9a27a; }
+.notice button:hover { background: #f6e6c0; }
+.notice button.primary { color: #fff; background: #a8402f; border-color: transparent; }
+.notice button.primary:hover { background: #8f3324; }
+
+@media (prefers-reduced-motion: no-preference) {
+  .notice { animation: rise 250ms ease-out; }
+  @keyframes rise { from { opacity: 0; translate: 0 0.75rem; } }
+}

@@ -1,6 +1,75 @@
-import test_tabs { css, open_tab }
+import test_tabs { css, wait }
+import ./helpers { bales, daylight, is_blowing, open_game, start_game }
 
-test "the page opens on the valley" with test_tabs {
-  tab = open_tab("/")
-  expect tab.title() == "Hay Past the Cat" and tab.is_visible(css("canvas"))
+with test_tabs
+
+test "nothing happens until the player sets off" {
+  tab = open_game()
+  wait(2s)
+  expect tab.is_visible("Monday: The first load") and tab.is_disabled("Horn")
+  expect bales(tab) == ["15", "0", "0"] and daylight(tab) == "75 s"
+  expect tab.texts(css(".carts dd")) == ["5"]
+  tab.press("space")
+  wait(2500ms)
+  expect daylight(tab) == "73 s" and not is_blowing(tab) and tab.is_focused("Horn")
+}
+
+test "hay that's left to trot is scattered, and R starts again" {
+  tab = start_game()
+  wait(6s)
+  expect bales(tab) == ["12", "0", "3"]
+  tab.press("r")
+  expect bales(tab) == ["15", "0", "0"] and daylight(tab) == "75 s"
+}
+
+test "holding Space keeps the hay safe while the daylight goes" {
+  tab = start_game()
+  tab.key_down("space")
+  wait(6500ms)
+  expect is_blowing(tab) and bales(tab) == ["15", "0", "0"] and daylight(tab) == "69 s"
+  tab.key_up("space")
+  expect not is_blowing(tab)
+}
+
+test "the mouse holds the horn until it's let go, even somewhere else" {
+  tab = start_game()
+  tab.hover(each("Horn", css("canvas")))
+  tab.pointer_down()
+  tab.point_at(css("h1"), 5.0, 5.0)
+  expect is_blowing(tab)
+  tab.pointer_up()
+  expect not is_blowing(tab)
+}
+
+test "the horn sounds until the last of several hands lets go" {
+  tab = start_game()
+  tab.key_down("enter")
+  tab.finger_down(css("canvas"), 100.0, 100.0)
+  tab.finger_down("Horn", 40.0, 20.0, finger: 2)
+  tab.key_up("enter")
+  tab.finger_up()
+  expect is_blowing(tab)
+  tab.cancel_touch()
+  expect not is_blowing(tab)
+}
+
+test "a pause stops the sun, and Space doesn't press the pause button" {
+  tab = start_game()
+  tab.press_in("Pause", "space")
+  expect not tab.is_visible("Paused")
+  tab.press("p")
+  wait(3s)
+  expect tab.is_visible("Paused") and daylight(tab) == "75 s"
+  tab.press("escape")
+  wait(1500ms)
+  expect daylight(tab) == "74 s"
+}
+
+test "leaving the tab pauses the game and lets go of the horn" {
+  tab = start_game()
+  tab.key_down("space")
+  tab.hide()
+  tab.show()
+  tab.click("Carry on")
+  expect not is_blowing(tab)
 }

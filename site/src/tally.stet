@@ -1,0 +1,26 @@
+// The figures under the picture.
+import ./loads { ticks_per_second }
+import ./session
+
+pub view Bales() {
+  live tally = session.game.tally()
+
+  <dl class="figures bales" aria-label="Bales">
+    <div class="traveling"><dt>"Traveling"</dt><dd>{@tally.traveling}</dd></div>
+    <div class="delivered"><dt>"Delivered"</dt><dd>{@tally.delivered}</dd></div>
+    <div class="scattered"><dt>"Scattered"</dt><dd>{@tally.scattered}</dd></div>
+  </dl>
+}
+
+pub view Supplies() {
+  live carts = session.game.wagons.count(wagon => not wagon.is_loaded() and wagon.fate == :rolling)
+  live seconds =
+    max(session.game.setting.daylight_ticks - session.game.ticks, 0).ceil_div(ticks_per_second)
+
+  <dl class="figures supplies">
+    <div class="carts"><dt>"Empty carts"</dt><dd>{@carts}</dd></div>
+    <div class="daylight" class.low={@seconds <= 10}>
+      <dt>"Daylight"</dt><dd>"{@seconds} s"</dd>
+    </div>
+  </dl>
+}
