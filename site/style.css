@@ -42,6 +42,10 @@ h1 { margin: 0; font-size: 1.6rem; font-style: italic; color: var(--hay); white-
 .stage { grid-area: stage; overflow: hidden; border-radius: 14px; box-shadow: 0 10px 40px #0007; }
 canvas { display: block; width: 100%; aspect-ratio: 5 / 3; }
 
+.remark { grid-area: remark; min-height: 1.4em; margin: 0.5rem 0; font-size: 1rem; line-height: 1.4; text-align: center; color: var(--dim); }
+.remark[data-tone="good"] { color: var(--cart); }
+.remark[data-tone="bad"] { color: var(--loss); font-weight: bold; }
+
 /* The horn */
 
 .horn { grid-area: horn; }
@@ -97,8 +101,8 @@ canvas { display: block; width: 100%; aspect-ratio: 5 / 3; }
   border-radius: 14px;
   box-shadow: 0 8px 30px #2a1a0a66;
 }
-.notice h2 { margin: 0; font-size: 1.5rem; }
-.notice p { margin: 0; line-height: 1.45; }
+.notice h2 { margin: 0; font: bold 1.6rem/1.2 var(--font-heading); }
+.notice p { margin: 0; font-size: 0.97rem; line-height: 1.45; }
 .notice footer { display: flex; flex-wrap: wrap; justify-content: center; gap: 0.6rem; margin-top: 0.3rem; }
 .notice button { min-height: 2.6rem; padding-inline: 1.2rem; font-size: 1rem; color: var(--ink); background: none; border: 1px solid #b9a27a; }
 .notice button:hover { background: #f6e6c0; }

@@ -4,7 +4,7 @@ import ./cards { Card }
 import ./horn { Horn, Pad }
 import ./screen { Screen }
 import ./session
-import ./tally { Bales, Supplies }
+import ./tally { Bales, Commentary, Supplies }
 
 fn key_down(event: KeyEvent) {
   if event.ctrl or event.meta or event.alt { return }
@@ -35,6 +35,7 @@ view Page() {
     </header>
     <Pad class="stage"><Screen/></Pad>
     <Card/>
+    <Commentary/>
     <Bales/>
     <Horn/>
     <Supplies/>

@@ -28,7 +28,11 @@ fn animate(canvas: HTMLCanvasElement) {
     seconds = min(now - last_frame, 100.0) / 1000.0
     last_frame = now
     session.pass(seconds)
-    scene.follow(session.game, seconds)
+    scene.follow(
+      session.game,
+      session.is_blowing,
+      if session.phase == :paused { 0.0 } else { seconds },
+    )
     pixels = pixels_across()
     if painted != (session.day, pixels) {
       painted = (session.day, pixels)

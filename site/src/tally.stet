@@ -1,6 +1,15 @@
-// The figures under the picture.
+// The figures and the commentary under the picture.
 import ./loads { ticks_per_second }
+import ./remarks
 import ./session
+
+pub view Commentary() {
+  live remark = remarks.about(session.game)
+
+  <p class="remark" role="status" data-tone={@remark.tone.name}>
+    if session.phase == :playing { {@remark.words} }
+  </p>
+}
 
 pub view Bales() {
   live tally = session.game.tally()

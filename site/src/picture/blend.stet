@@ -22,6 +22,9 @@ pub fn ease(share: F64) -> F64 {
   inside * inside * (3.0 - 2.0 * inside)
 }
 
+// The share of a gap to close in one frame, so that it closes as quickly at any frame rate.
+pub fn catching_up(effort: F64) -> F64 { 1.0 - (-effort).exp() }
+
 pub fn share_of(part: Int, whole: Int) -> F64 { F64(part) / F64(whole) }
 
 // The color that's `share` of the way along a ramp of evenly spaced colors, each as 0xRRGGBB.

@@ -1,7 +1,7 @@
 // What the cat's eyes and tail are saying. These follow the game a little late, as flesh does.
 import ../harvest { Harvest }
 import ../wagon { full_interest }
-import ./blend { Place, mix, share_of }
+import ./blend { Place, catching_up, mix, share_of }
 
 pub data Expression {
   look: Place = Place { x: 600.0, y: 500.0 },
@@ -17,8 +17,6 @@ pub fn Expression.follow(edit self, game: Harvest, seconds: F64) {
   @sleepiness = mix(@sleepiness, if is_done { 1.0 } else { 0.0 }, catching_up(3.0 * seconds))
   @tail_swing += seconds * (1.4 + 13.0 * @excitement * @excitement)
 }
-
-fn catching_up(effort: F64) -> F64 { 1.0 - (-effort).exp() }
 
 fn focus(game: Harvest) -> Place? {
   match game.cat.mood {

@@ -57,7 +57,8 @@ fn crouched(perch: Int, ticks: Int) -> Pose {
   wiggle = 9.0 * (F64(ticks) / 2.2).sin()
   Pose {
     ..pose,
-    head: pose.head.moved(0, 34),
+    head: pose.head.moved(0, 30),
+    paws: pose.paws.moved(0, 24),
     haunch: pose.haunch.moved(wiggle - pose.side * 70.0, -52),
     spread: 76.0,
   }

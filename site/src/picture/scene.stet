@@ -5,20 +5,27 @@ import ../harvest { Harvest }
 import ../valley { Barn }
 import ../wagon { Wagon }
 import ./barns
-import ./blend { Place, color_along, ease, mix, share_of }
+import ./blend { Place, catching_up, color_along, ease, mix, share_of }
 import ./expression { Expression }
 import ./figure
+import ./marks
 import ./paint { Pen }
 import ./pose { Pose }
 import ./sky
 import ./wagons
 
 // What the picture remembers from frame to frame. None of it affects the game.
-pub data Scene { seconds: F64 = 0.0, expression: Expression = Expression {} }
+pub data Scene {
+  seconds: F64 = 0.0,
+  expression: Expression = Expression {},
+  horn_loudness: F64 = 0.0,
+}
 
-pub fn Scene.follow(edit self, game: Harvest, seconds: F64) {
+pub fn Scene.follow(edit self, game: Harvest, is_blowing: Bool, seconds: F64) {
   @seconds += seconds
   @expression.follow(game, seconds)
+  @horn_loudness =
+    mix(@horn_loudness, if is_blowing { 1.0 } else { 0.0 }, catching_up(18.0 * seconds))
 }
 
 pub fn Scene.draw(self, pen: Pen, game: Harvest, land: HTMLCanvasElement) {
@@ -26,8 +33,10 @@ pub fn Scene.draw(self, pen: Pen, game: Harvest, land: HTMLCanvasElement) {
   sky.draw(pen, dusk, @seconds)
   pen.draw_image(land, 0, 0, valley.width, valley.height)
   draw_shade(pen, game)
+  marks.draw_landing_spot(pen, game.cat)
   if game.cat.mood is :watching | :crouching(_) {
     @draw_cat(pen, game)
+    marks.draw_gaze(pen, game, @expression)
     draw_standing_things(pen, game)
   } else {
     draw_standing_things(pen, game)
@@ -36,6 +45,12 @@ pub fn Scene.draw(self, pen: Pen, game: Harvest, land: HTMLCanvasElement) {
   }
 
   draw_twilight(pen, dusk)
+  marks.draw_horn_call(pen, @horn_loudness, @seconds)
+  marks.draw_respite(pen, game)
+  if game.is_over() { return }
+  for index, wagon in game.wagons {
+    if wagon.fate == :rolling { marks.draw_interest(pen, wagon, game.gaze == index) }
+  }
 }
 
 fn Scene.draw_cat(self, pen: Pen, game: Harvest) {

@@ -13,6 +13,7 @@ pub fn draw(pen: Pen, wagon: Wagon) {
   )
   at(pen, place.x, place.y + 5.0, () => {
     pen.rotate(slope.atan())
+    pen.scale(1.1, 1.1)
     if not wagon.is_loaded() { pen.scale(-1, 1) }
     paces =
       share_of(wagon.hairs_across, hairs_per_pace) * (if wagon.is_loaded() { 1.0 } else { -1.0 })

@@ -1,0 +1,39 @@
+// A running commentary, which puts the cat's eyes and tail into words.
+import ./harvest { Harvest }
+import ./wagon { full_interest }
+
+pub type Tone = calm | good | bad
+
+pub table Remark | tone: Tone | words: Str {
+  idle           | :calm      | "Nothing has quite caught the cat’s eye."
+  eyeing_cart    | :good      | "The cat is getting keen on an empty cart."
+  eyeing_hay     | :bad       | "The cat is getting keen on the hay. Slow it down!"
+  crouch_at_cart | :good      | "It’s going for a cart. Blow to save the cart, or let the cat have it."
+  crouch_at_hay  | :bad       | "It’s going for the hay. Blow!"
+  playing        | :good      | "It’s playing with the cart. Let everything run!"
+  pawing         | :good      | "It isn’t looking. Let everything run!"
+  returning      | :calm      | "It’s going back to the ridge."
+  finished       | :calm      | "That’s the last of the hay."
+  dark           | :calm      | "Night has fallen."
+}
+
+pub fn about(game: Harvest) -> Remark {
+  if game.is_over() {
+    return if game.tally().traveling > 0 { :dark } else { :finished }
+  }
+
+  // This goes by interest and not by the gaze, which flits about too quickly to read.
+  favorite = game.wagons.filter(wagon => wagon.fate == :rolling).max_by(wagon => wagon.interest)
+    else return :idle
+  match game.cat.mood {
+    :watching if favorite.interest < full_interest * 2 / 5 => :idle
+    :watching => if favorite.is_loaded() { :eyeing_hay } else { :eyeing_cart }
+    :crouching(_) | :leaping(_) => if favorite.is_loaded() {
+      :crouch_at_hay
+    } else {
+      :crouch_at_cart
+    }
+    :pawing(_, has_catch) => if has_catch { :playing } else { :pawing }
+    :returning(_) => :returning
+  }
+}
