@@ -5,7 +5,7 @@ import ./picture/paint { Pen }
 import ./picture/scene { Scene }
 import ./session
 import ./valley
-import ./week
+import ./week { Day }
 
 pub view Screen() {
   <canvas
@@ -18,8 +18,8 @@ pub view Screen() {
 
 fn animate(canvas: HTMLCanvasElement) {
   backdrop = document.create_element("canvas").as<HTMLCanvasElement>() else return
-  var painted: (week.Day, Int)? = none
-  var scene = Scene {}
+  var painted: (Day, Int)? = none
+  var scene = Scene {}, attempt = session.attempt
   var last_frame = await Window.next_frame()
   loop {
     now = await Window.next_frame()
@@ -28,22 +28,26 @@ fn animate(canvas: HTMLCanvasElement) {
     seconds = min(now - last_frame, 100.0) / 1000.0
     last_frame = now
     session.pass(seconds)
-    scene.follow(
-      session.game,
-      session.is_blowing,
-      if session.phase == :paused { 0.0 } else { seconds },
-    )
+    if attempt != session.attempt {
+      attempt = session.attempt
+      scene = Scene {}
+    }
+
+    if session.phase != :paused { scene.follow(session.game, session.is_blowing, seconds) }
     pixels = pixels_across()
     if painted != (session.day, pixels) {
       painted = (session.day, pixels)
       _ = resized(canvas, pixels)
-      if resized(backdrop, pixels) is some(pen) {
-        land.draw(pen, session.day.evening(), Int(session.day))
-      }
+      paint_backdrop(backdrop, session.day, pixels)
     }
 
-    if canvas.get_context("2d") is some(pen) { scene.draw(pen, session.game, backdrop) }
+    is_calm = Window.matches_media("(prefers-reduced-motion: reduce)")
+    if canvas.get_context("2d") is some(pen) { scene.draw(pen, session.game, backdrop, is_calm) }
   }
+}
+
+fn paint_backdrop(backdrop: HTMLCanvasElement, day: Day, pixels: Int) {
+  if resized(backdrop, pixels) is some(pen) { land.draw(pen, day.evening(), Int(day)) }
 }
 
 // Enough for a sharp picture at the largest size that fits the window.

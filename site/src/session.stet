@@ -14,6 +14,9 @@ pub var phase = Phase.briefing
 pub var day = Day.monday
 pub var game = Day.monday.begin()
 
+// This changes whenever `game` is replaced by a new one.
+pub var attempt = 0
+
 var grips: List<Grip> = []
 var ticks_since_end = 0
 
@@ -25,6 +28,7 @@ pub live is_blowing = @phase == :playing and not @game.is_over() and not @grips.
 pub fn open(chosen: Day) {
   @day = chosen
   @game = chosen.begin()
+  @attempt += 1
   @ticks_since_end = 0
   enter(:briefing)
 }

@@ -4,57 +4,69 @@ import ../cat
 import ../harvest { Harvest }
 import ../valley { Barn }
 import ../wagon { Wagon }
+import ./aftermath { Aftermath }
 import ./barns
 import ./blend { Place, catching_up, color_along, ease, mix, share_of }
+import ./debris
 import ./expression { Expression }
 import ./figure
 import ./marks
-import ./paint { Pen }
+import ./paint { Pen, at }
 import ./pose { Pose }
 import ./sky
 import ./wagons
 
-// What the picture remembers from frame to frame. None of it affects the game.
+// What the picture remembers from frame to frame of one attempt. None of it affects the game.
 pub data Scene {
   seconds: F64 = 0.0,
   expression: Expression = Expression {},
+  aftermath: Aftermath = Aftermath {},
   horn_loudness: F64 = 0.0,
 }
 
 pub fn Scene.follow(edit self, game: Harvest, is_blowing: Bool, seconds: F64) {
   @seconds += seconds
   @expression.follow(game, seconds)
+  @aftermath.follow(game, seconds)
   @horn_loudness =
     mix(@horn_loudness, if is_blowing { 1.0 } else { 0.0 }, catching_up(18.0 * seconds))
 }
 
-pub fn Scene.draw(self, pen: Pen, game: Harvest, land: HTMLCanvasElement) {
+// With `is_calm`, for someone who has asked for less motion, the picture as a whole keeps still.
+pub fn Scene.draw(self, pen: Pen, game: Harvest, land: HTMLCanvasElement, is_calm: Bool) {
   dusk = share_of(game.ticks, game.setting.daylight_ticks)
-  sky.draw(pen, dusk, @seconds)
-  pen.draw_image(land, 0, 0, valley.width, valley.height)
-  draw_shade(pen, game)
-  marks.draw_landing_spot(pen, game.cat)
-  if game.cat.mood is :watching | :crouching(_) {
-    @draw_cat(pen, game)
-    marks.draw_gaze(pen, game, @expression)
-    draw_standing_things(pen, game)
-  } else {
-    draw_standing_things(pen, game)
-    @draw_cat(pen, game)
-    draw_wagons_through_cat(pen, game, pose.of(game, @seconds))
-  }
+  sky.draw(pen, dusk, if is_calm { 0.0 } else { @seconds })
+  at(pen, 0, if is_calm { 0.0 } else { debris.jolt(game.cat) }, () => {
+    pen.draw_image(land, 0, 0, valley.width, valley.height)
+    draw_shade(pen, game)
+    marks.draw_landing_spot(pen, game.cat)
+    @draw_cast(pen, game)
+  })
 
   draw_twilight(pen, dusk)
-  marks.draw_horn_call(pen, @horn_loudness, @seconds)
-  marks.draw_respite(pen, game)
+  if not is_calm { marks.draw_horn_call(pen, @horn_loudness, @seconds) }
   if game.is_over() { return }
+  marks.draw_respite(pen, game)
   for index, wagon in game.wagons {
     if wagon.fate == :rolling { marks.draw_interest(pen, wagon, game.gaze == index) }
   }
 }
 
-fn Scene.draw_cat(self, pen: Pen, game: Harvest) {
-  figure.draw(pen, pose.of(game, @seconds), game.cat.mood, @expression, @seconds)
+// The cat is behind everything while it's on the ridge, and in front once it has sprung.
+fn Scene.draw_cast(self, pen: Pen, game: Harvest) {
+  body = pose.of(game, @seconds)
+  is_on_ridge = game.cat.mood is :watching | :crouching(_)
+  if is_on_ridge { figure.draw(pen, body, game.cat.mood, @expression, @seconds) }
+  marks.draw_gaze(pen, game, @expression)
+  debris.draw(pen, game, @aftermath)
+  draw_standing_things(pen, game)
+  if is_on_ridge { return }
+  debris.draw_dust(pen, game.cat)
+  figure.draw(pen, body, game.cat.mood, @expression, @seconds)
+  draw_wagons_through_cat(pen, game, body)
+
+  // What the cat has only just sent flying is in front of it.
+  debris.draw_flying(pen, game, @aftermath)
 }
 
 // The shade pales while the cat is off the ridge, and swings to its next perch as it goes back.

@@ -2,27 +2,33 @@
 import browser
 import ../loads { Load, hairs_per_pace, top_speed }
 import ../wagon { Wagon }
-import ./blend { Place, share_of }
+import ./aftermath { stack_slot }
+import ./blend { share_of }
 import ./paint { Pen, at, block, line, oval, ring }
 
-pub fn draw(pen: Pen, wagon: Wagon) {
-  place = Place.of(wagon.place())
-  slope = share_of(
-    wagon.road.point_at(wagon.place().x + 25).y - wagon.road.point_at(wagon.place().x - 25).y,
-    50,
-  )
-  at(pen, place.x, place.y + 5.0, () => {
-    pen.rotate(slope.atan())
-    pen.scale(1.1, 1.1)
-    if not wagon.is_loaded() { pen.scale(-1, 1) }
-    paces =
-      share_of(wagon.hairs_across, hairs_per_pace) * (if wagon.is_loaded() { 1.0 } else { -1.0 })
-    effort = share_of(wagon.speed, top_speed)
+pub fn draw(pen: Pen, wagon: Wagon, has_hay: Bool = true) {
+  place = wagon.place()
+  rise = wagon.road.point_at(place.x + 25).y - wagon.road.point_at(place.x - 25).y
+  heading = if wagon.is_loaded() { 1.0 } else { -1.0 }
+  paces = heading * share_of(wagon.hairs_across, hairs_per_pace)
+  effort = share_of(wagon.speed, top_speed)
+  at(pen, F64(place.x), F64(place.y) + 5.0, () => {
+    pen.rotate(share_of(rise, 50).atan())
+    pen.scale(1.1 * heading, 1.1)
     oval(pen, "rgb(60 45 20 / 0.22)", 6, 0, 44, 5)
     at(pen, 34, 0, () => draw_horse(pen, wagon.load, paces, effort))
     draw_body(pen, wagon.load, paces)
-    at(pen, 0, -effort * (paces / 4.0).sin().abs() * 2.0, () => draw_cargo(pen, wagon.load))
+
+    // Whatever rides on the wagon bounces, and more so at a trot.
+    pen.translate(0, -2.0 * effort * (paces / 4.0).sin().abs())
+    if has_hay { draw_hay(pen, wagon.load) }
+    draw_driver(pen, wagon.load)
   })
+}
+
+pub fn draw_rider(pen: Pen, load: Load, paces: F64) {
+  at(pen, -16, -1, () => draw_driver(pen, load))
+  draw_horse(pen, load, paces, 1.0)
 }
 
 table color(load: Load) -> Str {
@@ -65,31 +71,17 @@ fn draw_wheel(pen: Pen, radius: F64, paces: F64) {
   oval(pen, "#42302a", 0, 0, 2.2, 2.2)
 }
 
-fn draw_cargo(pen: Pen, load: Load) {
-  at(
-    pen,
-    8.0 - length(load) / 2.0 + 6.0,
-    -20,
-    () => draw_stack(pen, load.bales, if load == :full { 3 } else { 2 }),
-  )
+fn draw_hay(pen: Pen, load: Load) {
+  for number in 0..load.bales {
+    slot = stack_slot(number, if load == :full { 3 } else { 2 })
+    at(pen, slot.x + 14.0 - length(load) / 2.0, slot.y - 20.0, () => draw_bale(pen))
+  }
+}
+
+fn draw_driver(pen: Pen, load: Load) {
   block(pen, if load == :empty { "#fbf1d9" } else { "#3d5a8a" }, 11, -30, 8, 11, corner: 3)
   oval(pen, "#f0c29a", 15.5, -33, 3.6, 3.6)
   line(pen, "#7a5226", 2.2, "M10 -35.5 H21 M14 -37.5 H17")
-}
-
-// A pyramid of bales, centered on the origin, with `base` in its bottom row.
-pub fn draw_stack(pen: Pen, bales: Int, base: Int) {
-  var row = 0, left = bales
-  while left > 0 {
-    across = max(base - row, 1)
-    for column in 0..min(across, left) {
-      x = (F64(column) - F64(across - 1) / 2.0) * 16.0
-      at(pen, x, -6.0 - F64(row) * 11.5, () => draw_bale(pen))
-    }
-
-    left -= across
-    row += 1
-  }
 }
 
 pub fn draw_bale(pen: Pen) {
