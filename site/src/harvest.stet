@@ -110,7 +110,13 @@ spec fn is_fair_fate(before: Wagon, after: Wagon, landing: Point?) -> Bool {
 }
 
 // The cat aims for where its target will be by the time that it lands, if the horn stays quiet.
-fn aim_at(target: Wagon) -> Point { target.place_after(cat.crouch_ticks + cat.leap_ticks - 1) }
+// It won't follow one into the yard or the fields.
+fn aim_at(target: Wagon) -> Point {
+  claim valley.is_in_valley(result)
+
+  ahead = target.place_after(cat.crouch_ticks + cat.leap_ticks - 1)
+  target.road.point_at(ahead.x.clamp(cat.reach, valley.fence_x - cat.reach))
+}
 
 fn is_struck(wagon: Wagon, landing: Point?) -> Bool {
   wagon.fate == :rolling and landing is some(spot) and wagon.place().is_within(cat.reach, spot)

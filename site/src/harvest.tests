@@ -78,6 +78,15 @@ test "the paws also bat a wagon that's standing beside their target" {
   expect game.wagons.map(wagon => wagon.fate) == [:batted, :batted, :rolling]
 }
 
+test "the cat stays out of the yard, so hay that's nearly home can outrun it" {
+  nearly_home = Wagon { ..Wagon(:full, near_road, 1040), speed: 1100, interest: full_interest }
+  var game = Harvest(open_valley, [nearly_home])
+  run(edit game, 1)
+  expect game.cat.mood == :crouching(Point { x: 1038, y: 550 })
+  run(edit game, 100)
+  expect game.tally() == Tally { traveling: 0, delivered: 6, scattered: 0 }
+}
+
 test "hay that's on the road at nightfall is still counted as traveling" {
   var game = Harvest(open_valley, [Wagon(:half, near_road, 1080)])
   run(edit game, 3599, is_horn_blowing: true)

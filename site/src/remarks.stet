@@ -9,7 +9,7 @@ pub table Remark | tone: Tone | words: Str {
   eyeing_cart    | :good      | "The cat is getting keen on an empty cart."
   eyeing_hay     | :bad       | "The cat is getting keen on the hay. Slow it down!"
   crouch_at_cart | :good      | "It’s going for a cart. Blow to save the cart, or let the cat have it."
-  crouch_at_hay  | :bad       | "It’s going for the hay. Blow!"
+  crouch_at_hay  | :bad       | "It’s going for the hay. Keep it out of the circle!"
   playing        | :good      | "It’s playing with the cart. Let everything run!"
   pawing         | :good      | "It isn’t looking. Let everything run!"
   returning      | :calm      | "It’s going back to the ridge."

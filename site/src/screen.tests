@@ -28,7 +28,7 @@ test "the landing circle appears with the crouch, and stays put when the horn ha
   expect not is_red(color_at(tab, spot.x, spot.y + 52))
   wait(Duration.from_ms(game.ticks * 1000 / 60 - 1800))
   expect is_red(color_at(tab, spot.x, spot.y + 52))
-  expect tab.texts(css(".remark")) == ["It’s going for the hay. Blow!"]
+  expect tab.texts(css(".remark")) == ["It’s going for the hay. Keep it out of the circle!"]
   tab.key_down("space")
   wait(800ms)
   expect is_red(color_at(tab, spot.x + 52, spot.y))
