@@ -36,7 +36,17 @@ body { color: var(--paper); background: var(--night); }
 
 .game > header { grid-area: header; display: flex; align-items: center; gap: 1rem; padding: 0.5rem 0; }
 h1 { margin: 0; font-size: 1.6rem; font-style: italic; color: var(--hay); white-space: nowrap; }
-.switches { display: flex; margin-left: auto; }
+.switches { display: flex; }
+.switches svg { width: 1.3rem; height: 1.3rem; }
+
+.week { display: flex; gap: 0.2rem; margin-left: auto; }
+.week button { display: grid; justify-items: center; gap: 0.1rem; width: 3.2rem; padding: 0.2rem 0 0.3rem; font-size: 0.8rem; line-height: 1.3; border-radius: 8px; }
+.week button:hover:enabled { background: var(--dusk); }
+.week button[aria-current="true"] { background: var(--dusk); box-shadow: inset 0 0 0 1px var(--hay); }
+.week button:disabled { opacity: 0.45; }
+.week svg { width: 0.75rem; height: 0.75rem; color: var(--dim); }
+.stars { display: flex; }
+.stars .earned { color: var(--hay); fill: currentColor; }
 
 .stage, .horn { touch-action: none; user-select: none; -webkit-user-select: none; -webkit-touch-callout: none; }
 .stage { grid-area: stage; overflow: hidden; border-radius: 14px; box-shadow: 0 10px 40px #0007; }
@@ -103,6 +113,11 @@ canvas { display: block; width: 100%; aspect-ratio: 5 / 3; }
 }
 .notice h2 { margin: 0; font: bold 1.6rem/1.2 var(--font-heading); }
 .notice p { margin: 0; font-size: 0.97rem; line-height: 1.45; }
+.goals { display: flex; justify-content: center; gap: 1.2rem; margin: 0; padding: 0; list-style: none; }
+.goals li { display: flex; align-items: center; gap: 0.3rem; margin: 0; color: #75614c; white-space: nowrap; }
+.goals svg { width: 1.4rem; height: 1.4rem; }
+.goals .earned { font-weight: bold; color: var(--ink); }
+.goals .earned svg { color: #c4820e; fill: var(--hay); }
 .notice footer { display: flex; flex-wrap: wrap; justify-content: center; gap: 0.6rem; margin-top: 0.3rem; }
 .notice button { min-height: 2.6rem; padding-inline: 1.2rem; font-size: 1rem; color: var(--ink); background: none; border: 1px solid #b9a27a; }
 .notice button:hover { background: #f6e6c0; }

@@ -1,5 +1,6 @@
 // The page: a header, the valley, and the horn between its tallies.
 import icons { Icon }
+import ./calendar { Calendar }
 import ./cards { Card }
 import ./horn { Horn, Pad }
 import ./screen { Screen }
@@ -21,6 +22,7 @@ view Page() {
   <main class="game dark" on.keydown={key_down(event)} on.keyup={horn.key_up(event)}>
     <header>
       <h1>"Hay Past the Cat"</h1>
+      <Calendar/>
       <div class="switches">
         <button
           class="ghost icon"

@@ -1,4 +1,6 @@
-import test_tabs { BrowserTab, css, open_tab }
+import test_tabs { BrowserTab, css, open_tab, wait }
+import ./carter
+import ./week { Day }
 
 // Ten frames a second is the fewest at which the game keeps up with the clock.
 pub fn open_game() -> BrowserTab {
@@ -20,3 +22,32 @@ pub fn bales(tab: BrowserTab) -> List<Text> { tab.texts(css(".bales dd")) }
 pub fn daylight(tab: BrowserTab) -> Text { tab.texts(css(".daylight dd")).join("") }
 
 pub fn is_blowing(tab: BrowserTab) -> Bool { tab.attribute("Horn", "aria-pressed") == "true" }
+
+pub fn open_with_record(json: Str) -> BrowserTab {
+  tab = open_game()
+  tab.store(:local, "hay-past-the-cat.record", json)
+  tab.reload()
+  tab.set_frame_rate(10)
+  tab
+}
+
+pub fn finish(tab: BrowserTab) {
+  for _ in 0..80 {
+    if tab.is_visible(css(".notice")) { return }
+    wait(1s)
+  }
+
+  panic("the evening didn't end")
+}
+
+// Plays the carter's tune on the Space bar, until the result shows.
+pub fn play_like_the_carter(tab: BrowserTab, day: Day) {
+  for beat in 0..80 {
+    is_blast = carter.is_blowing(day, beat * carter.beat_ticks)
+    if is_blast { tab.key_down("space") }
+    wait(400ms)
+    if is_blast { tab.key_up("space") }
+  }
+
+  finish(tab)
+}

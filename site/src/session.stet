@@ -1,5 +1,6 @@
 // The evening that's on the screen, and the hands that are on the horn.
 import ./loads { ticks_per_second }
+import ./saved
 import ./week { Day }
 
 pub type Phase = briefing | playing | paused | finished
@@ -11,8 +12,8 @@ pub type Grip = key(Text) | pointer(Int)
 const lingering_ticks = 90
 
 pub var phase = Phase.briefing
-pub var day = Day.monday
-pub var game = Day.monday.begin()
+pub var day = saved.record.day_to_play()
+pub var game = @day.begin()
 
 // This changes whenever `game` is replaced by a new one.
 pub var attempt = 0
@@ -69,6 +70,7 @@ pub fn pass(seconds: F64) {
 fn tick() {
   @game.step(@is_blowing)
   if @phase == :playing and @game.is_over() {
+    if @ticks_since_end == 0 { saved.note(@day, @game.tally().delivered) }
     @ticks_since_end += 1
     if @ticks_since_end >= lingering_ticks { enter(:finished) }
   }

@@ -39,9 +39,10 @@ pub fn Day.begin(self) -> Harvest {
 
 pub fn Day.next(self) -> Day? { Day.all.get(Int(self) + 1) }
 
-pub fn Day.stars_for(self, delivered: Int) -> Int {
-  [@one_star, @two_stars, @bales()].count(needed => delivered >= needed)
-}
+// The bales that it takes to earn each of the three stars.
+pub fn Day.goals(self) -> List<Int> { [@one_star, @two_stars, @bales()] }
+
+pub fn Day.stars_for(self, delivered: Int) -> Int { @goals().count(needed => delivered >= needed) }
 
 pub fn Day.bales(self) -> Int {
   @evening().lanes.sum(lane => lane.load.bales * lane.starts.size)

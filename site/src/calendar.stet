@@ -1,0 +1,33 @@
+// The strip of days, each with its stars.
+import icons { Icon }
+import ./saved
+import ./session
+import ./week { Day }
+
+pub view Calendar() {
+  <nav class="week" aria-label="Harvest week">
+    for day in Day.all { <DayButton day={day}/> }
+  </nav>
+}
+
+view DayButton(day: Day) {
+  live is_open = saved.record.is_open(day)
+  live stars = saved.record.stars_on(day)
+
+  <button
+    class="plain"
+    aria-label="{day.title}, {if @is_open { @stars.with_noun("star", "stars") } else { "locked" }}"
+    aria-current={day == session.day}
+    disabled={not @is_open}
+    on.click={session.open(day)}
+  >
+    {day.title.first_bytes(3)}
+    if @is_open { <Stars earned={@stars}/> } else { <Icon name={icons.lock}/> }
+  </button>
+}
+
+view Stars(earned: Int) {
+  <span class="stars">
+    for star in 1..=3 { <Icon name={icons.star} class.earned={star <= earned}/> }
+  </span>
+}

@@ -1,0 +1,70 @@
+import test_tabs { css, wait }
+import ./helpers { bales, finish, open_with_record, play_like_the_carter, start_game }
+
+with test_tabs
+
+test "a lost evening is accounted for, and opens nothing" {
+  set_time_limit(3m)
+  tab = start_game()
+  finish(tab)
+  expect tab.is_visible("The cat wins this one") and bales(tab) == ["0", "6", "9"]
+  expect tab.is_visible("6 bales delivered, and 9 batted away.")
+  expect tab.count(css(".goals .earned")) == 0 and tab.is_disabled("Tuesday, locked")
+  tab.click("Try again")
+  expect bales(tab) == ["15", "0", "0"]
+}
+
+test "a won evening earns its stars and opens the next, even after a reload" {
+  set_time_limit(3m)
+  tab = start_game()
+  play_like_the_carter(tab, :monday)
+  expect tab.is_visible("Every bale is home!") and tab.count(css(".goals .earned")) == 3
+  tab.click("On to Tuesday")
+  expect tab.is_visible("Tuesday: Heavy going") and bales(tab) == ["18", "0", "0"]
+  tab.reload()
+  expect tab.is_visible("Tuesday: Heavy going") and tab.is_enabled("Monday, 3 stars")
+  expect tab.is_disabled("Wednesday, locked")
+}
+
+test "the week goes on when the browser won't save" {
+  set_time_limit(3m)
+  tab = start_game()
+  tab.set_storage_full(true)
+  play_like_the_carter(tab, :monday)
+  expect tab.is_enabled("Monday, 3 stars") and tab.is_enabled("Tuesday, 0 stars")
+}
+
+test "night strands the hay, a held Space doesn't skip the result, and the best is kept" {
+  set_time_limit(3m)
+  tab = open_with_record(`{"best":{"monday":15,"tuesday":15}}`)
+  tab.click("Tuesday, 2 stars")
+  tab.click("Set off")
+  tab.key_down("space")
+  finish(tab)
+  tab.key_repeat("space")
+  tab.key_up("space")
+  expect tab.is_visible(
+    "0 bales delivered, and 0 batted away. Night fell with 18 still on the road."
+  )
+  expect tab.is_visible("Tuesday, 2 stars")
+}
+
+test "a briefing shows the day's goals, and those already met" {
+  tab = open_with_record(`{"best":{"monday":12}}`)
+  tab.click("Monday, 2 stars")
+  expect tab.texts(css(".goals li")) == ["9 bales", "12 bales", "15 bales"]
+  expect tab.texts(css(".goals .earned")) == ["9 bales", "12 bales"]
+}
+
+test "choosing another day abandons the evening" {
+  tab = open_with_record(`{"best":{"monday":9}}`)
+  tab.click("Set off")
+  wait(2s)
+  tab.click("Monday, 1 star")
+  expect tab.is_visible("Monday: The first load") and bales(tab) == ["15", "0", "0"]
+}
+
+test "a record that can't be read starts the week afresh" {
+  tab = open_with_record("not a record")
+  expect tab.is_visible("Monday: The first load") and tab.is_disabled("Tuesday, locked")
+}
