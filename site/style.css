@@ -74,7 +74,7 @@ canvas { display: block; width: 100%; aspect-ratio: 5 / 3; }
   transition: translate 50ms, box-shadow 50ms;
 }
 .horn button[aria-pressed="true"] { translate: 0 4px; background: #fff0b8; box-shadow: 0 1px 0 #9c6414, 0 0 28px #ffcf4a99; }
-.horn button:disabled { opacity: 0.4; }
+.horn button:disabled:not([aria-pressed="true"]) { opacity: 0.4; }
 .horn svg { width: 1.9rem; height: 1.9rem; }
 .horn span { display: grid; min-width: 9.5rem; text-align: left; line-height: 1.2; }
 .horn strong { font: bold 1.35rem/1.15 var(--font-heading); }
@@ -123,6 +123,9 @@ canvas { display: block; width: 100%; aspect-ratio: 5 / 3; }
 .notice button:hover { background: #f6e6c0; }
 .notice button.primary { color: #fff; background: #a8402f; border-color: transparent; }
 .notice button.primary:hover { background: #8f3324; }
+
+.demonstration { place-self: start; display: flex; align-items: center; gap: 0.8rem; width: auto; margin: 0.75rem; padding: 0.4rem 0.4rem 0.4rem 0.9rem; }
+.demonstration button { min-height: 2.1rem; }
 
 @media (prefers-reduced-motion: no-preference) {
   .notice { animation: rise 250ms ease-out; }

@@ -10,7 +10,7 @@ pub view Card() {
     :briefing => <Briefing day={session.day} key={session.day.name}/>
     :paused => <Pause/>
     :finished => <Outcome day={session.day} tally={session.game.tally()}/>
-    :playing => {}
+    :playing => if session.driver == :carter { <Demonstration/> }
   }
 }
 
@@ -25,8 +25,22 @@ view Briefing(day: Day) {
   <Notice title="{day.title}: {day.heading}">
     <p>{week.advice(day)}</p>
     <Goals day={day} delivered={saved.record.best_on(day)}/>
-    <footer><button class="primary" autofocus on.click={session.start()}>"Set off"</button></footer>
+    <footer>
+      <button class="primary" autofocus on.click={session.start()}>"Set off"</button>
+      <WatchButton/>
+    </footer>
   </Notice>
+}
+
+view WatchButton() {
+  <button on.click={session.start(who: :carter)}>"Watch the old carter"</button>
+}
+
+view Demonstration() {
+  <div class="notice demonstration">
+    <p>"The old carter has the horn."</p>
+    <button class="primary" autofocus on.click={session.start()}>"My turn"</button>
+  </div>
 }
 
 view Pause() {
@@ -54,6 +68,7 @@ view Outcome(day: Day, tally: Tally) {
         <button on.click={session.start()}>"Try again"</button>
       } else {
         <button class="primary" autofocus on.click={session.start()}>"Try again"</button>
+        <WatchButton/>
       }
     </footer>
   </Notice>

@@ -1,5 +1,8 @@
-import test_tabs { css, wait }
-import ./helpers { bales, finish, open_with_record, play_like_the_carter, start_game }
+import test_tabs { becomes_true, css, wait }
+import ./helpers {
+  bales, daylight, finish, is_blowing, open_game, open_with_record, play_like_the_carter,
+  start_game,
+}
 
 with test_tabs
 
@@ -67,4 +70,28 @@ test "choosing another day abandons the evening" {
 test "a record that can't be read starts the week afresh" {
   tab = open_with_record("not a record")
   expect tab.is_visible("Monday: The first load") and tab.is_disabled("Tuesday, locked")
+}
+
+test "the carter gets the hay home, but earns the player nothing" {
+  set_time_limit(3m)
+  tab = open_game()
+  tab.click("Watch the old carter")
+  wait(1800ms)
+  expect is_blowing(tab) and tab.is_disabled("Horn")
+
+  // Pressing on the valley doesn't put him off.
+  tab.finger_down(css("canvas"), 500.0, 300.0)
+  expect becomes_true(35s, () => bales(tab) == ["0", "15", "0"])
+  wait(2s)
+  expect tab.is_visible("Set off") and tab.is_visible("Monday, 0 stars")
+}
+
+test "the player can take over from the carter, with a fresh evening" {
+  tab = open_game()
+  tab.click("Watch the old carter")
+  wait(3s)
+  tab.press("space")
+  expect tab.is_focused("Horn") and daylight(tab) == "75 s"
+  wait(1800ms)
+  expect not is_blowing(tab)
 }

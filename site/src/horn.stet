@@ -6,12 +6,12 @@ pub fn key_down(event: KeyEvent) {
   if event.key != " " { return }
 
   // A Space that's still held as the evening ends mustn't press the button that then appears.
-  if session.phase == :playing or event.repeat { event.prevent_default() }
+  if session.has_the_horn or event.repeat { event.prevent_default() }
   session.hold(:key(event.key))
 }
 
 pub fn key_up(event: KeyEvent) {
-  if event.key == " " and session.phase == :playing { event.prevent_default() }
+  if event.key == " " and session.has_the_horn { event.prevent_default() }
   session.let_go(:key(event.key))
 }
 
@@ -41,8 +41,8 @@ pub view Horn() {
       class="plain"
       aria-label="Horn"
       aria-pressed={session.is_blowing}
-      disabled={session.phase != :playing}
-      autofocus={session.phase == :playing}
+      disabled={not session.has_the_horn}
+      autofocus={session.has_the_horn}
       on.keydown.enter={if not event.repeat { session.hold(:key(event.key)) }}
     >
       <Icon name={icons.megaphone}/>

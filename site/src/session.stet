@@ -1,9 +1,12 @@
 // The evening that's on the screen, and the hands that are on the horn.
+import ./carter
 import ./loads { ticks_per_second }
 import ./saved
 import ./week { Day }
 
 pub type Phase = briefing | playing | paused | finished
+
+pub type Driver = player | carter
 
 // The horn sounds for as long as any key or finger holds it.
 pub type Grip = key(Text) | pointer(Int)
@@ -12,6 +15,7 @@ pub type Grip = key(Text) | pointer(Int)
 const lingering_ticks = 90
 
 pub var phase = Phase.briefing
+pub var driver = Driver.player
 pub var day = saved.record.day_to_play()
 pub var game = @day.begin()
 
@@ -24,7 +28,12 @@ var ticks_since_end = 0
 // The part of a tick that has passed, but not yet been played.
 var ticks_owed = 0.0
 
-pub live is_blowing = @phase == :playing and not @game.is_over() and not @grips.is_empty()
+pub live has_the_horn = @phase == :playing and @driver == :player
+
+pub live is_blowing = @phase == :playing and not @game.is_over() and match @driver {
+  :player => not @grips.is_empty()
+  :carter => carter.is_blowing(@day, @game.ticks)
+}
 
 pub fn open(chosen: Day) {
   @day = chosen
@@ -34,8 +43,9 @@ pub fn open(chosen: Day) {
   enter(:briefing)
 }
 
-pub fn start() {
+pub fn start(who: Driver = :player) {
   open(@day)
+  @driver = who
   enter(:playing)
 }
 
@@ -53,27 +63,26 @@ fn enter(next: Phase) {
 }
 
 pub fn hold(grip: Grip) {
-  if @phase == :playing and not @grips.has(grip) { @grips.push(grip) }
+  if @has_the_horn and not @grips.has(grip) { @grips.push(grip) }
 }
 
 pub fn let_go(grip: Grip) { @grips.retain(other => other != grip) }
 
 pub fn pass(seconds: F64) {
-  if @phase is :briefing | :paused { return }
   @ticks_owed += seconds * F64(ticks_per_second)
   while @ticks_owed >= 1.0 {
     @ticks_owed -= 1.0
-    tick()
+    if @phase is :playing | :finished { tick() }
   }
 }
 
 fn tick() {
   @game.step(@is_blowing)
-  if @phase == :playing and @game.is_over() {
-    if @ticks_since_end == 0 { saved.note(@day, @game.tally().delivered) }
-    @ticks_since_end += 1
-    if @ticks_since_end >= lingering_ticks { enter(:finished) }
-  }
+  if @phase != :playing or not @game.is_over() { return }
+  if @ticks_since_end == 0 and @driver == :player { saved.note(@day, @game.tally().delivered) }
+  @ticks_since_end += 1
+  if @ticks_since_end < lingering_ticks { return }
+  if @driver == :player { enter(:finished) } else { open(@day) }
 }
 
 // A key that's let go in another window is never reported, and nobody is minding the cat.
