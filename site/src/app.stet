@@ -3,9 +3,13 @@ import icons { Icon }
 import ./calendar { Calendar }
 import ./cards { Card }
 import ./horn { Horn, Pad }
+import ./saved
 import ./screen { Screen }
 import ./session
+import ./sound/speaker { Speaker, WebSpeaker }
 import ./tally { Bales, Commentary, Supplies }
+
+with Speaker = WebSpeaker {}
 
 fn key_down(event: KeyEvent) {
   if event.ctrl or event.meta or event.alt { return }
@@ -24,6 +28,14 @@ view Page() {
       <h1>"Hay Past the Cat"</h1>
       <Calendar/>
       <div class="switches">
+        <button
+          class="ghost icon"
+          aria-label="Sound"
+          aria-pressed={saved.is_sound_on}
+          on.click={saved.switch_sound()}
+        >
+          <Icon name={if saved.is_sound_on { icons.volume_2 } else { icons.volume_x }}/>
+        </button>
         <button
           class="ghost icon"
           aria-label="Pause"

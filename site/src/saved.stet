@@ -14,3 +14,9 @@ pub fn note(day: Day, delivered: Int) {
   @this_visit.note(day, delivered)
   @record_slot.change(it => it.note(day, delivered))
 }
+
+live sound_slot = storage.slot("hay-past-the-cat.sound", true)
+
+pub live is_sound_on = @sound_slot.value
+
+pub fn switch_sound() { @sound_slot.set(not @is_sound_on) }

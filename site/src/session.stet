@@ -2,6 +2,8 @@
 import ./carter
 import ./loads { ticks_per_second }
 import ./saved
+import ./sound/cues
+import ./sound/speaker { Speaker }
 import ./week { Day }
 
 pub type Phase = briefing | playing | paused | finished
@@ -77,12 +79,23 @@ pub fn pass(seconds: F64) {
 }
 
 fn tick() {
+  before = copy @game
   @game.step(@is_blowing)
+  if saved.is_sound_on {
+    for cue in cues.between(before, @game) { Speaker.play(cue) }
+  }
+
   if @phase != :playing or not @game.is_over() { return }
   if @ticks_since_end == 0 and @driver == :player { saved.note(@day, @game.tally().delivered) }
   @ticks_since_end += 1
   if @ticks_since_end < lingering_ticks { return }
   if @driver == :player { enter(:finished) } else { open(@day) }
+}
+
+task sound_the_horn {
+  restart on @is_blowing, saved.is_sound_on
+
+  Speaker.set_horn(@is_blowing and saved.is_sound_on)
 }
 
 // A key that's let go in another window is never reported, and nobody is minding the cat.
