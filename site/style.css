@@ -37,6 +37,7 @@ body { color: var(--paper); background: var(--night); }
 .game > header { grid-area: header; display: flex; align-items: center; gap: 1rem; padding: 0.5rem 0; }
 h1 { margin: 0; font-size: 1.6rem; font-style: italic; color: var(--hay); white-space: nowrap; }
 .switches { display: flex; }
+.switches button:not(:hover) { background: none; }
 .switches svg { width: 1.3rem; height: 1.3rem; }
 
 .week { display: flex; gap: 0.2rem; margin-left: auto; }
@@ -101,7 +102,7 @@ canvas { display: block; width: 100%; aspect-ratio: 5 / 3; }
   z-index: 1;
   display: grid;
   gap: 0.55rem;
-  width: min(35rem, 100% - 2rem);
+  width: min(40rem, 100% - 2rem);
   margin-bottom: 1.25rem;
   padding: 1.1rem 1.5rem 1.2rem;
   text-align: center;
@@ -119,13 +120,23 @@ canvas { display: block; width: 100%; aspect-ratio: 5 / 3; }
 .goals .earned { font-weight: bold; color: var(--ink); }
 .goals .earned svg { color: #c4820e; fill: var(--hay); }
 .notice footer { display: flex; flex-wrap: wrap; justify-content: center; gap: 0.6rem; margin-top: 0.3rem; }
-.notice button { min-height: 2.6rem; padding-inline: 1.2rem; font-size: 1rem; color: var(--ink); background: none; border: 1px solid #b9a27a; }
+.notice button, .help button { min-height: 2.6rem; padding-inline: 1.2rem; font-size: 1rem; color: var(--ink); background: none; border: 1px solid #b9a27a; }
 .notice button:hover { background: #f6e6c0; }
-.notice button.primary { color: #fff; background: #a8402f; border-color: transparent; }
-.notice button.primary:hover { background: #8f3324; }
+:is(.notice, .help) button.primary { color: #fff; background: #a8402f; border-color: transparent; }
+:is(.notice, .help) button.primary:hover { background: #8f3324; }
 
 .demonstration { place-self: start; display: flex; align-items: center; gap: 0.8rem; width: auto; margin: 0.75rem; padding: 0.4rem 0.4rem 0.4rem 0.9rem; }
 .demonstration button { min-height: 2.1rem; }
+
+/* The help */
+
+.help { width: min(44rem, 100% - 1.5rem); max-width: none; padding: 1.4rem 1.7rem; color: var(--ink); color-scheme: light; background: var(--paper); }
+.help h2 { margin: 0 0 0.4rem; font: bold 1.7rem/1.2 var(--font-heading); outline: none; }
+.help h3 { margin: 0; font: bold 1.15rem/1.4 var(--font-heading); color: #a8402f; }
+.help p { margin: 0; color: inherit; font-size: 0.97rem; line-height: 1.45; }
+.help footer { display: flex; justify-content: end; }
+.topics, .keys { display: grid; grid-template-columns: repeat(auto-fit, minmax(15rem, 1fr)); gap: 0.8rem 1.8rem; margin: 1rem 0; }
+.keys { row-gap: 0; }
 
 @media (prefers-reduced-motion: no-preference) {
   .notice { animation: rise 250ms ease-out; }

@@ -1,25 +1,20 @@
 // The page: a header, the valley, and the horn between its tallies.
-import icons { Icon }
+import widgets/tooltips { Tooltips }
 import ./calendar { Calendar }
 import ./cards { Card }
+import ./commands { Switches }
+import ./help { Help }
 import ./horn { Horn, Pad }
-import ./saved
 import ./screen { Screen }
-import ./session
 import ./sound/speaker { Speaker, WebSpeaker }
 import ./tally { Bales, Commentary, Supplies }
 
 with Speaker = WebSpeaker {}
 
 fn key_down(event: KeyEvent) {
-  if event.ctrl or event.meta or event.alt { return }
+  if help.is_open or event.ctrl or event.meta or event.alt { return }
   horn.key_down(event)
-  if event.repeat { return }
-  match event.key.lower_ascii() {
-    "p" | "escape" => if session.phase == :paused { session.resume() } else { session.pause() }
-    "r" => session.start()
-    else => return
-  }
+  commands.key_down(event)
 }
 
 view Page() {
@@ -27,31 +22,16 @@ view Page() {
     <header>
       <h1>"Hay Past the Cat"</h1>
       <Calendar/>
-      <div class="switches">
-        <button
-          class="ghost icon"
-          aria-label="Sound"
-          aria-pressed={saved.is_sound_on}
-          on.click={saved.switch_sound()}
-        >
-          <Icon name={if saved.is_sound_on { icons.volume_2 } else { icons.volume_x }}/>
-        </button>
-        <button
-          class="ghost icon"
-          aria-label="Pause"
-          title="Pause (P)"
-          disabled={session.phase != :playing}
-          on.click={session.pause()}
-        >
-          <Icon name={icons.pause}/>
-        </button>
-      </div>
+      <Switches/>
     </header>
     <Pad class="stage"><Screen/></Pad>
-    <Card/>
+
+    // A card that appears as the help closes takes the focus, so that Space carries on.
+    if help.is_open { <Help/> } else { <Card/> }
     <Commentary/>
     <Bales/>
     <Horn/>
     <Supplies/>
+    <Tooltips/>
   </main>
 }

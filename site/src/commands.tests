@@ -1,0 +1,43 @@
+import test_tabs { wait }
+import ./helpers { daylight, is_blowing, open_game, start_game }
+
+with test_tabs
+
+test "the help stops the sun, and its keys don't reach the game" {
+  tab = start_game()
+  wait(1500ms)
+  tab.press("?")
+  tab.press("r")
+  wait(3s)
+  expect tab.is_visible("One horn")
+  tab.press("escape")
+  expect tab.is_visible("Paused") and daylight(tab) == "74 s"
+  tab.press("space")
+  expect tab.is_focused("Horn") and not is_blowing(tab)
+}
+
+test "the help can be read before setting off" {
+  tab = open_game()
+  tab.click("How to play")
+  tab.click("Close")
+  expect tab.is_focused("Set off")
+}
+
+test "M turns the sound off and on, without letting go of the horn" {
+  tab = start_game()
+  tab.key_down("space")
+  tab.press("m")
+  expect tab.attribute("Sound", "aria-pressed") == "false" and is_blowing(tab)
+  tab.press("m")
+  expect tab.attribute("Sound", "aria-pressed") == "true"
+}
+
+test "a held P pauses once, and the browser keeps its own shortcuts" {
+  tab = start_game()
+  wait(1500ms)
+  tab.key_down("p")
+  tab.key_repeat("p")
+  tab.key_up("p")
+  tab.press("alt+r")
+  expect tab.is_visible("Paused") and daylight(tab) == "74 s"
+}
