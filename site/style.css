@@ -138,6 +138,78 @@ canvas { display: block; width: 100%; aspect-ratio: 5 / 3; }
 .topics, .keys { display: grid; grid-template-columns: repeat(auto-fit, minmax(15rem, 1fr)); gap: 0.8rem 1.8rem; margin: 1rem 0; }
 .keys { row-gap: 0; }
 
+/* An upright phone has room under the picture, which goes to the horn or to a card in its place. */
+
+@media (max-width: 52rem) and (orientation: portrait) {
+  .game {
+    grid-template:
+      "header header" auto
+      "stage  stage" auto
+      "bales  supplies" auto
+      "remark remark" auto
+      "horn   horn" 1fr / auto auto;
+    column-gap: 0.5rem;
+    width: auto;
+    padding: 0 0.75rem 1rem;
+  }
+
+  .game > header { flex-wrap: wrap; justify-content: space-between; gap: 0.3rem 0; }
+  h1 { font-size: 1.4rem; }
+  .week { order: 1; width: 100%; }
+  .week button { flex: 1; width: auto; min-width: 0; }
+  .stage { margin: 0 -0.75rem 0.6rem; border-radius: 0; }
+  .figures { gap: 2.5vw; }
+  .figures dt { font-size: min(0.8rem, 3.2vw); }
+  .figures dd { font-size: 1.5rem; }
+  .daylight { min-width: 3rem; }
+  .remark { min-height: 2.8em; text-wrap: balance; }
+  .horn button { flex-direction: column; }
+  .horn svg { width: 3rem; height: 3rem; }
+  .horn span { text-align: center; }
+  .notice { grid-area: remark / remark / horn / horn; place-self: start stretch; width: auto; margin: 0.6rem 0 0; padding: 0.8rem; }
+  .notice h2 { font-size: 1.35rem; }
+  .notice p { font-size: clamp(0.85rem, 3.6vw, 1rem); line-height: 1.4; }
+  .notice button { padding-inline: 0.9rem; }
+  .goals { gap: 3vw; }
+  .demonstration { grid-area: horn; justify-content: space-between; margin: 0; padding: 0.6rem 0.6rem 0.6rem 1rem; }
+  .game:has(.notice) .horn { display: none; }
+}
+
+/* On its side, a phone gives the picture all its height and keeps the rest under one thumb. */
+
+@media (max-height: 32rem) and (orientation: landscape) {
+  .game {
+    grid-template:
+      "stage  header" auto
+      "stage  bales" auto
+      "stage  supplies" auto
+      "stage  horn" 1fr
+      "remark horn" auto / minmax(0, calc((100dvh - 2.4rem) * 5 / 3)) minmax(13rem, 1fr);
+    gap: 0 0.6rem;
+    width: auto;
+    padding: 0.4rem 0.5rem 0.2rem;
+  }
+
+  .game > header { flex-wrap: wrap; justify-content: space-between; gap: 0; padding: 0 0 0.4rem; }
+  h1 { font-size: 0.9rem; }
+  .week { order: 1; gap: 0; width: 100%; }
+  .week button { flex: 1; width: auto; min-width: 0; font-size: 0.7rem; }
+  .week svg { width: 0.55rem; height: 0.55rem; }
+  .stage { align-self: center; }
+  .figures { justify-content: space-evenly; gap: 0; margin-bottom: 0.4rem; text-align: center; }
+  .figures dd { font-size: 1.3rem; }
+  .remark { margin: 0.2rem 0; font-size: 0.8rem; }
+  .horn { margin-bottom: 0.6rem; }
+  .notice:not(.demonstration) { align-self: center; gap: 0.3rem; margin: 0; padding: 0.6rem 0.8rem 0.7rem; }
+  .notice h2 { font-size: 1.2rem; }
+  .notice p { font-size: 0.85rem; }
+}
+
+@media (hover: none) {
+  .horn small, .keys { display: none; }
+  .horn span { min-width: 7.5rem; }
+}
+
 @media (prefers-reduced-motion: no-preference) {
   .notice { animation: rise 250ms ease-out; }
   @keyframes rise { from { opacity: 0; translate: 0 0.75rem; } }

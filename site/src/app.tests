@@ -73,3 +73,12 @@ test "leaving the tab pauses the game and lets go of the horn" {
   tab.click("Carry on")
   expect not is_blowing(tab)
 }
+
+test "whatever is pressed, the tally adds up to Monday's bales" {
+  set_time_limit(3m)
+  tab = start_game()
+  for _ in 0..8 {
+    tab.run_random_steps(5)
+    expect bales(tab).sum(figure => figure.to_int() else panic("not a number")) == 15
+  }
+}
