@@ -125,7 +125,8 @@ canvas { display: block; width: 100%; aspect-ratio: 5 / 3; }
 :is(.notice, .help) button.primary { color: #fff; background: #a8402f; border-color: transparent; }
 :is(.notice, .help) button.primary:hover { background: #8f3324; }
 
-.demonstration { place-self: start; display: flex; align-items: center; gap: 0.8rem; width: auto; margin: 0.75rem; padding: 0.4rem 0.4rem 0.4rem 0.9rem; }
+.demonstration { place-self: start; gap: 0.3rem; width: 8rem; margin: 0.6rem; padding: 0.5rem; }
+.demonstration p { font-size: 0.85rem; line-height: 1.25; }
 .demonstration button { min-height: 2.1rem; }
 
 /* The help */
@@ -171,7 +172,7 @@ canvas { display: block; width: 100%; aspect-ratio: 5 / 3; }
   .notice p { font-size: clamp(0.85rem, 3.6vw, 1rem); line-height: 1.4; }
   .notice button { padding-inline: 0.9rem; }
   .goals { gap: 3vw; }
-  .demonstration { grid-area: horn; justify-content: space-between; margin: 0; padding: 0.6rem 0.6rem 0.6rem 1rem; }
+  .demonstration { grid-area: horn; display: flex; align-items: center; justify-content: space-between; margin: 0; padding: 0.6rem 0.6rem 0.6rem 1rem; }
   .game:has(.notice) .horn { display: none; }
 }
 

@@ -28,7 +28,7 @@ pub view Help() {
         "The cat can’t see into the shade behind a barn, and ignores a wagon that’s standing still. But it loves one that starts up, or bursts out of hiding."
       </Topic>
       <Topic title="The pounce">
-        "When a ring is full the cat crouches, and a red circle shows where it will land. That never moves. A cat that catches a cart plays with it for a good while."
+        "When a ring is full the cat crouches, and a red circle shows where it will land. That never moves. A cat that catches a cart plays with it, and a green dial shows for how long."
       </Topic>
     </div>
     <shortcuts.Sheet class="keys" commands={commands.all}/>

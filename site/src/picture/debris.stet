@@ -3,6 +3,7 @@ import browser
 import math { pi, tau }
 import ../cat { Cat }
 import ../harvest { Harvest }
+import ../loads { ticks_per_second }
 import ../wagon { Wagon }
 import ./aftermath { Aftermath, Bale, flight_seconds, on_the_meadow, thrown }
 import ./blend { Place, ease, share_of }
@@ -30,11 +31,15 @@ pub fn draw(pen: Pen, game: Harvest, aftermath: Aftermath) {
   }
 }
 
+// What the cat is tossing about is drawn once more, over the cat.
 pub fn draw_flying(pen: Pen, game: Harvest, aftermath: Aftermath) {
-  flying = aftermath.endings.filter(
-    ending => game.wagons[ending.index].fate == :batted and ending.since < 0.8 * flight_seconds
-  )
-  draw(pen, game, Aftermath { endings: flying })
+  endings = aftermath.endings.filter(ending => {
+    wagon = game.wagons[ending.index]
+    wagon.fate == :batted and ending.since < seconds_in_paws(wagon) + 0.8 * flight_seconds
+  })
+
+  for ending in endings { draw_wreck(pen, game.wagons[ending.index], ending.since) }
+  for bale in Aftermath { endings }.scattered_bales(game) { draw_bale(pen, bale) }
 }
 
 fn draw_bale(pen: Pen, bale: Bale) {
@@ -45,18 +50,26 @@ fn draw_bale(pen: Pen, bale: Bale) {
   })
 }
 
-// The wagon turns over in the air, and ends up beside the road with its wheels spinning.
+// The cat pats a cart from paw to paw for nearly as long as it stays, but bats hay away at once.
+fn seconds_in_paws(wagon: Wagon) -> F64 {
+  if wagon.is_loaded() { 0.0 } else { share_of(cat.catch_ticks - 30, ticks_per_second) }
+}
+
+// A wreck turns over in the air, and ends up beside the road with its wheels spinning.
 fn draw_wreck(pen: Pen, wagon: Wagon, since: F64) {
-  share = min(since / flight_seconds, 1.0)
   from = Place.of(wagon.place())
-  place = thrown(
-    from,
-    on_the_meadow(from.moved(if wagon.is_loaded() { -84.0 } else { 84.0 }, 22)),
-    130,
-    share,
-  )
+  held = seconds_in_paws(wagon)
+  (place, turn) = if since < held {
+    swing = (5.0 * pi * since / held).sin()
+    (from.moved(36.0 * swing, -22.0 * swing.abs()), 0.7 * swing)
+  } else {
+    share = min((since - held) / flight_seconds, 1.0)
+    to = on_the_meadow(from.moved(if wagon.is_loaded() { -84.0 } else { 84.0 }, 22))
+    (thrown(from, to, 130, share), share * (3.0 * pi + 0.2))
+  }
+
   at(pen, place.x, place.y, () => {
-    pen.rotate(share * (3.0 * pi + 0.2))
+    pen.rotate(turn)
     pen.translate(0, 5)
     wagons.draw_body(pen, wagon.load, 400.0 * (1.0 - (-since / 2.0).exp()))
   })

@@ -38,7 +38,6 @@ pub fn Scene.draw(self, pen: Pen, game: Harvest, land: HTMLCanvasElement, is_cal
   sky.draw(pen, dusk, if is_calm { 0.0 } else { @seconds })
   at(pen, 0, if is_calm { 0.0 } else { debris.jolt(game.cat) }, () => {
     pen.draw_image(land, 0, 0, valley.width, valley.height)
-    draw_shade(pen, game)
     marks.draw_landing_spot(pen, game.cat)
     @draw_cast(pen, game)
   })
@@ -60,12 +59,12 @@ fn Scene.draw_cast(self, pen: Pen, game: Harvest) {
   marks.draw_gaze(pen, game, @expression)
   debris.draw(pen, game, @aftermath)
   draw_standing_things(pen, game)
+  draw_shade(pen, game)
   if is_on_ridge { return }
   debris.draw_dust(pen, game.cat)
   figure.draw(pen, body, game.cat.mood, @expression, @seconds)
   draw_wagons_through_cat(pen, game, body)
 
-  // What the cat has only just sent flying is in front of it.
   debris.draw_flying(pen, game, @aftermath)
 }
 
