@@ -95,3 +95,11 @@ test "the player can take over from the carter, with a fresh evening" {
   wait(1800ms)
   expect not is_blowing(tab)
 }
+
+test "a cart that the cat catches comes off the count, and scatters nothing" {
+  set_time_limit(3m)
+  tab = open_game()
+  tab.click("Watch the old carter")
+  expect becomes_true(20s, () => tab.is_visible("It’s playing with the cart. Let everything run!"))
+  expect tab.texts(css(".carts dd")) == ["4"] and bales(tab)[2] == "0"
+}

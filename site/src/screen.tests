@@ -1,5 +1,7 @@
 import test_tabs { BrowserTab, TestColor, css, wait }
+import ./harvest { Harvest }
 import ./helpers { open_game, start_game }
+import ./valley { Point }
 
 with test_tabs
 
@@ -36,3 +38,56 @@ test "the landing circle appears with the crouch, and stays put when the horn ha
 }
 
 fn is_red(color: TestColor) -> Bool { color.r > 190 and color.g < 90 }
+
+// Plays Monday on the page and by the rules alone: first a trot, and then the horn to the end.
+fn trot_and_halt(tab: BrowserTab, trot_ms: Int, halt_ms: Int) -> Harvest {
+  wait(Duration.from_ms(trot_ms))
+  tab.key_down("space")
+  wait(Duration.from_ms(halt_ms))
+  var game = week.Day.monday.begin()
+  for tick in 0..(trot_ms + halt_ms) * 60 / 1000 { game.step(tick >= trot_ms * 60 / 1000) }
+  game
+}
+
+test "the ring over a wagon is as full as the cat's interest in it" {
+  tab = start_game()
+  tab.resize(1400, 900)
+  hay = trot_and_halt(tab, 1500, 2500).wagons[5]
+  expect 15_000 < hay.interest < 35_000
+
+  // These points are about an eighth, three eighths, five eighths and seven eighths of the way
+  // round.
+  (x, y) = (hay.place().x, hay.place().y - 64)
+  lit = [(7, -7), (7, 7), (-7, 7), (-7, -7)].map(
+    ((dx, dy)) => color_at(tab, x + dx, y + dy).r > 190
+  )
+  expect lit == [true, false, false, false]
+}
+
+test "a wagon is drawn where it stands, and no longer once it's batted away" {
+  tab = start_game()
+  game = trot_and_halt(tab, 6000, 3000)
+  (first, second) = (game.wagons[5], game.wagons[6])
+  expect first.fate == :batted and second.fate == :rolling
+  expect is_wagon_at(tab, second.place()) and not is_wagon_at(tab, first.place())
+}
+
+// The side of a hay wagon is a rusty orange.
+fn is_wagon_at(tab: BrowserTab, place: Point) -> Bool {
+  color = color_at(tab, place.x - 4, place.y - 13)
+  color.r > 170 and color.g < 130 and color.b < 80
+}
+
+// How many of some points across the cat's left eye are in its pupil.
+fn pupil_width(tab: BrowserTab) -> Int {
+  List.filled_by(12, i => color_at(tab, 536 + 4 * i, 160)).count(color => color.r < 50)
+}
+
+test "the cat's pupils widen as it gets keen" {
+  tab = open_game()
+  wait(300ms)
+  expect 1 <= pupil_width(tab) <= 2
+  tab.click("Set off")
+  wait(2800ms)
+  expect pupil_width(tab) >= 5
+}
