@@ -75,6 +75,14 @@ pub fn Harvest.step(edit self, is_horn_blowing: Bool) {
       and spot == aim_at(@wagons[target])
   }
 
+  // The player is never pounced on for a wagon that's standing still, gone or in a barn's shade.
+  claim if old @cat.mood == :watching and @cat.mood != :watching {
+    @gaze is some(target)
+      and @wagons[target].speed > 0
+      and @wagons[target].fate == :rolling
+      and every barn in @setting.barns { not barn.hides(@wagons[target].place(), @eye_x()) }
+  }
+
   // When it's all over, the cat still has to get back to bed.
   if @is_over() {
     @gaze = none
