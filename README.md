@@ -35,7 +35,7 @@ These hold for any valley and any blowing of the horn, in each tick that runs to
 
 - **The horn.** Until the evening is over, each tick of the horn slows every wagon on the road that hasn't yet stopped.
 - **Weight.** By the formulas for speed, a heavier wagon that's at least as fast as a lighter one stays so under the horn. Afterward the lighter one pulls first, and if it's at least as fast, stays so. That wagons follow those formulas, and how far each rolls, is only tested.
-- **The target.** The cat only crouches for a wagon that's moving, is still on the road and isn't hidden by a barn, and no other that it can see is more tempting. Working out what a barn hides, how tempting a wagon is, and where to aim is only tested. So is that the cat pounces at all.
+- **The target.** The cat only crouches for a wagon that's moving, is still on the road and isn't hidden by a barn, and no other that it can see is more tempting. Working out where the cat and a wagon are, what a barn hides, how tempting a wagon is, and where to aim is only tested. So is that the cat pounces at all.
 - **The pounce.** A leap only follows a whole crouch, and the landing spot never changes from the crouch until the cat is back on the ridge.
 - **The bales.** Traveling, delivered and scattered always add up to the bales that set out. A wagon is batted just when it's under the paws as they land, hay is only delivered at the fence, and neither is ever undone. Timing the landing, measuring the paws' reach, and putting each bale under the right heading are only tested.
 - **The record.** Noting a result never lowers that day's best or changes another day's. Saving it is only tested.
