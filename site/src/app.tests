@@ -1,5 +1,5 @@
 import test_tabs { css, wait }
-import ./helpers { bales, daylight, is_blowing, open_game, start_game }
+import ./helpers { bales, daylight, is_blowing, open_game, open_with_record, start_game }
 
 with test_tabs
 
@@ -20,6 +20,24 @@ test "hay that's left to trot is scattered, and R starts again" {
   expect bales(tab) == ["12", "0", "3"]
   tab.press("r")
   expect bales(tab) == ["15", "0", "0"] and daylight(tab) == "75 s"
+}
+
+test "the line under the picture stays on the hay, in its color, until the paws land" {
+  set_time_limit(3m)
+  tab = open_with_record(`{"best":{"monday":9}}`)
+  tab.click("Set off")
+
+  // This is Tuesday. The cat crouches at 22.6 s and lands at 24.1 s, and the hay that it's after
+  // gets home at 23.2 s.
+  for (time, traveling) in [(22_900ms, "3"), (800ms, "0")] {
+    wait(time)
+    expect bales(tab)[0] == traveling
+    expect tab.texts(css(".remark")) == ["It’s going for the hay. Keep it out of the circle!"]
+    expect tab.attribute(css(".remark"), "data-tone") == "bad"
+  }
+
+  wait(800ms)
+  expect tab.texts(css(".remark")) == ["That’s the last of the hay."]
 }
 
 test "holding Space keeps the hay safe while the daylight goes" {

@@ -1,4 +1,5 @@
 import ./carter
+import ./harvest { Tally }
 import ./week { Day }
 
 fn remarks_until_return(is_blowing: fn(Int) -> Bool) -> List<Remark> {
@@ -19,6 +20,71 @@ test "the commentary follows a pounce on the hay" {
 test "the commentary follows a pounce on a cart" {
   heard = remarks_until_return(ticks => carter.is_blowing(:monday, ticks))
   expect heard[heard.size - 4..] == [:eyeing_cart, :crouch_at_cart, :playing, :returning]
+}
+
+// `heard` has each remark from the crouch until the paws land. The rest is as they land.
+data Pounce { heard: List<Remark>, landed_at: Int, afterward: Remark, tally: Tally }
+
+fn pounce_from(day: Day, crouched_at: Int, is_blowing: fn(Int) -> Bool) -> Pounce {
+  var game = day.begin(), heard = List<Remark>()
+  for _ in 0..crouched_at { game.step(is_blowing(game.ticks)) }
+  expect game.cat.mood is :crouching(_) and game.cat.ticks == 0
+  while game.cat.is_pouncing() {
+    if heard.last() != about(game) { heard.push(about(game)) }
+    game.step(is_blowing(game.ticks))
+  }
+
+  Pounce { heard, landed_at: game.ticks, afterward: about(game), tally: game.tally() }
+}
+
+test "the cat is still going for the last hay after that has got home" {
+  expect pounce_from(:tuesday, 1353, _ => false) == Pounce {
+    heard: [:crouch_at_hay],
+    landed_at: 1443,
+    afterward: :finished,
+    tally: Tally { traveling: 0, delivered: 6, scattered: 12 },
+  }
+
+  expect pounce_from(:thursday, 1744, ticks => carter.is_blowing(:thursday, ticks)) == Pounce {
+    heard: [:crouch_at_hay],
+    landed_at: 1834,
+    afterward: :finished,
+    tally: Tally { traveling: 0, delivered: 21, scattered: 0 },
+  }
+
+  expect pounce_from(:saturday, 1447, _ => false) == Pounce {
+    heard: [:crouch_at_hay],
+    landed_at: 1537,
+    afterward: :finished,
+    tally: Tally { traveling: 0, delivered: 12, scattered: 15 },
+  }
+}
+
+test "the cat is still going for hay that has got home, while more is on the road" {
+  expect pounce_from(:monday, 1393, ticks => ticks % 78 < 18) == Pounce {
+    heard: [:crouch_at_hay],
+    landed_at: 1483,
+    afterward: :pawing,
+    tally: Tally { traveling: 9, delivered: 3, scattered: 3 },
+  }
+}
+
+test "the cat is still going for hay that has got home, with no wagon left on any road" {
+  expect pounce_from(:friday, 1879, ticks => ticks % 104 < 24) == Pounce {
+    heard: [:crouch_at_hay],
+    landed_at: 1969,
+    afterward: :finished,
+    tally: Tally { traveling: 0, delivered: 15, scattered: 6 },
+  }
+}
+
+test "the cat is going for a cart until it catches it" {
+  expect pounce_from(:monday, 497, ticks => carter.is_blowing(:monday, ticks)) == Pounce {
+    heard: [:crouch_at_cart],
+    landed_at: 587,
+    afterward: :playing,
+    tally: Tally { traveling: 15, delivered: 0, scattered: 0 },
+  }
 }
 
 test "a crouch is always put down to the wagon that the cat chose" (
