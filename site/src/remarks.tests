@@ -87,7 +87,7 @@ test "the cat is going for a cart until it catches it" {
   }
 }
 
-test "a crouch is always put down to the wagon that the cat chose" (
+test "every tick of a crouch and a leap is put down to the wagon that the cat chose" (
   day: Day,
   blast: u8,
   pause: u8,
@@ -96,7 +96,7 @@ test "a crouch is always put down to the wagon that the cat chose" (
   while not game.is_over() {
     game.step(game.ticks % (Int(blast) + pause + 1) < blast)
     if game.gaze is some(target) { is_after_hay = game.wagons[target].is_loaded() }
-    if game.gaze is not none and game.cat.is_pouncing() {
+    if game.cat.is_pouncing() {
       expect about(game) == if is_after_hay { Remark.crouch_at_hay } else { Remark.crouch_at_cart }
     }
   }
