@@ -24,6 +24,7 @@ Where SPEC.md is silent, this was decided:
 
 - A barn hides a wagon if the line from the cat's eyes to the wagon's middle crosses the barn. That ground is drawn in shade. The cat ignores the yard beyond the fence, and the fields off the left edge.
 - The cat watches one wagon at a time. Its interest in that one grows, and in the others fades. It crouches when its interest in one is full, and aims for where that one would be if the horn stayed quiet.
+- From the crouch until the paws land, the commentary names the kind of wagon that the cat crouched for, hay or empty cart, even if that hay gets home in the meantime.
 - The paws bat every wagon in the red circle, seen or not. A batted wagon is gone for the evening. An empty cart keeps the cat busy for longer than hay or a miss does.
 - An evening ends with the last load or at nightfall, though a pounce that has begun is played out. Hay that's still out then, even if it hasn't left the fields, stays counted as traveling.
 - One star opens the next day, and three take every bale. The best of each day is kept in the browser. The carter's drives earn nothing.
@@ -37,6 +38,7 @@ These hold for any valley and any blowing of the horn, in each tick that runs to
 - **Weight.** By the formulas for speed, a heavier wagon that's at least as fast as a lighter one stays so under the horn. Afterward the lighter one pulls first, and if it's at least as fast, stays so. That wagons follow those formulas, and how far each rolls, is only tested.
 - **The target.** The cat only crouches for a wagon that's moving, is still on the road and isn't hidden by a barn, and no other that it can see is more tempting. Working out where the cat and a wagon are, what a barn hides, how tempting a wagon is, and where to aim is only tested. So is that the cat pounces at all.
 - **The pounce.** A leap only follows a whole crouch, and the landing spot never changes from the crouch until the cat is back on the ridge.
+- **The commentary.** When the cat crouches, the line that's chosen is the one for the kind of wagon that it picked, and it stays the same until the paws land. The line's words and color, and when the other lines show, are only tested.
 - **The bales.** Traveling, delivered and scattered always add up to the bales that set out. A wagon is batted just when it's under the paws as they land, hay is only delivered at the fence, and neither is ever undone. Timing the landing, measuring the paws' reach, and putting each bale under the right heading are only tested.
 - **The record.** Noting a result never lowers that day's best or changes another day's. Saving it is only tested.
 

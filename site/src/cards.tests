@@ -100,6 +100,9 @@ test "a cart that the cat catches comes off the count, and scatters nothing" {
   set_time_limit(3m)
   tab = open_game()
   tab.click("Watch the old carter")
+  going = "It’s going for a cart. Blow to save the cart, or let the cat have it."
+  expect becomes_true(20s, () => tab.is_visible(going))
+  expect tab.attribute(css(".remark"), "data-tone") == "good"
   expect becomes_true(20s, () => tab.is_visible("It’s playing with the cart. Let everything run!"))
   expect tab.texts(css(".carts dd")) == ["4"] and bales(tab)[2] == "0"
 }

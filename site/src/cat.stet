@@ -1,4 +1,5 @@
 // The order of a pounce. The cat watches, crouches, leaps, paws at the ground and goes back.
+import ./loads { Load }
 import ./valley { Point }
 
 pub const crouch_ticks = 66
@@ -12,11 +13,12 @@ pub const catch_ticks = 220
 // The paws bat every wagon that's this close to where they land.
 pub const reach = 52
 
-// Each mood but the first holds the landing spot.
+// Each mood but the first holds the landing spot. `quarry` is the load of the wagon that the cat
+// crouched for, which may get home before the paws land.
 pub type Mood =
   | watching
-  | crouching(Point)
-  | leaping(Point)
+  | crouching(spot: Point, quarry: Load)
+  | leaping(spot: Point, quarry: Load)
   | pawing(spot: Point, has_catch: Bool)
   | returning(Point)
 
@@ -29,9 +31,9 @@ pub spec fn may_follow(before: Cat, after: Cat) -> Bool {
   if before.mood == after.mood { return before.ticks <= after.ticks <= before.ticks + 1 }
 
   after.ticks == 0 and match (before.mood, after.mood) {
-    (:watching, :crouching(_)) => true
-    (:crouching(aim), :leaping(spot)) => spot == aim and before.ticks + 1 >= crouch_ticks
-    (:leaping(aim), :pawing(spot, _)) => spot == aim and before.ticks + 1 >= leap_ticks
+    (:watching, :crouching(_, _)) => true
+    (:crouching(aim, _), :leaping(spot, _)) => spot == aim and before.ticks + 1 >= crouch_ticks
+    (:leaping(aim, _), :pawing(spot, _)) => spot == aim and before.ticks + 1 >= leap_ticks
     (:pawing(aim, _), :returning(spot)) => spot == aim
     (:returning(_), :watching) => true
     else => false
@@ -40,11 +42,11 @@ pub spec fn may_follow(before: Cat, after: Cat) -> Bool {
 
 pub fn Cat.new() -> Cat { Cat { mood: :watching, ticks: 0, pounces: 0 } }
 
-pub fn Cat.is_pouncing(self) -> Bool { @mood is :crouching(_) | :leaping(_) }
+pub fn Cat.is_pouncing(self) -> Bool { @mood is :crouching(_, _) | :leaping(_, _) }
 
 // The spot that the paws come down on in this tick, if they do.
 pub fn Cat.landing(self) -> Point? {
-  if @mood is :leaping(spot) and @ticks + 1 >= leap_ticks { spot } else { none }
+  if @mood is :leaping(spot, _) and @ticks + 1 >= leap_ticks { spot } else { none }
 }
 
 // How many more ticks it will be until the cat is watching again, once it has landed.
@@ -61,16 +63,16 @@ pub fn pawing_ticks(has_catch: Bool) -> Int {
 }
 
 // A cat that's busy with one pounce can't begin another.
-pub fn Cat.crouch(edit self, spot: Point) {
-  if @mood == :watching { self = @in_mood(:crouching(spot)) }
+pub fn Cat.crouch(edit self, spot: Point, quarry: Load) {
+  if @mood == :watching { self = @in_mood(:crouching(spot, quarry)) }
 }
 
 // Lets a tick pass. `has_catch` only matters in the tick in which the cat lands.
 pub fn Cat.tick(edit self, has_catch: Bool) {
   elapsed = @ticks + 1
   match @mood {
-    :crouching(spot) if elapsed >= crouch_ticks => self = @in_mood(:leaping(spot))
-    :leaping(spot) if elapsed >= leap_ticks => self = @in_mood(:pawing(spot, has_catch))
+    :crouching(spot, quarry) if elapsed >= crouch_ticks => self = @in_mood(:leaping(spot, quarry))
+    :leaping(spot, _) if elapsed >= leap_ticks => self = @in_mood(:pawing(spot, has_catch))
     :pawing(spot, is_playing) if elapsed >= pawing_ticks(is_playing) => {
       @pounces += 1
       self = @in_mood(:returning(spot))

@@ -68,7 +68,7 @@ pub fn Harvest.step(edit self, is_horn_blowing: Bool) {
   }
 
   // The cat only crouches at the most tempting motion that it can see.
-  claim if old @cat.mood == :watching and @cat.mood is :crouching(spot) {
+  claim if old @cat.mood == :watching and @cat.mood is :crouching(spot, _) {
     @gaze is some(target)
       and attention.is_most_tempting(target, @wagons, @setting.barns, @eye_x())
       and @wagons[target].interest == full_interest
@@ -100,7 +100,7 @@ pub fn Harvest.step(edit self, is_horn_blowing: Bool) {
   @gaze = if is_watching { attention.choose(@wagons, @setting.barns, eye_x) } else { none }
   @wagons = attention.with_interest(@wagons, @gaze)
   if @gaze is some(target) and @wagons[target].interest == full_interest {
-    @cat.crouch(aim_at(@wagons[target]))
+    @cat.crouch(aim_at(@wagons[target]), @wagons[target].load)
   } else {
     @cat.tick(has_catch)
   }

@@ -82,7 +82,7 @@ test "the cat stays out of the yard, so hay that's nearly home can outrun it" {
   nearly_home = Wagon { ..Wagon(:full, near_road, 1040), speed: 1100, interest: full_interest }
   var game = Harvest(open_valley, [nearly_home])
   run(edit game, 1)
-  expect game.cat.mood == :crouching(Point { x: 1038, y: 550 })
+  expect game.cat.mood == :crouching(Point { x: 1038, y: 550 }, :full)
   run(edit game, 100)
   expect game.tally() == Tally { traveling: 0, delivered: 6, scattered: 0 }
 }

@@ -22,20 +22,24 @@ pub fn about(game: Harvest) -> Remark {
     return if game.tally().traveling > 0 { :dark } else { :finished }
   }
 
-  // This goes by interest and not by the gaze, which flits about too quickly to read.
-  favorite = game.wagons.filter(wagon => wagon.fate == :rolling).max_by(wagon => wagon.interest)
-    else return :idle
   match game.cat.mood {
-    :watching if favorite.interest < full_interest * 2 / 5 => :idle
-    :watching => if favorite.is_loaded() { :eyeing_hay } else { :eyeing_cart }
-    :crouching(_) | :leaping(_) => if favorite.is_loaded() {
-      :crouch_at_hay
-    } else {
+    :watching => about_watching(game)
+    :crouching(_, quarry) | :leaping(_, quarry) => if quarry == :empty {
       :crouch_at_cart
+    } else {
+      :crouch_at_hay
     }
     :pawing(_, has_catch) => if has_catch { :playing } else { :pawing }
     :returning(_) => :returning
   }
+}
+
+// This goes by interest and not by the gaze, which flits about too quickly to read.
+fn about_watching(game: Harvest) -> Remark {
+  favorite = game.wagons.filter(wagon => wagon.fate == :rolling).max_by(wagon => wagon.interest)
+    else return :idle
+  if favorite.interest < full_interest * 2 / 5 { return :idle }
+  if favorite.is_loaded() { :eyeing_hay } else { :eyeing_cart }
 }
 
 // A crouch is put down to the wagon that the cat chose, and nothing changes that until it lands.

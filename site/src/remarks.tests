@@ -28,7 +28,7 @@ data Pounce { heard: List<Remark>, landed_at: Int, afterward: Remark, tally: Tal
 fn pounce_from(day: Day, crouched_at: Int, is_blowing: fn(Int) -> Bool) -> Pounce {
   var game = day.begin(), heard = List<Remark>()
   for _ in 0..crouched_at { game.step(is_blowing(game.ticks)) }
-  expect game.cat.mood is :crouching(_) and game.cat.ticks == 0
+  expect game.cat.mood is :crouching(_, _) and game.cat.ticks == 0
   while game.cat.is_pouncing() {
     if heard.last() != about(game) { heard.push(about(game)) }
     game.step(is_blowing(game.ticks))

@@ -24,7 +24,7 @@ test "the shade that's drawn is the ground that the cat can't see" {
 test "the landing circle appears with the crouch, and stays put when the horn halts its target" {
   var game = week.Day.monday.begin()
   while not game.cat.is_pouncing() { game.step(false) }
-  :crouching(spot) = game.cat.mood else panic("a pounce begins with a crouch")
+  :crouching(spot, _) = game.cat.mood else panic("a pounce begins with a crouch")
   tab = start_game()
   wait(2s)
   expect not is_red(color_at(tab, spot.x, spot.y + 52))

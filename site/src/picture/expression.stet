@@ -21,7 +21,7 @@ pub fn Expression.follow(edit self, game: Harvest, seconds: F64) {
 fn focus(game: Harvest) -> Place? {
   match game.cat.mood {
     :watching => game.gaze.map(target => Place.of(game.wagons[target].place()))
-    :crouching(spot) | :leaping(spot) | :pawing(spot, _) | :returning(spot) => Place.of(spot)
+    :crouching(spot, _) | :leaping(spot, _) | :pawing(spot, _) | :returning(spot) => Place.of(spot)
   }
 }
 

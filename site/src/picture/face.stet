@@ -14,7 +14,7 @@ const ink = "#46241a"
 pub fn draw(pen: Pen, mood: Mood, expression: Expression, look: Place, seconds: F64) {
   turn = look.x / (look.x.hypot(look.y) + 1.0)
   pen.rotate(if mood is :pawing(_, false) { 0.16 } else { -0.07 * turn })
-  is_flat = mood is :crouching(_) | :leaping(_)
+  is_flat = mood is :crouching(_, _) | :leaping(_, _)
   mirrored(
     pen,
     () => draw_ear(pen, if is_flat { 0.42 } else { 0.16 - 0.22 * expression.excitement }),

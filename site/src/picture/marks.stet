@@ -50,8 +50,8 @@ pub fn draw_interest(pen: Pen, wagon: Wagon, is_watched: Bool) {
 // The circle is exactly the reach of the paws. A shadow grows to fill it as they come down.
 pub fn draw_landing_spot(pen: Pen, pouncer: Cat) {
   (spot, ticks) = match pouncer.mood {
-    :crouching(aim) => (aim, pouncer.ticks)
-    :leaping(aim) => (aim, cat.crouch_ticks + pouncer.ticks)
+    :crouching(aim, _) => (aim, pouncer.ticks)
+    :leaping(aim, _) => (aim, cat.crouch_ticks + pouncer.ticks)
     else => return
   }
 

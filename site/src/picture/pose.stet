@@ -21,8 +21,9 @@ pub fn of(game: Harvest, seconds: F64) -> Pose {
   (perch, ticks) = (game.eye_x(), game.cat.ticks)
   match game.cat.mood {
     :watching => lying(perch, seconds)
-    :crouching(_) => lying(perch, seconds).toward(crouched(perch, ticks), ease(share_of(ticks, 14)))
-    :leaping(spot) => {
+    :crouching(_, _) =>
+      lying(perch, seconds).toward(crouched(perch, ticks), ease(share_of(ticks, 14)))
+    :leaping(spot, _) => {
       share = share_of(ticks + 1, cat.leap_ticks)
       crouched(perch, 0).toward(landed(spot, perch), share).lifted(70.0 * (pi * share).sin())
     }

@@ -54,7 +54,7 @@ pub fn Scene.draw(self, pen: Pen, game: Harvest, land: HTMLCanvasElement, is_cal
 // The cat is behind everything while it's on the ridge, and in front once it has sprung.
 fn Scene.draw_cast(self, pen: Pen, game: Harvest) {
   body = pose.of(game, @seconds)
-  is_on_ridge = game.cat.mood is :watching | :crouching(_)
+  is_on_ridge = game.cat.mood is :watching | :crouching(_, _)
   if is_on_ridge { figure.draw(pen, body, game.cat.mood, @expression, @seconds) }
   marks.draw_gaze(pen, game, @expression)
   debris.draw(pen, game, @aftermath)
@@ -72,8 +72,8 @@ fn Scene.draw_cast(self, pen: Pen, game: Harvest) {
 fn draw_shade(pen: Pen, game: Harvest) {
   eye_x = F64(game.eye_x())
   (from_x, strength) = match game.cat.mood {
-    :watching | :crouching(_) => (eye_x, 1.0)
-    :leaping(_) => (eye_x, mix(1.0, 0.4, share_of(game.cat.ticks, cat.leap_ticks)))
+    :watching | :crouching(_, _) => (eye_x, 1.0)
+    :leaping(_, _) => (eye_x, mix(1.0, 0.4, share_of(game.cat.ticks, cat.leap_ticks)))
     :pawing(_, _) => (eye_x, 0.4)
     :returning(_) => {
       share = ease(share_of(game.cat.ticks, cat.return_ticks))

@@ -12,9 +12,9 @@ pub data Note { wave: Wave, from: F64, to: F64, volume: F64, length: F64, delay:
 pub fn between(before: Harvest, after: Harvest) -> List<Cue> {
   var cues = List<Cue>()
   match (before.cat.mood, after.cat.mood) {
-    (:watching, :crouching(_)) => cues.push(:chirp)
-    (:crouching(_), :leaping(_)) => cues.push(:swish)
-    (:leaping(_), :pawing(_, _)) => cues.push(:thump)
+    (:watching, :crouching(_, _)) => cues.push(:chirp)
+    (:crouching(_, _), :leaping(_, _)) => cues.push(:swish)
+    (:leaping(_, _), :pawing(_, _)) => cues.push(:thump)
     else => {}
   }
 
