@@ -6,11 +6,19 @@ import ./wagon { Interest, Wagon, full_interest }
 const fading = 70
 
 pub fn is_seen_moving(wagon: Wagon, barns: [Barn], eye_x: Int) -> Bool {
+  claim result == (wagon.fate == :rolling and wagon.speed > 0 and is_in_view(wagon, barns, eye_x))
+
   place = wagon.place()
   wagon.fate == :rolling
     and wagon.speed > 0
     and valley.is_in_valley(place)
     and not valley.is_hidden(place, barns, eye_x)
+}
+
+// The wagon is between the fields and the yard, and no barn is in the way.
+pub spec fn is_in_view(wagon: Wagon, barns: [Barn], eye_x: Int) -> Bool {
+  0 <= wagon.place().x < valley.fence_x
+    and every barn in barns { not valley.blocks_sight(barn, wagon.place(), eye_x) }
 }
 
 // The wagon that moves most temptingly of those that the cat can see. The first wins a tie.

@@ -41,7 +41,12 @@ fn Harvest.bales_that_are(self, fate: Fate) -> Int {
   @wagons.sum(wagon => if wagon.fate == fate { wagon.load.bales } else { 0 })
 }
 
-pub fn Harvest.eye_x(self) -> Int { @perch_after(@cat.pounces) }
+pub fn Harvest.eye_x(self) -> Int {
+  // The cat takes its perches in turn, and then begins again.
+  claim result == @setting.perches[@cat.pounces.floor_mod(@setting.perches.size)]
+
+  @perch_after(@cat.pounces)
+}
 
 pub fn Harvest.perch_after(self, pounces: Int) -> Int {
   @setting.perches[pounces.floor_mod(@setting.perches.size)]
@@ -55,7 +60,7 @@ pub fn Harvest.is_over(self) -> Bool {
 
 pub fn Harvest.step(edit self, is_horn_blowing: Bool) {
   claim cat.may_follow(old @cat, @cat)
-  claim @bales == old @bales and @wagons.size == old @wagons.size
+  claim @setting == old @setting and @bales == old @bales and @wagons.size == old @wagons.size
   claim every i in 0..@wagons.size { is_fair_fate(old @wagons[i], @wagons[i], old @cat.landing()) }
 
   // One horn slows every wagon that's still on the road.
@@ -75,13 +80,25 @@ pub fn Harvest.step(edit self, is_horn_blowing: Bool) {
       and spot == aim_at(@wagons[target])
   }
 
-  // The player is never pounced on for a wagon that's standing still, gone or in a barn's shade.
+  // The player is never pounced on for a wagon that's standing still, gone or out of sight.
   claim if old @cat.mood == :watching and @cat.mood != :watching {
     @gaze is some(target)
       and @wagons[target].speed > 0
       and @wagons[target].fate == :rolling
-      and every barn in @setting.barns { not barn.hides(@wagons[target].place(), @eye_x()) }
+      and attention.is_in_view(@wagons[target], @setting.barns, @eye_x())
   }
+
+  // Long before that, its eyes are on the most tempting motion that it can see, if there is any.
+  claim if old @cat.mood == :watching and not old @is_over() {
+    match @gaze {
+      some(target) => attention.is_most_tempting(target, @wagons, @setting.barns, @eye_x())
+      none => every wagon in @wagons {
+        not attention.is_seen_moving(wagon, @setting.barns, @eye_x())
+      }
+    }
+  }
+
+  claim if old @cat.mood != :watching or old @is_over() { @gaze is none }
 
   // When it's all over, the cat still has to get back to bed.
   if @is_over() {

@@ -18,10 +18,12 @@ pub fn Point.is_within(self, distance: Int, of: Point) -> Bool {
 }
 
 // A barn blocks the view along its front wall, which runs from `left` to `right`.
-pub data Barn { left: Int, right: Int, y: Int }
+// It stands in the valley, below the cat's eyes.
+pub data Barn { left: Int, right: Int, y: Int } where y > eye_y
 
 // Whether the straight line from the cat's eyes to `point` runs into this barn on the way.
 pub fn Barn.hides(self, point: Point, eye_x: Int) -> Bool {
+  claim result == blocks_sight(self, point, eye_x)
   claim if point.y <= @y { not result }
   claim if point.x == eye_x and eye_y < @y < point.y { result == (@left <= eye_x <= @right) }
 
@@ -30,10 +32,31 @@ pub fn Barn.hides(self, point: Point, eye_x: Int) -> Bool {
   // Everything is multiplied by the point's depth, so that nothing has to be divided or rounded.
   depth = point.y - eye_y
   crossing = eye_x * depth + (point.x - eye_x) * (@y - eye_y)
+
+  // This is the only share of the way at which the line is level with the wall.
+  spec share = Share { part: @y - eye_y, whole: depth }
+  prove is_on_wall(self, point, eye_x, share) == (@left * depth <= crossing <= @right * depth)
   @left * depth <= crossing <= @right * depth
 }
 
+// Some share of the way from the cat's eyes to `point`, the line of sight is on the barn's wall.
+pub spec fn blocks_sight(barn: Barn, point: Point, eye_x: Int) -> Bool {
+  any share: Share { is_on_wall(barn, point, eye_x, share) }
+}
+
+// A fraction, which no rounding or overflow can touch.
+spec data Share { part: Int, whole: Int }
+
+spec fn is_on_wall(barn: Barn, point: Point, eye_x: Int, share: Share) -> Bool {
+  (part, whole) = (share.part, share.whole)
+  x = eye_x * (whole - part) + point.x * part
+  y = eye_y * (whole - part) + point.y * part
+  0 < part < whole and y == barn.y * whole and barn.left * whole <= x <= barn.right * whole
+}
+
 pub fn is_hidden(point: Point, barns: [Barn], eye_x: Int) -> Bool {
+  claim result == any barn in barns { blocks_sight(barn, point, eye_x) }
+
   barns.any(barn => barn.hides(point, eye_x))
 }
 
@@ -46,6 +69,12 @@ const stretch = width / 4
 
 pub fn Road.point_at(self, x: Int) -> Point {
   claim result.x == x
+  claim every i in 0..4 {
+    (from, to) = (@bends[i], @bends[i + 1])
+    if i * stretch <= x < (i + 1) * stretch {
+      min(from, to) <= result.y <= max(from, to) and if x == i * stretch { result.y == from }
+    }
+  }
 
   inside = x.clamp(0, width - 1)
   (from, to) = (@bends[inside / stretch], @bends[inside / stretch + 1])

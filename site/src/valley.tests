@@ -46,3 +46,11 @@ test "reach is measured in a circle" {
   expect Point { x: 30, y: -40 }.is_within(50, origin)
   expect not Point { x: 31, y: -40 }.is_within(50, origin)
 }
+
+test "each of several barns hides its own ground" {
+  barns = [barn, Barn { left: 700, right: 800, y: 350 }]
+  expect [399, 400, 600, 601, 799, 800, 1000, 1001].map(
+    x => is_hidden(Point { x, y: 550 }, barns, 600)
+  ) == [false, true, true, false, false, true, true, false]
+  expect not is_hidden(Point { x: 500, y: 550 }, [], 600)
+}

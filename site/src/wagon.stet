@@ -37,7 +37,12 @@ pub fn Wagon.new(load: Load, take road: Road, x: Int) -> Wagon {
   Wagon { load, road, hairs_across: x * hairs_per_pace }
 }
 
-pub fn Wagon.place(self) -> Point { @road.point_at(@hairs_across.floor_div(hairs_per_pace)) }
+pub fn Wagon.place(self) -> Point {
+  claim 0 <= @hairs_across - result.x * hairs_per_pace < hairs_per_pace
+  claim result == @road.point_at(result.x)
+
+  @road.point_at(@hairs_across.floor_div(hairs_per_pace))
+}
 
 pub fn Wagon.is_loaded(self) -> Bool { @load.bales > 0 }
 
