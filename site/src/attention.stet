@@ -44,6 +44,15 @@ pub spec fn is_most_tempting(chosen: Int, wagons: [Wagon], barns: [Barn], eye_x:
     }
 }
 
+// The cat looks at the most tempting motion that it can see, and only at nothing if there's none.
+pub spec fn is_right_gaze(gaze: Int?, wagons: [Wagon], barns: [Barn], eye_x: Int) -> Bool {
+  opaque
+  match gaze {
+    some(target) => is_most_tempting(target, wagons, barns, eye_x)
+    none => every wagon in wagons { not is_seen_moving(wagon, barns, eye_x) }
+  }
+}
+
 // The cat has only one gaze, so a cart that holds it lets every other wagon be forgotten.
 pub fn next_interest(wagon: Wagon, is_watched: Bool) -> Interest {
   claim if not is_watched { result <= wagon.interest }
@@ -62,4 +71,21 @@ pub fn with_interest(wagons: [Wagon], gaze: Int?) -> List<Wagon> {
     ..wagons[i],
     interest: next_interest(wagons[i], gaze == i),
   })
+}
+
+// The cat's interest in a wagon makes no difference to how that looks.
+pub proof fn interest_leaves_the_gaze(
+  gaze: Int?,
+  before: [Wagon],
+  after: [Wagon],
+  barns: [Barn],
+  eye_x: Int,
+) {
+  require gaze == choose(before, barns, eye_x) and after == with_interest(before, gaze)
+  claim is_right_gaze(gaze, after, barns, eye_x)
+
+  prove every i in 0..after.size {
+    after[i].temptation() == before[i].temptation()
+      and is_seen_moving(after[i], barns, eye_x) == is_seen_moving(before[i], barns, eye_x)
+  }
 }

@@ -21,6 +21,8 @@ pub type Harvest {
 
 pub fn Harvest.new(take setting: Setting, take wagons: List<Wagon>) -> Harvest {
   require not setting.perches.is_empty()
+  claim result.wagons == wagons and result.setting == setting
+  claim result.ticks == 0 and result.cat.mood == :watching
 
   bales = wagons.sum(wagon => wagon.load.bales)
   Harvest { setting, bales, wagons, cat: Cat(), gaze: none, ticks: 0 }
@@ -30,12 +32,19 @@ pub fn Harvest.tally(self) -> Tally {
   // Every bale that set out is counted, once.
   claim result.traveling + result.delivered + result.scattered == @bales
 
+  // Each is under the heading that says what became of its wagon.
+  claim result.traveling == bales_on(@wagons.filter(wagon => wagon.fate == :rolling))
+  claim result.delivered == bales_on(@wagons.filter(wagon => wagon.fate == :home))
+  claim result.scattered == bales_on(@wagons.filter(wagon => wagon.fate == :batted))
+
   Tally {
     traveling: @bales_that_are(:rolling),
     delivered: @bales_that_are(:home),
     scattered: @bales_that_are(:batted),
   }
 }
+
+spec fn bales_on(wagons: [Wagon]) -> Int { wagons.sum(wagon => wagon.load.bales) }
 
 fn Harvest.bales_that_are(self, fate: Fate) -> Int {
   @wagons.sum(wagon => if wagon.fate == fate { wagon.load.bales } else { 0 })
@@ -54,6 +63,13 @@ pub fn Harvest.perch_after(self, pounces: Int) -> Int {
 
 // The evening ends at nightfall or with the last load, but a pounce that has begun is played out.
 pub fn Harvest.is_over(self) -> Bool {
+  spec is_dark = @ticks >= @setting.daylight_ticks
+  spec is_hay_gone = every wagon in @wagons { wagon.fate != :rolling or wagon.load == :empty }
+  claim result == match @cat.mood {
+    :crouching(_, _) | :leaping(_, _) => false
+    :watching | :pawing(_, _) | :returning(_) => is_dark or is_hay_gone
+  }
+
   is_hay_out = @wagons.any(wagon => wagon.fate == :rolling and wagon.is_loaded())
   (@ticks >= @setting.daylight_ticks or not is_hay_out) and not @cat.is_pouncing()
 }
@@ -62,6 +78,20 @@ pub fn Harvest.step(edit self, is_horn_blowing: Bool) {
   claim cat.may_follow(old @cat, @cat)
   claim @setting == old @setting and @bales == old @bales and @wagons.size == old @wagons.size
   claim every i in 0..@wagons.size { is_fair_fate(old @wagons[i], @wagons[i], old @cat.landing()) }
+
+  // No hay is left waiting at the fence.
+  claim if not old @is_over() {
+    every wagon in @wagons {
+      wagon.fate != :rolling or wagon.load == :empty or wagon.place().x < valley.fence_x
+    }
+  }
+
+  // The sun sinks until the evening is over, and after that nothing can change the result.
+  claim if old @is_over() {
+    @is_over() and @wagons == old @wagons and @ticks == old @ticks
+  } else {
+    @ticks == old @ticks + 1
+  }
 
   // One horn slows every wagon that's still on the road.
   claim if is_horn_blowing and not old @is_over() {
@@ -90,12 +120,7 @@ pub fn Harvest.step(edit self, is_horn_blowing: Bool) {
 
   // Long before that, its eyes are on the most tempting motion that it can see, if there is any.
   claim if old @cat.mood == :watching and not old @is_over() {
-    match @gaze {
-      some(target) => attention.is_most_tempting(target, @wagons, @setting.barns, @eye_x())
-      none => every wagon in @wagons {
-        not attention.is_seen_moving(wagon, @setting.barns, @eye_x())
-      }
-    }
+    attention.is_right_gaze(@gaze, @wagons, @setting.barns, @eye_x())
   }
 
   claim if old @cat.mood != :watching or old @is_over() { @gaze is none }
@@ -115,12 +140,20 @@ pub fn Harvest.step(edit self, is_horn_blowing: Bool) {
 
   is_watching = @cat.mood == :watching
   @gaze = if is_watching { attention.choose(@wagons, @setting.barns, eye_x) } else { none }
+  spec moved = @wagons
   @wagons = attention.with_interest(@wagons, @gaze)
+
+  proof if is_watching {
+    attention.interest_leaves_the_gaze(@gaze, moved, @wagons, @setting.barns, eye_x)
+  }
+
   if @gaze is some(target) and @wagons[target].interest == full_interest {
     @cat.crouch(aim_at(@wagons[target]), @wagons[target].load)
   } else {
     @cat.tick(has_catch)
   }
+
+  prove if is_watching { @eye_x() == eye_x }
 }
 
 // Hay is only lost under the cat's paws as they land, and only delivered at the fence. Whatever
@@ -129,7 +162,7 @@ spec fn is_fair_fate(before: Wagon, after: Wagon, landing: Point?) -> Bool {
   is_under_paws = landing is some(spot) and before.place().is_within(cat.reach, spot)
   after.load == before.load and match before.fate {
     :rolling => (after.fate == :batted) == is_under_paws
-      and if after.fate == :home { after.place().x >= valley.fence_x }
+      and if after.fate == :home { after.load != :empty and after.place().x >= valley.fence_x }
     else => after.fate == before.fate
   }
 }
@@ -165,4 +198,21 @@ fn advance(
   // A pounce, even one that misses, puts everything else out of the cat's mind.
   if landing is not none { next.interest = 0 }
   next
+}
+
+// The game a tick later, for claims to speak of.
+pub fn Harvest.stepped(self, is_horn_blowing: Bool) -> Harvest {
+  var next = copy self
+  next.step(is_horn_blowing)
+  next
+}
+
+// The player never loses a bale that has been delivered, and loses none at all but to a landing.
+pub proof fn the_tally_is_never_undone(before: Harvest, is_horn_blowing: Bool, after: Harvest) {
+  require before.stepped(is_horn_blowing) == after
+  claim after.tally().delivered >= before.tally().delivered
+  claim after.tally().scattered >= before.tally().scattered
+  claim if before.cat.mood is not :leaping(_, _) {
+    after.tally().scattered == before.tally().scattered
+  }
 }

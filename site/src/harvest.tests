@@ -95,6 +95,18 @@ test "hay that's on the road at nightfall is still counted as traveling" {
   expect game.is_over() and game.tally() == Tally { traveling: 3, delivered: 0, scattered: 0 }
 }
 
+test "hay is delivered in the tick that brings it to the fence, and a cart never is" {
+  trotting = Wagon { ..Wagon(:half, near_road, 1088), speed: 1100 }
+  wagons = [trotting, Wagon(:empty, far_road, 1200), Wagon(:full, far_road, 0)]
+  var game = Harvest(open_valley, wagons)
+  run(edit game, 1)
+  expect game.wagons[0].place().x == 1089
+  expect game.tally() == Tally { traveling: 9, delivered: 0, scattered: 0 }
+  run(edit game, 1)
+  expect game.wagons.map(wagon => wagon.fate) == [:home, :rolling, :rolling]
+  expect game.tally() == Tally { traveling: 6, delivered: 3, scattered: 0 }
+}
+
 test "a restless cat lies somewhere else after each pounce" {
   wagons = [Wagon(:full, near_road, 0), Wagon(:full, near_road, -600)]
   var game = Harvest(Setting { ..open_valley, perches: [400, 800] }, wagons)

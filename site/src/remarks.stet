@@ -44,7 +44,7 @@ fn about_watching(game: Harvest) -> Remark {
 
 // A crouch is put down to the wagon that the cat chose, and nothing changes that until it lands.
 pub proof fn names_the_quarry(before: Harvest, is_horn_blowing: Bool, after: Harvest) {
-  require stepped(before, is_horn_blowing) == after and after.cat.is_pouncing()
+  require before.stepped(is_horn_blowing) == after and after.cat.is_pouncing()
   claim if before.cat.is_pouncing() { about(after) == about(before) }
   claim if not before.cat.is_pouncing() {
     after.gaze is some(target) and match after.wagons[target].load {
@@ -52,10 +52,4 @@ pub proof fn names_the_quarry(before: Harvest, is_horn_blowing: Bool, after: Har
       :half | :full => about(after) == :crouch_at_hay
     }
   }
-}
-
-fn stepped(game: Harvest, is_horn_blowing: Bool) -> Harvest {
-  var next = copy game
-  next.step(is_horn_blowing)
-  next
 }

@@ -41,6 +41,7 @@ pub fn Barn.hides(self, point: Point, eye_x: Int) -> Bool {
 
 // Some share of the way from the cat's eyes to `point`, the line of sight is on the barn's wall.
 pub spec fn blocks_sight(barn: Barn, point: Point, eye_x: Int) -> Bool {
+  opaque
   any share: Share { is_on_wall(barn, point, eye_x, share) }
 }
 
