@@ -25,6 +25,36 @@ pub type Mood =
 // `ticks` is how long the cat has been in this mood, and `pounces` is how many it has finished.
 pub type Cat { pub readonly mood: Mood, pub readonly ticks: Int, pub readonly pounces: Int }
   claim every method { may_follow(old self, self) }
+  claim @ticks >= 0 and if @mood != :watching { @ticks < length_of(@mood) }
+
+// How many ticks a mood lasts. Watching has no length, since only a crouch ends it.
+pub spec fn length_of(mood: Mood) -> Int {
+  match mood {
+    :watching => 0
+    :crouching(_, _) => crouch_ticks
+    :leaping(_, _) => leap_ticks
+    :pawing(_, has_catch) => if has_catch { catch_ticks } else { miss_ticks }
+    :returning(_) => return_ticks
+  }
+}
+
+// Each mood of a pounce lasts for just its length, and then the next begins.
+pub spec fn is_a_tick_later(before: Cat, after: Cat, has_catch: Bool) -> Bool {
+  if before.ticks + 1 != length_of(before.mood) {
+    return after.mood == before.mood
+      and after.ticks == before.ticks + 1
+      and after.pounces == before.pounces
+  }
+
+  after.ticks == 0
+    and after.pounces == before.pounces + (if before.mood is :pawing(_, _) { 1 } else { 0 })
+    and match before.mood {
+      :crouching(spot, quarry) => after.mood == :leaping(spot, quarry)
+      :leaping(spot, _) => after.mood == :pawing(spot, has_catch)
+      :pawing(spot, _) => after.mood == :returning(spot)
+      :returning(_) | :watching => after.mood == :watching
+    }
+}
 
 // Whatever is done to the cat, a leap follows a whole crouch, and the landing spot never moves.
 pub spec fn may_follow(before: Cat, after: Cat) -> Bool {
@@ -46,6 +76,11 @@ pub fn Cat.is_pouncing(self) -> Bool { @mood is :crouching(_, _) | :leaping(_, _
 
 // The spot that the paws come down on in this tick, if they do.
 pub fn Cat.landing(self) -> Point? {
+  claim match @mood {
+    :leaping(spot, _) if @ticks == leap_ticks - 1 => result == spot
+    else => result is none
+  }
+
   if @mood is :leaping(spot, _) and @ticks + 1 >= leap_ticks { spot } else { none }
 }
 
@@ -69,6 +104,8 @@ pub fn Cat.crouch(edit self, spot: Point, quarry: Load) {
 
 // Lets a tick pass. `has_catch` only matters in the tick in which the cat lands.
 pub fn Cat.tick(edit self, has_catch: Bool) {
+  claim is_a_tick_later(old self, self, has_catch)
+
   elapsed = @ticks + 1
   match @mood {
     :crouching(spot, quarry) if elapsed >= crouch_ticks => self = @in_mood(:leaping(spot, quarry))

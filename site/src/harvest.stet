@@ -102,6 +102,14 @@ pub fn Harvest.step(edit self, is_horn_blowing: Bool) {
     }
   }
 
+  // A watching cat crouches as soon as its interest in what it's looking at is full. Otherwise its
+  // pounce goes on, whatever the horn does, and it has a catch just when it bats an empty cart.
+  claim if @gaze is some(target) and @wagons[target].interest == full_interest {
+    @cat.mood is :crouching(_, _) and @cat.ticks == 0
+  } else {
+    cat.is_a_tick_later(old @cat, @cat, is_cart_lost(old @wagons, @wagons))
+  }
+
   // The cat only crouches at the most tempting motion that it can see.
   claim if old @cat.mood == :watching and @cat.mood is :crouching(spot, _) {
     @gaze is some(target)
@@ -153,7 +161,7 @@ pub fn Harvest.step(edit self, is_horn_blowing: Bool) {
     @cat.tick(has_catch)
   }
 
-  prove if is_watching { @eye_x() == eye_x }
+  prove if is_watching { @cat.pounces == old @cat.pounces }
 }
 
 // Hay is only lost under the cat's paws as they land, and only delivered at the fence. Whatever
@@ -164,6 +172,12 @@ spec fn is_fair_fate(before: Wagon, after: Wagon, landing: Point?) -> Bool {
     :rolling => (after.fate == :batted) == is_under_paws
       and if after.fate == :home { after.load != :empty and after.place().x >= valley.fence_x }
     else => after.fate == before.fate
+  }
+}
+
+spec fn is_cart_lost(before: [Wagon], after: [Wagon]) -> Bool {
+  any i in 0..min(before.size, after.size) {
+    before[i].load == :empty and before[i].fate == :rolling and after[i].fate == :batted
   }
 }
 

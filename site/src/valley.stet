@@ -13,6 +13,8 @@ pub const eye_y = 150
 pub data Point { x: Int, y: Int }
 
 pub fn Point.is_within(self, distance: Int, of: Point) -> Bool {
+  claim result == ((@x - of.x).power(2) + (@y - of.y).power(2) <= distance.power(2))
+
   (dx, dy) = (@x - of.x, @y - of.y)
   dx * dx + dy * dy <= distance * distance
 }

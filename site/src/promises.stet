@@ -1,0 +1,97 @@
+// What holds over many ticks of play, in any valley and however the horn is blown. None of this
+// runs.
+import ./cat
+import ./harvest { Harvest }
+import ./loads { Load }
+import ./valley { Point }
+
+// `games` has the game at each tick of a stretch of play, and `horn` says when the horn blew.
+spec fn is_play(games: [Harvest], horn: [Bool]) -> Bool {
+  games.size == horn.size + 1 and every t in 0..horn.size {
+    games[t].stepped(horn[t]) returns _ and games[t].stepped(horn[t]) == games[t + 1]
+  }
+}
+
+// The player always gets 66 ticks of crouch and 24 of leap. Then the paws land, once, on the spot.
+pub proof fn a_pounce_is_played_out(games: [Harvest], horn: [Bool], spot: Point, quarry: Load) {
+  require is_play(games, horn)
+  require games[0].cat.mood == :crouching(spot, quarry) and games[0].cat.ticks == 0
+  claim every t in 0..games.size {
+    if t < 66 {
+      games[t].cat.mood == :crouching(spot, quarry) and games[t].cat.ticks == t
+    } else if t < 90 {
+      games[t].cat.mood == :leaping(spot, quarry) and games[t].cat.ticks == t - 66
+    } else if t == 90 {
+      games[t].cat.mood is :pawing(place, _) and place == spot and games[t].cat.ticks == 0
+    }
+  }
+}
+
+// After a landing the cat is watching again in 140 ticks, or in 270 if it caught a cart.
+pub proof fn the_cat_comes_back(games: [Harvest], horn: [Bool], spot: Point, has_catch: Bool) {
+  require is_play(games, horn)
+  require games[0].cat.mood == :pawing(spot, has_catch) and games[0].cat.ticks == 0
+
+  spec pawing = if has_catch { 220 } else { 90 }
+  claim every t in 0..games.size {
+    if t < pawing {
+      games[t].cat.mood == :pawing(spot, has_catch) and games[t].cat.ticks == t
+    } else if t < pawing + 50 {
+      games[t].cat.mood == :returning(spot) and games[t].cat.ticks == t - pawing
+    } else if t == pawing + 50 {
+      games[t].cat.mood == :watching
+    }
+  }
+}
+
+// The circle that the player sees, and for how many ticks it has been there.
+spec fn warning(game: Harvest) -> (Point, Int)? {
+  match game.cat.mood {
+    :crouching(spot, _) => (spot, game.cat.ticks + 1)
+    :leaping(spot, _) => (spot, 66 + game.cat.ticks + 1)
+    else => none
+  }
+}
+
+// No wagon is ever lost without a second and a half of warning, in the very place where it's lost.
+pub proof fn no_loss_without_warning(games: [Harvest], horn: [Bool], now: Int, lost: Int) {
+  require is_play(games, horn) and games[0].cat.mood == :watching
+  require 0 <= now < horn.size and 0 <= lost < games[now].wagons.size
+  require games[now].wagons[lost].fate != :batted and games[now + 1].wagons[lost].fate == :batted
+  claim now >= 90 and every t in now - 89..=now {
+    games[t].cat.mood is :crouching(spot, _) | :leaping(spot, _)
+      and games[now].wagons[lost].place().is_within(cat.reach, spot)
+  }
+
+  warning_has_shown(games, horn, now)
+}
+
+proof fn warning_has_shown(games: [Harvest], horn: [Bool], now: Int) {
+  require is_play(games, horn) and games[0].cat.mood == :watching and 0 <= now < games.size
+  claim if warning(games[now]) is some((spot, ticks)) {
+    ticks <= now and every t in now - ticks + 1..=now {
+      games[t].cat.mood is :crouching(aim, _) | :leaping(aim, _) and aim == spot
+    }
+  }
+
+  if now > 0 { warning_has_shown(games, horn, now - 1) }
+}
+
+// An evening is over a second and a half after nightfall at the latest.
+pub proof fn every_evening_ends(games: [Harvest], horn: [Bool], now: Int) {
+  require is_play(games, horn) and games[0].cat.mood == :watching and games[0].ticks == 0
+  require 0 <= now < games.size and now >= games[0].setting.daylight_ticks + 90
+  claim games[now].is_over()
+
+  pounces_begin_by_daylight(games, horn, now)
+}
+
+proof fn pounces_begin_by_daylight(games: [Harvest], horn: [Bool], now: Int) {
+  require is_play(games, horn) and games[0].cat.mood == :watching and games[0].ticks == 0
+  require 0 <= now < games.size
+  claim games[now].setting == games[0].setting
+  claim games[now].is_over() or games[now].ticks == now
+  claim if warning(games[now]) is some((_, ticks)) { now - ticks < games[0].setting.daylight_ticks }
+
+  if now > 0 { pounces_begin_by_daylight(games, horn, now - 1) }
+}
