@@ -93,6 +93,11 @@ pub fn Harvest.step(edit self, is_horn_blowing: Bool) {
     @ticks == old @ticks + 1
   }
 
+  // Every wagon on the road answers the horn by its weight, and the rest stay where they are.
+  claim if not old @is_over() {
+    every i in 0..@wagons.size { is_fair_move(old @wagons[i], @wagons[i], is_horn_blowing) }
+  }
+
   // One horn slows every wagon that's still on the road.
   claim if is_horn_blowing and not old @is_over() {
     every i in 0..@wagons.size {
@@ -172,6 +177,14 @@ spec fn is_fair_fate(before: Wagon, after: Wagon, landing: Point?) -> Bool {
     :rolling => (after.fate == :batted) == is_under_paws
       and if after.fate == :home { after.load != :empty and after.place().x >= valley.fence_x }
     else => after.fate == before.fate
+  }
+}
+
+spec fn is_fair_move(before: Wagon, after: Wagon, is_horn_blowing: Bool) -> Bool {
+  if before.fate == :rolling and after.fate != :batted {
+    wagon.has_rolled(before, after, is_horn_blowing)
+  } else {
+    after.road == before.road and after.hairs_across == before.hairs_across
   }
 }
 

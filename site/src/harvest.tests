@@ -41,6 +41,25 @@ test "the horn saves a cart, saves a wagon only if it's prompt, and is too late 
   expect dodge(:full, 0) == :batted
 }
 
+// How many paces each wagon goes in that many ticks.
+fn paces_in(edit game: Harvest, ticks: Int, is_horn_blowing: Bool) -> List<Int> {
+  before = game.wagons.map(wagon => wagon.hairs_across)
+  run(edit game, ticks, is_horn_blowing: is_horn_blowing)
+  List.filled_by(before.size, i => (game.wagons[i].hairs_across - before[i]).abs() / 1000)
+}
+
+test "under one horn, the heavier a wagon is the farther it rolls on and the later it starts" {
+  wall = Barn { left: 0, right: 1200, y: 350 }
+  wagons = [Wagon(:empty, near_road, 1000), Wagon(:half, near_road, 0), Wagon(:full, far_road, 0)]
+  var game = Harvest(Setting { ..open_valley, barns: [wall] }, wagons)
+  run(edit game, 200)
+  expect paces_in(edit game, 100, false) == [110, 110, 110]
+  expect paces_in(edit game, 150, true) == [4, 30, 52]
+  expect paces_in(edit game, 100, true) == [0, 0, 0]
+  expect paces_in(edit game, 10, false) == [7, 0, 0]
+  expect paces_in(edit game, 8, false) == [8, 1, 0]
+}
+
 test "a wain that stays behind a barn is never noticed" {
   wall = Barn { left: 0, right: 1200, y: 450 }
   var game = Harvest(Setting { ..open_valley, barns: [wall] }, [Wagon(:full, near_road, 0)])

@@ -6,7 +6,7 @@ import ./loads { Load }
 import ./valley { Point }
 
 // `games` has the game at each tick of a stretch of play, and `horn` says when the horn blew.
-spec fn is_play(games: [Harvest], horn: [Bool]) -> Bool {
+pub spec fn is_play(games: [Harvest], horn: [Bool]) -> Bool {
   games.size == horn.size + 1 and every t in 0..horn.size {
     games[t].stepped(horn[t]) returns _ and games[t].stepped(horn[t]) == games[t + 1]
   }

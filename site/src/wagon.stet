@@ -50,6 +50,7 @@ pub fn Wagon.is_loaded(self) -> Bool { @load.bales > 0 }
 pub fn Wagon.roll(edit self, is_horn_blowing: Bool) {
   claim @load == old @load and @fate == old @fate and @interest == old @interest
   claim if is_horn_blowing { @speed < old @speed or @speed == 0 } else { @speed >= old @speed }
+  claim has_rolled(old self, self, is_horn_blowing) and @surprise == old @surprise
 
   if is_horn_blowing {
     @speed = @load.slowed(@speed)
@@ -64,6 +65,26 @@ pub fn Wagon.roll(edit self, is_horn_blowing: Bool) {
   } else {
     @hairs_across = circuit_start + (@hairs_across - @speed - circuit_start).floor_mod(circuit)
   }
+}
+
+// In a tick, a wagon's speed changes as its weight says, and it goes just that far along its road.
+pub spec fn has_rolled(before: Wagon, after: Wagon, is_horn_blowing: Bool) -> Bool {
+  load = before.load
+  after.road == before.road
+    and hairs_between(before, after) == after.speed
+    and (load != :empty or circuit_start <= after.hairs_across < circuit_start + circuit)
+    and if is_horn_blowing {
+      after.speed == load.slowed(before.speed) and after.quiet_ticks == 0
+    } else {
+      after.speed == load.hastened(before.speed, before.quiet_ticks)
+        and after.quiet_ticks == min(before.quiet_ticks + 1, load.delay)
+    }
+}
+
+// How far a wagon has gone: toward home if it has hay, and round its circuit if it hasn't.
+pub spec fn hairs_between(before: Wagon, after: Wagon) -> Int {
+  rightward = after.hairs_across - before.hairs_across
+  if before.load == :empty { (-rightward).floor_mod(circuit) } else { rightward }
 }
 
 // Where the wagon will be in `ticks` ticks, if nobody blows the horn.
