@@ -56,6 +56,10 @@ pub spec fn is_right_gaze(gaze: Int?, wagons: [Wagon], barns: [Barn], eye_x: Int
 // The cat has only one gaze, so a cart that holds it lets every other wagon be forgotten.
 pub fn next_interest(wagon: Wagon, is_watched: Bool) -> Interest {
   claim if not is_watched { result <= wagon.interest }
+  claim if not is_watched and wagon.interest > 0 { result < wagon.interest }
+  claim if is_watched {
+    result == min(wagon.interest + wagon.temptation(), full_interest)
+  }
 
   change = if is_watched { wagon.temptation() } else { -fading }
   (wagon.interest + change).clamp(0, full_interest)

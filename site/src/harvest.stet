@@ -107,6 +107,26 @@ pub fn Harvest.step(edit self, is_horn_blowing: Bool) {
     }
   }
 
+  // Interest grows in the wagon that's watched and fades in the rest, and a landing wipes it out.
+  claim if not old @is_over() {
+    every i in 0..@wagons.size {
+      kept = if old @cat.landing() is none { old @wagons[i].interest } else { 0 }
+      @wagons[i].fate != :rolling
+        or @wagons[i].interest
+          == attention.next_interest(Wagon { ..@wagons[i], interest: kept }, @gaze == i)
+    }
+  }
+
+  // A wagon's surprise goes by whether a barn hides it, where it now is.
+  claim if not old @is_over() {
+    every i in 0..@wagons.size {
+      is_hidden = valley.is_hidden(@wagons[i].place(), @setting.barns, old @eye_x())
+      @wagons[i].fate != :rolling
+        or @wagons[i].surprise
+          == Wagon { ..@wagons[i], surprise: old @wagons[i].surprise }.next_surprise(is_hidden)
+    }
+  }
+
   // A watching cat crouches as soon as its interest in what it's looking at is full. Otherwise its
   // pounce goes on, whatever the horn does, and it has a catch just when it bats an empty cart.
   claim if @gaze is some(target) and @wagons[target].interest == full_interest {

@@ -35,6 +35,23 @@ test "a wain that trots in the open is batted away, and its bales are scattered"
   expect game.is_over()
 }
 
+test "even the dullest wagon brings a crouch, after 313 ticks of trotting in plain view" {
+  cart = Wagon { ..Wagon(:empty, near_road, 1000), speed: 1100 }
+  var game = Harvest(open_valley, [cart, Wagon(:full, far_road, -5000)])
+  run_until_crouch(edit game)
+  expect game.ticks == 313 and game.gaze == 0
+}
+
+test "a landing puts the other wagons out of the cat's mind, even if it misses" {
+  eager = Wagon { ..Wagon(:empty, near_road, 1000), speed: 1100, interest: full_interest }
+  var game = Harvest(open_valley, [eager, Wagon { ..Wagon(:full, far_road, 0), interest: 50_000 }])
+  run(edit game, 1)
+  run(edit game, 89, is_horn_blowing: true)
+  expect game.wagons.map(wagon => wagon.interest) == [100_000 - 89 * 70, 50_000 - 90 * 70]
+  run(edit game, 1, is_horn_blowing: true)
+  expect game.cat.mood is :pawing(_, false) and game.wagons.map(wagon => wagon.interest) == [0, 0]
+}
+
 test "the horn saves a cart, saves a wagon only if it's prompt, and is too late for a wain" {
   expect dodge(:empty, 30) == :rolling and dodge(:empty, 50) == :batted
   expect dodge(:half, 10) == :rolling and dodge(:half, 25) == :batted

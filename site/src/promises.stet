@@ -1,8 +1,9 @@
 // What holds over many ticks of play, in any valley and however the horn is blown. None of this
 // runs.
+import ./attention
 import ./cat
 import ./harvest { Harvest }
-import ./loads { Load }
+import ./loads { Load, top_speed }
 import ./valley { Point }
 
 // `games` has the game at each tick of a stretch of play, and `horn` says when the horn blew.
@@ -10,6 +11,53 @@ pub spec fn is_play(games: [Harvest], horn: [Bool]) -> Bool {
   games.size == horn.size + 1 and every t in 0..horn.size {
     games[t].stepped(horn[t]) returns _ and games[t].stepped(horn[t]) == games[t + 1]
   }
+}
+
+// The evening goes on, the wagon trots where the cat can see it, and nothing else is as tempting.
+spec fn stands_out(game: Harvest, index: Int) -> Bool {
+  (wagons, barns) = (game.wagons, game.setting.barns)
+  not game.is_over()
+    and 0 <= index < wagons.size
+    and wagons[index].speed == top_speed
+    and attention.is_seen_moving(wagons[index], barns, game.eye_x())
+    and every other in 0..wagons.size {
+      other == index
+        or not attention.is_seen_moving(wagons[other], barns, game.eye_x())
+        or wagons[other].temptation() < wagons[index].temptation()
+    }
+}
+
+// The cat does pounce. It never watches a wagon stand out for 313 ticks without crouching.
+pub proof fn the_cat_takes_the_bait(games: [Harvest], horn: [Bool], bait: Int) {
+  require is_play(games, horn) and horn.size == 313 and games[0].cat.mood == :watching
+  require every game in games { game.cat.mood != :watching or stands_out(game, bait) }
+  claim any game in games { game.cat.mood is :crouching(_, _) }
+
+  interest_mounts(games, horn, bait, horn.size)
+}
+
+proof fn interest_mounts(games: [Harvest], horn: [Bool], bait: Int, now: Int) {
+  require is_play(games, horn) and 0 <= now < games.size and games[0].cat.mood == :watching
+  require every game in games { game.cat.mood != :watching or stands_out(game, bait) }
+  claim (any game in games { game.cat.mood is :crouching(_, _) })
+    or (games[now].cat.mood == :watching and games[now].wagons[bait].interest >= 320 * now)
+
+  if now > 0 {
+    interest_mounts(games, horn, bait, now - 1)
+    if games[now - 1].cat.mood == :watching and games[now].cat.mood == :watching {
+      looks_at_the_bait(games[now - 1], horn[now - 1], games[now], bait)
+    }
+  }
+}
+
+proof fn looks_at_the_bait(before: Harvest, is_horn_blowing: Bool, after: Harvest, bait: Int) {
+  require before.stepped(is_horn_blowing) returns _ and before.stepped(is_horn_blowing) == after
+  require before.cat.mood == :watching and not before.is_over() and stands_out(after, bait)
+  claim after.gaze == bait
+
+  prove attention.is_right_gaze(after.gaze, after.wagons, after.setting.barns, after.eye_x())
+
+  unfold attention.is_right_gaze(after.gaze, after.wagons, after.setting.barns, after.eye_x())
 }
 
 // The player always gets 66 ticks of crouch and 24 of leap. Then the paws land, once, on the spot.

@@ -99,6 +99,9 @@ pub fn Wagon.place_after(self, ticks: Int) -> Point {
 
 // Surprise builds up behind a barn or at a standstill, and wears off with moving in the open.
 pub fn Wagon.next_surprise(self, is_hidden: Bool) -> Surprise {
+  claim (result == surprise_from_hiding) == is_hidden
+  claim if not is_hidden and @speed >= crawl { result < @surprise or result == 0 }
+
   if is_hidden { return surprise_from_hiding }
   if @speed < crawl { return min(@surprise + 4, surprise_from_standing) }
   max(@surprise - 1, 0)
@@ -107,6 +110,26 @@ pub fn Wagon.next_surprise(self, is_hidden: Bool) -> Surprise {
 // How much interest a tick of watching this wagon would add. It goes by the square of the speed, so
 // a creeping wagon is far duller than a trotting one.
 pub fn Wagon.temptation(self) -> Int {
+  claim result >= 0
+  claim if @speed == 0 { result == 0 }
+  claim if @speed == top_speed { result >= 320 }
+
   pace = @speed * @speed * 100 / (top_speed * top_speed)
   @load.lure * pace * (20 + @surprise) / 25
+}
+
+// More speed, more hay and more surprise each make a wagon no less tempting.
+pub proof fn what_tempts_the_cat(bolder: Wagon, duller: Wagon) {
+  require bolder.speed >= duller.speed and bolder.load.bales >= duller.load.bales
+  require bolder.surprise >= duller.surprise
+  claim bolder.temptation() >= duller.temptation()
+}
+
+// A wagon that trots out from behind a barn is over twice as tempting as any that has long been in
+// the open, even if it's an empty cart and that's a wain.
+pub proof fn emerging_is_most_tempting(hidden: Wagon, emerging: Wagon, steady: Wagon) {
+  require hidden.surprise == surprise_from_hiding and hidden.speed == top_speed
+  require emerging.surprise == hidden.next_surprise(false) and emerging.speed == top_speed
+  require steady.surprise == 0
+  claim emerging.temptation() > 2 * steady.temptation()
 }
