@@ -5,12 +5,16 @@ import ./cat
 import ./harvest { Harvest }
 import ./loads { Load, top_speed }
 import ./valley { Point }
+import ./wagon
 
 // `games` has the game at each tick of a stretch of play, and `horn` says when the horn blew.
 pub spec fn is_play(games: [Harvest], horn: [Bool]) -> Bool {
-  games.size == horn.size + 1 and every t in 0..horn.size {
-    games[t].stepped(horn[t]) returns _ and games[t].stepped(horn[t]) == games[t + 1]
-  }
+  games.size == horn.size + 1
+    and every t in 0..horn.size { is_tick(games[t], horn[t], games[t + 1]) }
+}
+
+spec fn is_tick(before: Harvest, is_horn_blowing: Bool, after: Harvest) -> Bool {
+  before.stepped(is_horn_blowing) returns _ and before.stepped(is_horn_blowing) == after
 }
 
 // The evening goes on, the wagon trots where the cat can see it, and nothing else is as tempting.
@@ -51,7 +55,7 @@ proof fn interest_mounts(games: [Harvest], horn: [Bool], bait: Int, now: Int) {
 }
 
 proof fn looks_at_the_bait(before: Harvest, is_horn_blowing: Bool, after: Harvest, bait: Int) {
-  require before.stepped(is_horn_blowing) returns _ and before.stepped(is_horn_blowing) == after
+  require is_tick(before, is_horn_blowing, after)
   require before.cat.mood == :watching and not before.is_over() and stands_out(after, bait)
   claim after.gaze == bait
 
@@ -71,6 +75,52 @@ pub proof fn a_pounce_is_played_out(games: [Harvest], horn: [Bool], spot: Point,
       games[t].cat.mood == :leaping(spot, quarry) and games[t].cat.ticks == t - 66
     } else if t == 90 {
       games[t].cat.mood is :pawing(place, _) and place == spot and games[t].cat.ticks == 0
+    }
+  }
+}
+
+// The cat's aim is true. If the horn stays quiet, the paws come down right on the wagon that it
+// crouched for, unless that has by then got within their reach of the fields or the yard.
+pub proof fn the_aim_is_true(
+  before: Harvest,
+  was_blowing: Bool,
+  games: [Harvest],
+  horn: [Bool],
+  target: Int,
+) {
+  require is_play(games, horn) and is_tick(before, was_blowing, games[0])
+  require before.cat.mood == :watching
+    and games[0].cat.mood != :watching
+    and games[0].gaze == target
+  require horn.size == 90 and not horn.has(true) and 0 <= target < games[89].wagons.size
+
+  spec last = games[89].wagons[target]
+  claim if last.fate == :rolling and cat.reach <= last.place().x <= valley.fence_x - cat.reach {
+    games[89].cat.landing() == last.place() and games[90].wagons[target].fate == :batted
+  }
+
+  if games[0].cat.mood is :crouching(spot, quarry) {
+    a_pounce_is_played_out(games, horn, spot, quarry)
+    rolls_as_expected(games, horn, target, 89)
+    if quarry == :empty {
+      wagon.comes_round_beyond_the_fence(games[0].wagons[target], 89)
+    }
+  }
+}
+
+proof fn rolls_as_expected(games: [Harvest], horn: [Bool], index: Int, now: Int) {
+  require is_play(games, horn) and not horn.has(true) and 0 <= now < games.size
+  require 0 <= index < games[0].wagons.size and every t in 0..now { not games[t].is_over() }
+  claim games[now].wagons.size == games[0].wagons.size
+  claim if games[now].wagons[index].fate == :rolling {
+    games[0].wagons[index].has_become(games[now].wagons[index], now)
+  }
+
+  if now > 0 {
+    rolls_as_expected(games, horn, index, now - 1)
+    prove if games[now].wagons[index].fate == :rolling {
+      games[now - 1].wagons[index].fate == :rolling
+        and wagon.has_rolled(games[now - 1].wagons[index], games[now].wagons[index], false)
     }
   }
 }

@@ -89,12 +89,52 @@ pub spec fn hairs_between(before: Wagon, after: Wagon) -> Int {
 
 // Where the wagon will be in `ticks` ticks, if nobody blows the horn.
 pub fn Wagon.place_after(self, ticks: Int) -> Point {
+  spec hairs = @hairs_after(ticks)
+  claim result == @road.point_at(result.x)
+  claim if @load != :empty or hairs <= @hairs_across { result.x == hairs.floor_div(hairs_per_pace) }
+
   var ahead = copy self
-  for _ in 0..ticks { ahead.roll(false) }
+  for done in 0..ticks {
+    invariant @has_become(ahead, done)
+
+    ahead.roll(false)
+  }
 
   // A cart that has come round again is, as far as the cat can tell, just leaving.
   if not @is_loaded() and ahead.hairs_across > @hairs_across { return @road.point_at(0) }
   ahead.place()
+}
+
+// `later` is this wagon after `ticks` ticks without the horn.
+pub spec fn Wagon.has_become(self, later: Wagon, ticks: Int) -> Bool {
+  later.load == @load
+    and later.road == @road
+    and later.speed == @speed_after(ticks)
+    and later.hairs_across == @hairs_after(ticks)
+    and min(later.quiet_ticks, @load.delay) == min(@quiet_ticks + ticks, @load.delay)
+}
+
+spec fn Wagon.speed_after(self, ticks: Int) -> Speed {
+  if ticks <= 0 { return @speed }
+  @load.hastened(@speed_after(ticks - 1), min(@quiet_ticks + ticks - 1, @load.delay))
+}
+
+pub spec fn Wagon.hairs_after(self, ticks: Int) -> Int {
+  if ticks <= 0 { return @hairs_across }
+  (from, speed) = (@hairs_after(ticks - 1), @speed_after(ticks))
+  if @load != :empty { return from + speed }
+  circuit_start + (from - speed - circuit_start).floor_mod(circuit)
+}
+
+// A cart that comes round again during a pounce is still beyond the fence when the paws land.
+pub proof fn comes_round_beyond_the_fence(cart: Wagon, ticks: Int) {
+  require cart.load == :empty and 0 <= ticks <= 100
+  require 0 <= cart.hairs_across < valley.fence_x * hairs_per_pace
+
+  spec (hairs, least) = (cart.hairs_after(ticks), cart.hairs_across - ticks * top_speed)
+  claim least <= hairs <= cart.hairs_across or least + circuit <= hairs < circuit_start + circuit
+
+  if ticks > 0 { comes_round_beyond_the_fence(cart, ticks - 1) }
 }
 
 // Surprise builds up behind a barn or at a standstill, and wears off with moving in the open.
