@@ -1,4 +1,4 @@
-import test_tabs { BrowserTab, css, open_tab, wait }
+import test_tabs { BrowserTab, TestColor, css, open_tab, wait }
 import ./carter
 import ./week { Day }
 
@@ -30,6 +30,23 @@ pub fn open_with_record(json: Str) -> BrowserTab {
   tab.set_frame_rate(10)
   tab
 }
+
+// Sets off on any day of the week.
+pub fn start_day(day: Day) -> BrowserTab {
+  bests = Day.all.map(won => "\"{won.name}\":{won.bales()}").join(",")
+  tab = open_with_record(`{"best":{` + bests + "}}")
+  tab.click("{day.title}, 3 stars")
+  tab.click("Set off")
+  tab
+}
+
+// The color at a point of the valley, which is given in paces.
+pub fn color_at(tab: BrowserTab, x: Int, y: Int) -> TestColor {
+  scale = tab.bounding_box(css("canvas")).width / 1200.0
+  tab.color_at(css("canvas"), F64(x) * scale, F64(y) * scale)
+}
+
+pub fn is_red(color: TestColor) -> Bool { color.r > 190 and color.g < 90 }
 
 pub fn finish(tab: BrowserTab) {
   for _ in 0..80 {

@@ -1,15 +1,9 @@
-import test_tabs { BrowserTab, TestColor, css, wait }
+import test_tabs { BrowserTab, css, wait }
 import ./harvest { Harvest }
-import ./helpers { open_game, start_game }
+import ./helpers { color_at, is_red, open_game, start_game }
 import ./valley { Point }
 
 with test_tabs
-
-// The color at a point of the valley, which is given in paces.
-fn color_at(tab: BrowserTab, x: Int, y: Int) -> TestColor {
-  scale = tab.bounding_box(css("canvas")).width / 1200.0
-  tab.color_at(css("canvas"), F64(x) * scale, F64(y) * scale)
-}
 
 test "the shade that's drawn is the ground that the cat can't see" {
   tab = open_game()
@@ -36,8 +30,6 @@ test "the landing circle appears with the crouch, and stays put when the horn ha
   expect is_red(color_at(tab, spot.x + 52, spot.y))
     and not is_red(color_at(tab, spot.x + 60, spot.y))
 }
-
-fn is_red(color: TestColor) -> Bool { color.r > 190 and color.g < 90 }
 
 // Plays Monday on the page and by the rules alone: first a trot, and then the horn to the end.
 fn trot_and_halt(tab: BrowserTab, trot_ms: Int, halt_ms: Int) -> Harvest {
