@@ -14,6 +14,17 @@ test "nothing happens until the player sets off" {
   expect daylight(tab) == "73 s" and not is_blowing(tab) and tab.is_focused("Horn")
 }
 
+test "the game keeps the same time on a slow screen and a fast one" {
+  set_time_limit(3m)
+  tab = open_game()
+  tab.set_frame_rate(each(24, 144))
+  tab.click("Set off")
+  wait(1900ms)
+  expect daylight(tab) == "74 s"
+  wait(250ms)
+  expect daylight(tab) == "73 s"
+}
+
 test "hay that's left to trot is scattered, and R starts again" {
   tab = start_game()
   wait(6s)

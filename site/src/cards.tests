@@ -13,8 +13,17 @@ test "a lost evening is accounted for, and opens nothing" {
   expect tab.is_visible("The cat wins this one") and bales(tab) == ["0", "6", "9"]
   expect tab.is_visible("6 bales delivered, and 9 batted away.")
   expect tab.count(css(".goals .earned")) == 0 and tab.is_disabled("Tuesday, locked")
+  expect tab.texts(css(".notice button")) == ["Try again", "Watch the old carter"]
   tab.click("Try again")
   expect bales(tab) == ["15", "0", "0"]
+}
+
+test "a result is kept even if the player starts again before its card shows" {
+  set_time_limit(3m)
+  tab = start_game()
+  expect becomes_true(40s, () => tab.is_visible("That’s the last of the hay."))
+  tab.press("r")
+  expect tab.stored(:local, "hay-past-the-cat.record") == `{"best":{"monday":6}}`
 }
 
 test "a won evening earns its stars and opens the next, even after a reload" {

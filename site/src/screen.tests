@@ -1,7 +1,7 @@
 import test_tabs { BrowserTab, css, wait }
 import ./harvest { Harvest }
-import ./helpers { color_at, is_red, open_game, start_game }
-import ./valley { Point }
+import ./helpers { color_at, is_red, open_game, start_day, start_game }
+import ./valley { Point, is_hidden }
 
 with test_tabs
 
@@ -13,6 +13,22 @@ test "the shade that's drawn is the ground that the cat can't see" {
   road = week.Day.monday.evening().lanes[1].road
   shaded = [700, 875, 895, 1012, 1036].map(x => color_at(tab, x, road.point_at(x).y).r < 190)
   expect shaded == [false, false, true, true, false]
+}
+
+test "every barn has its shade, which swings when the cat lies somewhere new" {
+  set_time_limit(3m)
+  tab = start_day(:saturday)
+  barns = week.Day.saturday.evening().setting.barns
+
+  // Left alone, the cat is back from its first pounce after 8.6 s.
+  for (time, eye_x) in [(300ms, 420), (8600ms, 760)] {
+    wait(time)
+    for x in 20..1060 by 20 {
+      // A point at the very edge of the shade could be drawn either way.
+      hidden = [x - 5, x + 5].map(near => is_hidden(Point { x: near, y: 712 }, barns, eye_x))
+      if hidden[0] == hidden[1] { expect (color_at(tab, x, 712).g < 140) == hidden[0] }
+    }
+  }
 }
 
 test "the landing circle appears with the crouch, and stays put when the horn halts its target" {

@@ -1,3 +1,4 @@
+import ../wagon { Wagon }
 import ../week { Day }
 
 test "the eyes follow the target, and the tail quickens as interest grows" {
@@ -12,4 +13,17 @@ test "the eyes follow the target, and the tail quickens as interest grows" {
   target = game.wagons[game.gaze else panic("a crouch has a target")].place()
   expect expression.look.x.is_near(F64(target.x), 10.0) and expression.excitement > 0.9
   expect swings[swings.size - 1] > 5.0 * swings[0]
+}
+
+test "the cat shows its interest in a cart too, before it crouches" {
+  evening = Day.monday.evening()
+  road = evening.lanes[0].road
+  var game = Harvest(evening.setting, [Wagon(:empty, road, 1000), Wagon(:half, road, -5000)])
+  var expression = Expression {}
+  while not game.cat.is_pouncing() {
+    expression.follow(game, 1.0 / 60.0)
+    game.step(false)
+  }
+
+  expect game.cat.mood is :crouching(_, :empty) and expression.excitement > 0.9
 }

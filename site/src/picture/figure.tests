@@ -106,8 +106,8 @@ test "the cat is seen to crouch for most of a second, and then to land on its ci
   // These are the frames from half a second before the crouch until the hay is scattered.
   var before = List<Posture>(), warned = List<Posture>()
   while bales(tab)[2] == "0" and warned.size < 20 {
-    if warned.is_empty() and not is_red(color_at(tab, spot.x, spot.y + 52)) {
-      expect before.size < 10
+    if not is_red(color_at(tab, spot.x, spot.y + 52)) {
+      expect warned.is_empty() and before.size < 10
       before.push(posture(tab, perch))
     } else {
       warned.push(posture(tab, perch))
