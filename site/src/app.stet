@@ -5,11 +5,21 @@ import ./cards { Card }
 import ./commands { Switches }
 import ./help { Help }
 import ./horn { Horn, Pad }
+import ./saved
 import ./screen { Screen }
+import ./session
 import ./sound/speaker { Speaker, WebSpeaker }
 import ./tally { Bales, Commentary, Supplies }
 
 with Speaker = WebSpeaker {}
+
+// Only an evening that the player has driven to its end goes into the record, with what it brought.
+claim before saved.note(day, delivered) {
+  session.driver == :player
+    and day == session.day
+    and session.game.is_over()
+    and delivered == session.game.tally().delivered
+}
 
 fn key_down(event: KeyEvent) {
   if help.is_open or event.ctrl or event.meta or event.alt { return }

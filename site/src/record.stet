@@ -31,6 +31,10 @@ pub fn Record.day_to_play(self) -> Day {
 }
 
 pub fn Record.merged(self, other: Record) -> Record {
+  claim every day: Day {
+    result.best_on(day) == max(@best_on(day), other.best_on(day))
+  }
+
   var both = copy self
   for day in Day.all { both.note(day, other.best_on(day)) }
   both
