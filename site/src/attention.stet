@@ -87,9 +87,4 @@ pub proof fn interest_leaves_the_gaze(
 ) {
   require gaze == choose(before, barns, eye_x) and after == with_interest(before, gaze)
   claim is_right_gaze(gaze, after, barns, eye_x)
-
-  prove every i in 0..after.size {
-    after[i].temptation() == before[i].temptation()
-      and is_seen_moving(after[i], barns, eye_x) == is_seen_moving(before[i], barns, eye_x)
-  }
 }

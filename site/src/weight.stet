@@ -167,8 +167,6 @@ proof fn heavier_goes_farther(heavy: Load, light: Load, faster: Speed, slower: S
   if ticks > 1 {
     heavier_goes_farther(heavy, light, faster, slower, ticks - 1)
   }
-
-  cases heavy, light
 }
 
 proof fn lighter_gets_ahead(heavy: Load, light: Load, slower: Speed, faster: Speed, ticks: Int) {
@@ -179,13 +177,7 @@ proof fn lighter_gets_ahead(heavy: Load, light: Load, slower: Speed, faster: Spe
     hairs_after(light, faster, false, ticks) > hairs_after(heavy, slower, false, ticks)
   }
 
-  if ticks > 0 {
-    lighter_gets_ahead(heavy, light, slower, faster, ticks - 1)
-    pulls_after_its_delay(heavy, slower, ticks)
-    pulls_after_its_delay(light, faster, ticks)
-  }
-
-  cases heavy, light
+  if ticks > 0 { lighter_gets_ahead(heavy, light, slower, faster, ticks - 1) }
 }
 
 proof fn pulls_after_its_delay(load: Load, from: Speed, ticks: Int) {
@@ -202,7 +194,6 @@ proof fn none_outruns_a_trot(load: Load, from: Speed, ticks: Int) {
   claim speed_after(load, from, true, ticks) <= speed_after(load, top_speed, true, ticks)
 
   if ticks > 0 { none_outruns_a_trot(load, from, ticks - 1) }
-  cases load
 }
 
 spec fn hairs_to_stop(load: Load, speed: Speed) -> Int {
@@ -225,6 +216,4 @@ proof fn stops_from_a_trot(load: Load) {
   prove is_stopping_distance(:empty, hairs_to_stop(:empty, top_speed) / hairs_per_pace)
   prove is_stopping_distance(:half, hairs_to_stop(:half, top_speed) / hairs_per_pace)
   prove is_stopping_distance(:full, hairs_to_stop(:full, top_speed) / hairs_per_pace)
-
-  cases load
 }
