@@ -22,7 +22,7 @@ From SPEC.md:
 
 Where SPEC.md is silent, this was decided:
 
-- A barn hides a wagon if the line from the cat's eyes to the wagon's middle crosses the barn. That ground is drawn in shade. The cat ignores the yard beyond the fence, and the fields off the left edge.
+- A barn hides a wagon if the line from the cat's eyes to the wagon's middle crosses the barn's front wall. That ground is drawn in shade. The cat ignores the yard beyond the fence, and the fields off the left edge.
 - The cat watches one wagon at a time. Its interest in that one grows, and in the others fades. It crouches when its interest in one is full, and aims for where that one would be if the horn stayed quiet.
 - From the crouch until the paws land, the commentary names the kind of wagon that the cat crouched for, hay or empty cart, even if that hay gets home in the meantime.
 - The paws bat every wagon in the red circle, seen or not. A batted wagon is gone for the evening. An empty cart keeps the cat busy for longer than hay or a miss does.
@@ -32,19 +32,23 @@ Where SPEC.md is silent, this was decided:
 
 ## What's proved
 
-These hold for any valley and any blowing of the horn, in each tick that runs to its end. That the code never panics isn't proved.
+These hold for any valley and any blowing of the horn, in each tick that runs to its end. That the code never panics isn't proved. There are 60 ticks to a second, and a pace is one unit of the picture.
 
-- **The horn.** Until the evening is over, each tick of the horn slows every wagon on the road that hasn't yet stopped.
-- **Weight.** By the formulas for speed, a heavier wagon that's at least as fast as a lighter one stays so under the horn. Afterward the lighter one pulls first, and if it's at least as fast, stays so. That wagons follow those formulas, and how far each rolls, is only tested.
-- **The target.** The cat only crouches for a wagon that's moving, is still on the road and isn't hidden by a barn, and no other that it can see is more tempting. Working out where the cat and a wagon are, what a barn hides, how tempting a wagon is, and where to aim is only tested. So is that the cat pounces at all.
-- **The pounce.** A leap only follows a whole crouch, and the landing spot never changes from the crouch until the cat is back on the ridge.
+- **The horn.** Until the evening is over, each tick of the horn slows every wagon on the road that hasn't yet stopped, and 150 ticks halt any of them. Each moves along its road by just its speed. From a trot, a cart stops within 6 paces, a hay wagon in 25 to 35, and a wain in 45 to 60.
+- **Weight.** Under the horn, a heavier wagon that was as fast as a lighter one rolls at least as far. From half speed or more it rolls farther, and is still moving when the lighter one stops. When the horn ends, a cart gains speed at once, a hay wagon after 10 ticks and a wain after 18, and of two that were standing, the lighter has always gone farther once it moves. These are about one blast or one silence, and wagons that stay on the road through it. What a rhythm of blasts achieves is only tested.
+- **Sight.** A barn hides a point just when the straight line to it from the cat's eyes meets the barn's front wall. The cat takes its perches in turn, and a wagon's place is on its road, between the bends on either side. The curve from one bend to the next is only tested.
+- **The target.** While it's watching, the cat looks at the most tempting wagon that's moving, on the road, between the fields and the yard, and not hidden, if there is one. It crouches for no other. More speed, more hay and more surprise never make a wagon less tempting, and one that trots out of hiding is over twice as tempting as any whose surprise has worn off. How speed weighs against hay, how soon surprise and interest wear off, and who wins a tie are only tested.
+- **The cat does pounce.** Its interest grows in the wagon that it watches, by how tempting that is, and fades in the others. It crouches in the tick in which that interest is full. So no wagon can trot in view for 313 ticks, more tempting than any other, without a crouch. That it pounces while its gaze moves from wagon to wagon is only tested.
+- **The pounce.** A crouch lasts just 66 ticks and a leap 24, and then the paws land. No wagon is lost without those 90 ticks of warning, and the landing spot never changes from the crouch until the cat is back on the ridge. That's 140 ticks after it lands, or 270 if it caught an empty cart.
+- **The aim.** If the horn stays quiet after a crouch, the paws come down right on the wagon that the cat chose. That leaves out one that's by then home, or too near the fields or the yard for the whole circle to fit. For those it's proved that the spot is in the valley, and where is only tested.
 - **The commentary.** When the cat crouches, the line that's chosen is the one for the kind of wagon that it picked, and it stays the same until the paws land. The line's words and color, and when the other lines show, are only tested.
-- **The bales.** Traveling, delivered and scattered always add up to the bales that set out. A wagon is batted just when it's under the paws as they land, hay is only delivered at the fence, and neither is ever undone. Timing the landing, measuring the paws' reach, and putting each bale under the right heading are only tested.
-- **The record.** Noting a result never lowers that day's best or changes another day's. Saving it is only tested.
+- **The bales.** Traveling, delivered and scattered always add up to the bales that set out, and each bale is under the heading for what became of its wagon. A wagon is batted just when it's within the paws' reach as they land. Hay is delivered in the tick in which it reaches the fence, and nowhere else. Neither is ever undone.
+- **The evening.** It's over just when night has fallen or no hay is left on the road, and the cat isn't crouching or leaping. That's at most 90 ticks after nightfall, and then the tally can't change.
+- **The record.** Noting a result never lowers that day's best or changes another day's, and merging two records keeps the better of each. Wherever the page notes one, it's the delivered bales of an evening that the player has driven to its end. That last proof rests on Stet's experimental model of a page. That a result is noted at all, saving it, the stars and which days are open are only tested.
 
 ## What's only tested
 
-Everything on the page is. Tests in Chromium play whole evenings, and try held keys, several fingers, a hidden tab, full storage, random presses and five sizes of screen. They read back the figures, and read pixels for the shade, the landing circle, the interest ring, the wagons and the cat's pupils. Other tests show that every evening can be won in full, and that none earns a star without the horn.
+Everything that the page shows is. Tests in Chromium play whole evenings, and try held keys, several fingers, a hidden tab, full storage, random presses, three frame rates and five sizes of screen. They read back the figures, and read pixels for the shade from each of two perches, the landing circle, the interest ring and the wagons. They also read the cat's warnings: its pupils, the beam of its gaze, the rise and lash of its tail, and its crouch, frame by frame until the paws land. The tail and the crouch are tried with the cat lying each way, and with less motion asked for. Other tests show that every evening can be won in full, and that none earns a star without the horn.
 
 The tests check which sounds are asked for, but not how they sound. The page has only been tried in Chromium.
 
@@ -55,11 +59,12 @@ It's all in site/src, with each file's tests beside it.
 | Files | What they hold |
 |-|-|
 | loads, valley, wagon, cat, attention, harvest | The rules and their claims, in whole numbers, with no vars or views. Start at `Harvest.step`. |
+| promises, weight | What's proved about many ticks of play. Nothing imports them into the page, but `stet prove` checks them. |
 | week, carter, record, remarks | The seven evenings, a winning tune for each, the player's stars and the commentary |
 | session, saved | The page's state |
 | app, screen, horn, tally, cards, calendar, commands, help | The views |
 | picture/, sound/ | What's drawn on the canvas, and what's heard |
 
-A change to the rules or to a map may spoil the carter's tunes. carter.tests says how to find new ones.
+A change to the rules or to a map may spoil the carter's tunes. carter.tests says how to find new ones. A change to a timing or a weight has to be made in promises or weight too, which write their numbers out.
 
 The page uses Stet's look, icons, dialog, shortcuts and tooltips. The cards before and after an evening aren't dialogs, since the week and the switches have to stay usable beside them. The commentary isn't made of toasts, since it's one line that follows the cat and mustn't cover the valley. No other part fits.

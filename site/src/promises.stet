@@ -1,5 +1,6 @@
 // What holds over many ticks of play, in any valley and however the horn is blown. None of this
-// runs.
+// runs. The public lemmas are the promises, and the private ones are their proofs. The numbers are
+// written out, so that a slip in one of the rules' constants can't change a promise with it.
 import ./attention
 import ./cat
 import ./harvest { Harvest }
