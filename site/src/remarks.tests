@@ -101,3 +101,22 @@ test "every tick of a crouch and a leap is put down to the wagon that the cat ch
     }
   }
 }
+
+test "the player isn't told to blow for a cart that the horn would halt under the paws" {
+  (day, blast, pause, crouched_at) = each((Day.friday, 48, 127, 1312), (Day.monday, 48, 64, 2753))
+  var game = day.begin()
+  for _ in 0..crouched_at { game.step(game.ticks % (blast + pause) < blast) }
+  cart = game.gaze else panic("a crouch has a target")
+  expect game.cat.mood is :crouching(_, :empty)
+
+  // The cart is about to leave for the fields, where the cat won't follow it.
+  var quiet = copy game, blown = copy game
+  for _ in 0..90 {
+    quiet.step(false)
+    blown.step(true)
+  }
+
+  expect quiet.wagons[cart].fate == :rolling and blown.wagons[cart].fate == :batted
+  expect about(game).words
+    == "It’s going for a cart. Keep it out of the circle, or let the cat have it."
+}
