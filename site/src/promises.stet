@@ -5,6 +5,7 @@ import ./attention
 import ./cat
 import ./harvest { Harvest }
 import ./loads { Load, top_speed }
+import ./remarks
 import ./valley { Point }
 import ./wagon
 
@@ -123,6 +124,61 @@ proof fn rolls_as_expected(games: [Harvest], horn: [Bool], index: Int, now: Int)
       games[now - 1].wagons[index].fate == :rolling
         and wagon.has_rolled(games[now - 1].wagons[index], games[now].wagons[index], false)
     }
+  }
+}
+
+// The commentary's advice is sound. When it says to blow to save a cart, blowing from the crouch
+// until the paws land does save it.
+pub proof fn the_horn_saves_the_cart(
+  before: Harvest,
+  was_blowing: Bool,
+  games: [Harvest],
+  horn: [Bool],
+  target: Int,
+) {
+  require is_play(games, horn) and is_tick(before, was_blowing, games[0])
+  require before.cat.mood == :watching and games[0].gaze == target
+  require remarks.about(games[0]) == :crouch_at_cart
+  require horn.size == 90 and not horn.has(false) and 0 <= target < games[90].wagons.size
+  claim games[90].wagons[target].fate == :rolling
+
+  if games[0].cat.mood is :crouching(spot, quarry) {
+    a_pounce_is_played_out(games, horn, spot, quarry)
+    stops_short(games, horn, target, 89)
+    wagon.darts_ahead(games[0].wagons[target], 89)
+    prove games[89].wagons[target].place().x - spot.x > cat.reach
+    stands_clear(games[89], horn[89], games[90], target, spot)
+  }
+}
+
+proof fn stands_clear(before: Harvest, is_blowing: Bool, after: Harvest, cart: Int, spot: Point) {
+  require is_tick(before, is_blowing, after) and before.cat.mood is :leaping(aim, _) and aim == spot
+  require 0 <= cart < before.wagons.size and before.wagons[cart].place().x - spot.x > cat.reach
+  require before.wagons[cart].load == :empty and before.wagons[cart].fate == :rolling
+  claim after.wagons[cart].fate == :rolling
+
+  prove not before.wagons[cart].place().is_within(cat.reach, spot)
+}
+
+// A cart under the horn never has more than four ticks' worth of its speed left to roll.
+proof fn stops_short(games: [Harvest], horn: [Bool], index: Int, now: Int) {
+  require is_play(games, horn) and not horn.has(false) and 0 <= now < games.size
+  require every t in 0..now { not games[t].is_over() and games[t].cat.landing() is none }
+  require 0 <= index < games[0].wagons.size
+
+  spec cart = games[0].wagons[index]
+
+  require cart.load == :empty and cart.fate == :rolling and valley.is_in_valley(cart.place())
+
+  claim games[now].wagons.size == games[0].wagons.size
+  claim games[now].wagons[index].load == :empty and games[now].wagons[index].fate == :rolling
+  claim 0
+    <= cart.hairs_across - games[now].wagons[index].hairs_across
+    <= 4 * (top_speed - games[now].wagons[index].speed)
+
+  if now > 0 {
+    stops_short(games, horn, index, now - 1)
+    prove wagon.has_rolled(games[now - 1].wagons[index], games[now].wagons[index], true)
   }
 }
 

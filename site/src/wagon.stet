@@ -27,7 +27,7 @@ pub data Wagon {
   road: Road,
   hairs_across: Int,
   speed: Speed = 0,
-  quiet_ticks: Int = 0,
+  quiet_ticks: Size = 0,
   surprise: Surprise = 0,
   interest: Interest = 0,
   fate: Fate = :rolling,
@@ -91,7 +91,8 @@ pub spec fn hairs_between(before: Wagon, after: Wagon) -> Int {
 pub fn Wagon.place_after(self, ticks: Int) -> Point {
   spec hairs = @hairs_after(ticks)
   claim result == @road.point_at(result.x)
-  claim if @load != :empty or hairs <= @hairs_across { result.x == hairs.floor_div(hairs_per_pace) }
+  claim result.x
+    == if @load == :empty and hairs > @hairs_across { 0 } else { hairs.floor_div(hairs_per_pace) }
 
   var ahead = copy self
   for done in 0..ticks {
@@ -135,6 +136,21 @@ pub proof fn comes_round_beyond_the_fence(cart: Wagon, ticks: Int) {
   claim least <= hairs <= cart.hairs_across or least + circuit <= hairs < circuit_start + circuit
 
   if ticks > 0 { comes_round_beyond_the_fence(cart, ticks - 1) }
+}
+
+// Even from a standstill, a cart that's left alone is soon going at a good pace.
+pub proof fn darts_ahead(cart: Wagon, ticks: Int) {
+  require cart.load == :empty and 0 <= ticks <= 100
+  require 0 <= cart.hairs_across < valley.fence_x * hairs_per_pace
+
+  spec gone = cart.hairs_across - cart.hairs_after(ticks)
+  claim cart.speed_after(ticks) >= min(100 * ticks, 700)
+  claim gone < 0 or gone >= 700 * (ticks - 7)
+
+  if ticks > 0 {
+    darts_ahead(cart, ticks - 1)
+    comes_round_beyond_the_fence(cart, ticks - 1)
+  }
 }
 
 // Surprise builds up behind a barn or at a standstill, and wears off with moving in the open.
