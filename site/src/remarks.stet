@@ -1,5 +1,8 @@
 // A running commentary, which puts the cat's eyes and tail into words.
+import ./cat
 import ./harvest { Harvest }
+import ./loads { Load }
+import ./valley { Point }
 import ./wagon { full_interest }
 
 pub type Tone = calm | good | bad
@@ -9,6 +12,7 @@ pub table Remark | tone: Tone | words: Str {
   eyeing_cart    | :good      | "The cat is getting keen on an empty cart."
   eyeing_hay     | :bad       | "The cat is getting keen on the hay. Slow it down!"
   crouch_at_cart | :good      | "It’s going for a cart. Blow to save the cart, or let the cat have it."
+  crouch_at_edge | :good      | "It’s going for a cart. Keep it out of the circle, or let the cat have it."
   crouch_at_hay  | :bad       | "It’s going for the hay. Keep it out of the circle!"
   playing        | :good      | "It’s playing with the cart. Let everything run!"
   pawing         | :good      | "It isn’t looking. Let everything run!"
@@ -24,14 +28,17 @@ pub fn about(game: Harvest) -> Remark {
 
   match game.cat.mood {
     :watching => about_watching(game)
-    :crouching(_, quarry) | :leaping(_, quarry) => if quarry == :empty {
-      :crouch_at_cart
-    } else {
-      :crouch_at_hay
-    }
+    :crouching(spot, quarry) | :leaping(spot, quarry) => about_pounce(spot, quarry)
     :pawing(_, has_catch) => if has_catch { :playing } else { :pawing }
     :returning(_) => :returning
   }
+}
+
+// The cat won't follow a cart into the fields. When it aims as near them as it can, the cart may be
+// in the circle already, and the horn would hold it there.
+fn about_pounce(spot: Point, quarry: Load) -> Remark {
+  if quarry != :empty { return :crouch_at_hay }
+  if spot.x > cat.reach { :crouch_at_cart } else { :crouch_at_edge }
 }
 
 // This goes by interest and not by the gaze, which flits about too quickly to read.
@@ -48,7 +55,7 @@ pub proof fn names_the_quarry(before: Harvest, is_horn_blowing: Bool, after: Har
   claim if before.cat.is_pouncing() { about(after) == about(before) }
   claim if not before.cat.is_pouncing() {
     after.gaze is some(target) and match after.wagons[target].load {
-      :empty => about(after) == :crouch_at_cart
+      :empty => about(after) is :crouch_at_cart | :crouch_at_edge
       :half | :full => about(after) == :crouch_at_hay
     }
   }

@@ -97,7 +97,8 @@ test "every tick of a crouch and a leap is put down to the wagon that the cat ch
     game.step(game.ticks % (Int(blast) + pause + 1) < blast)
     if game.gaze is some(target) { is_after_hay = game.wagons[target].is_loaded() }
     if game.cat.is_pouncing() {
-      expect about(game) == if is_after_hay { Remark.crouch_at_hay } else { Remark.crouch_at_cart }
+      expect (about(game) == :crouch_at_hay) == is_after_hay
+      expect (about(game) is :crouch_at_cart | :crouch_at_edge) == not is_after_hay
     }
   }
 }

@@ -20,7 +20,7 @@ pub table advice(day: Day) -> Str {
   :tuesday   => "A wain rolls on long after the horn, and once the cat crouches it’s too late. Blow while the ring over it is still filling."
   :wednesday => "The cat can’t see into the shade behind a barn, but it loves whatever bursts out. Ease the hay into the light, and let the carts trot out."
   :thursday  => "The paws bat everything inside the circle. Don’t tempt the cat with a cart that’s passing close to the hay."
-  :friday    => "A batted cart is gone for the evening. Blow as the cat crouches and the cart will stop short, to tempt it another time."
+  :friday    => "A batted cart is gone for the evening. Unless it’s almost at the fields, blow as the cat crouches and the cart will stop short, to tempt it another time."
   :saturday  => "After each pounce the cat lies down somewhere new, and the shade swings round with it."
   :sunday    => "All that’s left in the fields, and a cat that won’t lie still. Bring it home."
 }
