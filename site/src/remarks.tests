@@ -121,3 +121,13 @@ test "the player isn't told to blow for a cart that the horn would halt under th
   expect about(game).words
     == "It’s going for a cart. Keep it out of the circle, or let the cat have it."
 }
+
+test "a cart that has left for the fields doesn't hold back the warning about the hay" {
+  var game = Day.friday.begin()
+  for _ in 0..1225 { game.step(game.ticks % 139 < 30) }
+  cart = game.wagons[3]
+  watched = game.wagons[game.gaze else panic("the cat is watching something")]
+  expect cart.load == :empty and cart.place().x < 0
+  expect watched.is_loaded() and watched.interest > 95_000
+  expect about(game) == :eyeing_hay
+}
