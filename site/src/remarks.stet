@@ -3,7 +3,7 @@ import ./cat
 import ./harvest { Harvest }
 import ./loads { Load }
 import ./valley { Point }
-import ./wagon { full_interest }
+import ./wagon { Wagon, full_interest }
 
 pub type Tone = calm | good | bad
 
@@ -59,4 +59,25 @@ pub proof fn names_the_quarry(before: Harvest, is_horn_blowing: Bool, after: Har
       :half | :full => about(after) == :crouch_at_hay
     }
   }
+}
+
+// Until it crouches, the line is about the fullest ring in the valley, once one is two fifths full.
+pub proof fn names_the_favorite(game: Harvest) {
+  require game.cat.mood == :watching and not game.is_over()
+  claim match about(game) {
+    :eyeing_cart => any wagon in game.wagons { wagon.load == :empty and is_favorite(wagon, game) }
+    :eyeing_hay => any wagon in game.wagons { wagon.load != :empty and is_favorite(wagon, game) }
+    :idle => every wagon in game.wagons { interest_at_hand(wagon) < 40_000 }
+    else => false
+  }
+}
+
+spec fn is_favorite(wagon: Wagon, game: Harvest) -> Bool {
+  interest_at_hand(wagon) >= 40_000
+    and every other in game.wagons { interest_at_hand(other) <= wagon.interest }
+}
+
+// A wagon that's gone, in the fields or in the yard is in no danger, however keen the cat was.
+spec fn interest_at_hand(wagon: Wagon) -> Int {
+  if wagon.fate == :rolling and 0 <= wagon.place().x < valley.fence_x { wagon.interest } else { 0 }
 }
