@@ -43,8 +43,8 @@ fn about_pounce(spot: Point, quarry: Load) -> Remark {
 
 // This goes by interest and not by the gaze, which flits about too quickly to read.
 fn about_watching(game: Harvest) -> Remark {
-  favorite = game.wagons.filter(wagon => wagon.fate == :rolling).max_by(wagon => wagon.interest)
-    else return :idle
+  at_hand = game.wagons.filter(it => it.fate == :rolling and valley.is_in_valley(it.place()))
+  favorite = at_hand.max_by(wagon => wagon.interest) else return :idle
   if favorite.interest < full_interest * 2 / 5 { return :idle }
   if favorite.is_loaded() { :eyeing_hay } else { :eyeing_cart }
 }
