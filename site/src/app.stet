@@ -28,7 +28,13 @@ fn key_down(event: KeyEvent) {
 }
 
 view Page() {
-  <main class="game dark" on.keydown={key_down(event)} on.keyup={horn.key_up(event)}>
+  <main
+    class="game dark"
+    on.keydown={key_down(event)}
+    on.keyup={horn.key_up(event)}
+    on.pointerup={horn.lift(event)}
+    on.pointercancel={horn.lift(event)}
+  >
     <header>
       <h1>"Hay Past the Cat"</h1>
       <Calendar/>

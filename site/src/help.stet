@@ -7,7 +7,7 @@ import ./session
 pub var is_open = false
 
 pub fn open() {
-  session.pause()
+  session.step_away()
   @is_open = true
 }
 

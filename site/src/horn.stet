@@ -19,7 +19,8 @@ fn press(event: PointerEvent) {
   if event.button == 0 { session.hold(:pointer(event.id)) }
 }
 
-fn lift(event: PointerEvent) { session.let_go(:pointer(event.id)) }
+// The whole page listens for this, so that a press can't be left holding the horn.
+pub fn lift(event: PointerEvent) { session.let_go(:pointer(event.id)) }
 
 // The handler for moves is empty, but it keeps the pointer here if it slides off while it's down.
 pub view Pad(children: view(), ...div) {
@@ -27,8 +28,6 @@ pub view Pad(children: view(), ...div) {
     ...
     on.pointerdown={press(event)}
     on.pointermove={}
-    on.pointerup={lift(event)}
-    on.pointercancel={lift(event)}
     on.contextmenu={if session.phase == :playing { event.prevent_default() }}
   >
     children()

@@ -10,7 +10,7 @@ pub type Phase = briefing | playing | paused | finished
 
 pub type Driver = player | carter
 
-// The horn sounds for as long as any key or finger holds it.
+// The horn sounds for as long as any key or finger holds it, even through a pause or a new start.
 pub type Grip = key(Text) | pointer(Int)
 
 // The last moment of an evening stays in view for this long before the result covers it.
@@ -42,30 +42,31 @@ pub fn open(chosen: Day) {
   @game = chosen.begin()
   @attempt += 1
   @ticks_since_end = 0
-  enter(:briefing)
+  @phase = :briefing
 }
 
 pub fn start(who: Driver = :player) {
   open(@day)
   @driver = who
-  enter(:playing)
+  @phase = :playing
 }
 
 pub fn pause() {
-  if @phase == :playing and not @game.is_over() { enter(:paused) }
+  if @phase == :playing and not @game.is_over() { @phase = :paused }
 }
 
 pub fn resume() {
-  if @phase == :paused { enter(:playing) }
+  if @phase == :paused { @phase = :playing }
 }
 
-fn enter(next: Phase) {
-  @phase = next
+// For when the player turns to another window or to the help, where letting go may not be reported.
+pub fn step_away() {
+  pause()
   @grips.clear()
 }
 
 pub fn hold(grip: Grip) {
-  if @has_the_horn and not @grips.has(grip) { @grips.push(grip) }
+  if not @grips.has(grip) { @grips.push(grip) }
 }
 
 pub fn let_go(grip: Grip) { @grips.retain(other => other != grip) }
@@ -89,7 +90,7 @@ fn tick() {
   if @ticks_since_end == 0 and @driver == :player { saved.note(@day, @game.tally().delivered) }
   @ticks_since_end += 1
   if @ticks_since_end < lingering_ticks { return }
-  if @driver == :player { enter(:finished) } else { open(@day) }
+  if @driver == :player { @phase = :finished } else { open(@day) }
 }
 
 task sound_the_horn {
@@ -98,10 +99,9 @@ task sound_the_horn {
   Speaker.set_horn(@is_blowing and saved.is_sound_on)
 }
 
-// A key that's let go in another window is never reported, and nobody is minding the cat.
 task pause_when_away {
   loop {
     await Window.wait_for(["blur", "visibilitychange"])
-    pause()
+    step_away()
   }
 }
