@@ -26,6 +26,18 @@ test "a result is kept even if the player starts again before its card shows" {
   expect tab.stored(:local, "hay-past-the-cat.record") == `{"best":{"monday":6}}`
 }
 
+test "a result is kept once the last hay is home, though the cat is still in the air" {
+  set_time_limit(3m)
+  tab = open_with_record(`{"best":{"monday":9}}`)
+  tab.click("Set off")
+
+  // This is Tuesday. The last hay gets home at 23.2 s, and the cat lands at 24.1 s.
+  wait(23_700ms)
+  expect bales(tab) == ["0", "6", "12"]
+  tab.press("r")
+  expect tab.stored(:local, "hay-past-the-cat.record") == `{"best":{"monday":9,"tuesday":6}}`
+}
+
 test "a won evening earns its stars and opens the next, even after a reload" {
   set_time_limit(3m)
   tab = start_game()
