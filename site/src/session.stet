@@ -37,6 +37,11 @@ pub live is_blowing = @phase == :playing and not @game.is_over() and match @driv
   :carter => carter.is_blowing(@day, @game.ticks)
 }
 
+// From the moment that the player's result can't change, it's in the record.
+tested claim if @driver == :player and (@game.is_over() or @game.tally().traveling == 0) {
+  saved.record.best_on(@day) >= @game.tally().delivered
+}
+
 pub fn open(chosen: Day) {
   @day = chosen
   @game = chosen.begin()
