@@ -13,11 +13,11 @@ import ./tally { Bales, Commentary, Supplies }
 
 with Speaker = WebSpeaker {}
 
-// Only an evening that the player has driven to its end goes into the record, with what it brought.
+// Only a result that can't change goes into the record, and only while the player is driving.
 claim before saved.note(day, delivered) {
   session.driver == :player
     and day == session.day
-    and session.game.is_over()
+    and session.game.is_settled()
     and delivered == session.game.tally().delivered
 }
 

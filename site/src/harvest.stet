@@ -74,6 +74,9 @@ pub fn Harvest.is_over(self) -> Bool {
   (@ticks >= @setting.daylight_ticks or not is_hay_out) and not @cat.is_pouncing()
 }
 
+// The result is known once the last hay has left the road, even while a pounce is played out.
+pub fn Harvest.is_settled(self) -> Bool { @is_over() or @tally().traveling == 0 }
+
 pub fn Harvest.step(edit self, is_horn_blowing: Bool) {
   claim cat.may_follow(old @cat, @cat)
   claim @setting == old @setting and @bales == old @bales and @wagons.size == old @wagons.size
@@ -262,4 +265,11 @@ pub proof fn the_tally_is_never_undone(before: Harvest, is_horn_blowing: Bool, a
   claim if before.cat.mood is not :leaping(_, _) {
     after.tally().scattered == before.tally().scattered
   }
+}
+
+pub proof fn a_settled_result_stands(before: Harvest, is_horn_blowing: Bool, after: Harvest) {
+  require before.stepped(is_horn_blowing) == after and before.is_settled()
+  claim after.is_settled() and after.tally() == before.tally()
+
+  the_tally_is_never_undone(before, is_horn_blowing, after)
 }

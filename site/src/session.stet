@@ -91,8 +91,11 @@ fn tick() {
     for cue in cues.between(before, @game) { Speaker.play(cue) }
   }
 
+  if @driver == :player and @game.is_settled() and not before.is_settled() {
+    saved.note(@day, @game.tally().delivered)
+  }
+
   if @phase != :playing or not @game.is_over() { return }
-  if @ticks_since_end == 0 and @driver == :player { saved.note(@day, @game.tally().delivered) }
   @ticks_since_end += 1
   if @ticks_since_end < lingering_ticks { return }
   if @driver == :player { @phase = :finished } else { open(@day) }
