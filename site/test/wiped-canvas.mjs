@@ -41,9 +41,15 @@ async function probe() {
   await waitFrames(10);
   const before = ground();
   const faults = [];
-  pens.forEach(wipe);
-  await waitFrames(3);
-  if (ground() !== before) faults.push("the valley didn't come back after every canvas was wiped");
+
+  // The browser restores its canvases one by one, so each has to be enough to bring a repaint.
+  for (const wiped of [...Array.from(pens, (pen) => [pen]), [...pens]]) {
+    wiped.forEach(wipe);
+    await waitFrames(3);
+    const names = wiped.map((pen) => pen.canvas.id || "a hidden canvas").join(" and ");
+    if (ground() !== before) faults.push(`the picture didn't come back after wiping ${names}`);
+  }
+
   return faults;
 }
 
