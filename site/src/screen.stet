@@ -7,6 +7,9 @@ import ./session
 import ./valley
 import ./week { Day }
 
+// The day and the width that the canvases are ready for.
+var painted: (Day, Int)? = none
+
 pub view Screen() {
   <canvas
     id="valley"
@@ -18,7 +21,11 @@ pub view Screen() {
 
 fn animate(canvas: HTMLCanvasElement) {
   backdrop = document.create_element("canvas").as<HTMLCanvasElement>() else return
-  var painted: (Day, Int)? = none
+
+  // When the graphics driver restarts, a canvas comes back blank and its pen forgets the scale.
+  for surface in [canvas, backdrop] { surface.on_contextrestored(_ => @painted = none) }
+
+  @painted = none
   var scene = Scene {}, attempt = session.attempt
   var last_frame = await Window.next_frame()
   loop {
@@ -35,8 +42,8 @@ fn animate(canvas: HTMLCanvasElement) {
 
     if session.phase != :paused { scene.follow(session.game, session.is_blowing, seconds) }
     pixels = pixels_across()
-    if painted != (session.day, pixels) {
-      painted = (session.day, pixels)
+    if @painted != (session.day, pixels) {
+      @painted = (session.day, pixels)
       _ = resized(canvas, pixels)
       paint_backdrop(backdrop, session.day, pixels)
     }
