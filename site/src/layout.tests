@@ -24,3 +24,21 @@ test "the valley, the tally and the horn all fit, on a phone, a tablet or a lapt
 
   expect not tab.overflows_horizontally(css("html"))
 }
+
+// In play, the parts that aren't wholly in the window.
+fn parts_cut_off(tab: BrowserTab, width: Int, height: Int) -> List<Text> {
+  ["header", ".switches", "canvas", ".remark", ".bales", ".supplies", ".horn"]
+    .filter(part => {
+      box = tab.bounding_box(css(part))
+      not is_on_screen(tab, css(part), height) or box.x < 0.0 or box.x + box.width > F64(width)
+    })
+    .map(part => "{part} at {width} by {height}")
+}
+
+test "nothing is cut off in a window that's short, narrow or square" {
+  (width, height) = each((600, 550), (1280, 551), (500, 520))
+  tab = open_game()
+  tab.resize(width, height)
+  tab.click("Set off")
+  expect parts_cut_off(tab, width, height) == []
+}
