@@ -42,3 +42,20 @@ test "nothing is cut off in a window that's short, narrow or square" {
   tab.click("Set off")
   expect parts_cut_off(tab, width, height) == []
 }
+
+test "nothing is cut off in any window, from a small phone's to a large monitor's" {
+  set_time_limit(3m)
+  tab = open_game()
+  tab.click("Set off")
+  var faults = List<Text>()
+  for width in [320, 420, 500, 568, 640, 700, 736, 737, 832, 833, 1280, 1920] {
+    for height in [320, 420, 512, 560, 600, 601, 700, 840, 1200] {
+      // No device is this small both ways.
+      if width < 500 and height < 500 { continue }
+      tab.resize(width, height)
+      faults += parts_cut_off(tab, width, height)
+    }
+  }
+
+  expect faults == []
+}
