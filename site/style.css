@@ -158,7 +158,7 @@ canvas { display: block; width: 100%; aspect-ratio: 5 / 3; }
   h1 { font-size: 1.4rem; }
   .week { order: 1; width: 100%; }
   .week button { flex: 1; width: auto; min-width: 0; }
-  .stage { margin: 0 -0.75rem 0.6rem; border-radius: 0; }
+  .stage { justify-self: center; width: clamp(16rem, (100dvh - 21rem) * 5 / 3, 100% + 1.5rem); margin: 0 -0.75rem 0.6rem; border-radius: 0; }
   .figures { gap: 2.5vw; }
   .figures dt { font-size: min(0.8rem, 3.2vw); }
   .figures dd { font-size: 1.5rem; }
@@ -176,9 +176,10 @@ canvas { display: block; width: 100%; aspect-ratio: 5 / 3; }
   .game:has(.notice) .horn { display: none; }
 }
 
-/* On its side, a phone gives the picture all its height and keeps the rest under one thumb. */
+/* On its side, a phone gives the picture all its height and keeps the rest under one thumb. So does
+   any other window that's too short or too narrow for the bars. */
 
-@media (max-height: 32rem) and (orientation: landscape) {
+@media (max-height: 37.5rem) and (orientation: landscape), (max-width: 46rem) and (orientation: landscape) {
   .game {
     grid-template:
       "stage  header" auto
