@@ -131,3 +131,23 @@ test "a cart that has left for the fields doesn't hold back the warning about th
   expect watched.is_loaded() and watched.interest > 95_000
   expect about(game) == :eyeing_hay
 }
+
+test "the advice to blow is only withheld for a cart that's near the fields" {
+  var game = each(Day.all).begin(), crouches = 0
+  while not game.is_over() {
+    game.step(game.ticks % 70 < 24)
+    if game.cat.mood is :crouching(_, :empty) and game.gaze is some(cart) {
+      expect about(game) == :crouch_at_cart or game.wagons[cart].place().x < 152
+      crouches += 1
+    }
+  }
+
+  expect crouches > 0
+}
+
+test "the last line says whether it was the night or the hay that ended the evening" {
+  (is_blowing, last) = each((true, Remark.dark), (false, Remark.finished))
+  var game = Day.monday.begin()
+  while not game.is_over() { game.step(is_blowing) }
+  expect about(game) == last
+}

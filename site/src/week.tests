@@ -39,7 +39,7 @@ test "holding the horn all evening leaves every bale on the road" {
     == Tally { traveling: day.bales(), delivered: 0, scattered: 0 }
 }
 
-test "any steady rhythm of short blasts passes Monday, as its advice says" {
+test "short blasts about a second apart pass Monday, as its advice says" {
   blast = each(15, 20, 25, 30)
   pause = each(35, 45, 55)
   game = play(:monday, game => game.ticks % (blast + pause) < blast)
