@@ -6,10 +6,21 @@ Hold **Space**, the horn's button or the picture to blow. **P** pauses, **R** st
 
     stet run --watch    # serves it at http://127.0.0.1:8080
     stet test           # runs the tests, for which it needs Node 22.15 or later, and Chromium
+    stet test --scripts # also runs site/test, on the built site
     stet prove          # proves the claims
     stet release        # writes the site to site/dist
 
 It's written in Stet, whose pages are experimental.
+
+## Questions for the owner
+
+SPEC.md doesn't settle these, so each is left as it was built.
+
+- **Should one rhythm win the whole week?** A third of a second of horn and three quarters of silence, over and over, takes all 21 stars without a look at the cat. So do 90 of the 720 steady rhythms that were tried. The later days could be retuned so that the player has to watch, which would need new tunes for the carter.
+- **Should quick taps move the hay?** Each blast makes the horses wait again, so at five taps a second the hay never gets home, though Monday's advice is to blow short blasts. The advice could give a pace, or a tap could cost less of a wait.
+- **Should an abandoned evening count?** One that's left with hay still on the road earns nothing, even with two stars' worth delivered. Each delivery could be noted at once, and stars would then be won in the middle of an evening.
+- **Should hay come first in the commentary?** The line goes by the fullest ring in the valley, even one that's fading. So a cart's can hold back the warning about hay until just before the crouch. Hay could always come first, at the cost of warnings while a cart is doing its job.
+- **Should the whole tail fit in a crouch?** Its tip swings just above the top of the picture. The rest of it, the crouch and the circle all show. It could be shortened.
 
 ## The rules
 
@@ -23,16 +34,17 @@ From SPEC.md:
 Where SPEC.md is silent, this was decided:
 
 - A barn hides a wagon if the line from the cat's eyes to the wagon's middle crosses the barn's front wall. That ground is drawn in shade. The cat ignores the yard beyond the fence, and the fields off the left edge.
+- The horn sounds for as long as it's held, even through a pause or a new start. Leaving the window or opening the help lets go of it.
 - The cat watches one wagon at a time. Its interest in that one grows, and in the others fades. It crouches when its interest in one is full, and aims for where that one would be if the horn stayed quiet.
-- From the crouch until the paws land, the commentary names the kind of wagon that the cat crouched for, hay or empty cart, even if that hay gets home in the meantime.
+- From the crouch until the paws land, the commentary names the kind of wagon that the cat crouched for, hay or empty cart, even if that hay gets home in the meantime. It doesn't say to blow for a cart that's near the fields, since that one may be in the circle already.
 - The paws bat every wagon in the red circle, seen or not. A batted wagon is gone for the evening. An empty cart keeps the cat busy for longer than hay or a miss does.
 - An evening ends with the last load or at nightfall, though a pounce that has begun is played out. Hay that's still out then, even if it hasn't left the fields, stays counted as traveling.
-- One star opens the next day, and three take every bale. The best of each day is kept in the browser. The carter's drives earn nothing.
+- One star opens the next day, and three take every bale. The best of each day is kept in the browser, as soon as the result can't change. The carter's drives earn nothing.
 - Nothing in the rules is random, so the same blasts always bring the same result.
 
 ## What's proved
 
-These hold for any valley and any blowing of the horn, in each tick that runs to its end. That the code never panics isn't proved. There are 60 ticks to a second, and a pace is one unit of the picture.
+These hold for any valley and any blowing of the horn, in each tick that runs to its end. That the code never panics isn't proved, and nor is it that the page blows the horn just when it's held. There are 60 ticks to a second, and a pace is one unit of the picture.
 
 - **The horn.** Until the evening is over, each tick of the horn slows every wagon on the road that hasn't yet stopped, and 150 ticks halt any of them. Each moves along its road by just its speed. From a trot, a cart stops within 6 paces, a hay wagon in 25 to 35, and a wain in 45 to 60.
 - **Weight.** Under the horn, a heavier wagon that was as fast as a lighter one rolls at least as far. From half speed or more it rolls farther, and is still moving when the lighter one stops. When the horn ends, a cart gains speed at once, a hay wagon after 10 ticks and a wain after 18, and of two that were standing, the lighter has always gone farther once it moves. These are about one blast or one silence, and wagons that stay on the road through it. What a rhythm of blasts achieves is only tested.
@@ -41,14 +53,14 @@ These hold for any valley and any blowing of the horn, in each tick that runs to
 - **The cat does pounce.** Its interest grows in the wagon that it watches, by how tempting that is, and fades in the others. It crouches in the tick in which that interest is full. So no wagon can trot in view for 313 ticks, more tempting than any other, without a crouch. That it pounces while its gaze moves from wagon to wagon is only tested.
 - **The pounce.** A crouch lasts just 66 ticks and a leap 24, and then the paws land. No wagon is lost without those 90 ticks of warning, and the landing spot never changes from the crouch until the cat is back on the ridge. That's 140 ticks after it lands, or 270 if it caught an empty cart.
 - **The aim.** If the horn stays quiet after a crouch, the paws come down right on the wagon that the cat chose. That leaves out one that's by then home, or too near the fields or the yard for the whole circle to fit. For those it's proved that the spot is in the valley, and where is only tested.
-- **The commentary.** When the cat crouches, the line that's chosen is the one for the kind of wagon that it picked, and it stays the same until the paws land. The line's words and color, and when the other lines show, are only tested.
-- **The bales.** Traveling, delivered and scattered always add up to the bales that set out, and each bale is under the heading for what became of its wagon. A wagon is batted just when it's within the paws' reach as they land. Hay is delivered in the tick in which it reaches the fence, and nowhere else. Neither is ever undone.
+- **The commentary.** When the cat crouches, the line that's chosen is one for the kind of wagon that it picked, and it stays the same until the paws land. If it's the line that says to blow, holding the horn from the crouch saves that cart. While the cat is watching, the line is about the fullest ring in the valley, once one is two fifths full. The words and colors, that it does say to blow away from the fields, and when the other lines show are only tested.
+- **The bales.** Traveling, delivered and scattered always add up to the bales that set out, and each bale is under the heading for what became of its wagon. A wagon is batted just when it's within the paws' reach as they land. Hay is delivered in the tick in which it reaches the fence, and nowhere else. Neither is ever undone. That the reach is 52 paces is only tested.
 - **The evening.** It's over just when night has fallen or no hay is left on the road, and the cat isn't crouching or leaping. That's at most 90 ticks after nightfall, and then the tally can't change.
-- **The record.** Noting a result never lowers that day's best or changes another day's, and merging two records keeps the better of each. Wherever the page notes one, it's the delivered bales of an evening that the player has driven to its end. That last proof rests on Stet's experimental model of a page. That a result is noted at all, saving it, the stars and which days are open are only tested.
+- **The record.** Noting a result never lowers that day's best or changes another day's, and merging two records keeps the better of each. Wherever the page notes one, it's the delivered bales of the evening on the screen, whose tally can no longer change, and the player is driving at that moment. That last proof rests on Stet's experimental model of a page. That the player drove it from the start, that a result is noted at all, saving it, the stars and which days are open are only tested.
 
 ## What's only tested
 
-Everything that the page shows is. Tests in Chromium play whole evenings, and try held keys, several fingers, a hidden tab, full storage, random presses, three frame rates and five sizes of screen. They read back the figures, and read pixels for the shade from each of two perches, the landing circle, the interest ring and the wagons. They also read the cat's warnings: its pupils, the beam of its gaze, the rise and lash of its tail, and its crouch, frame by frame until the paws land. The tail and the crouch are tried with the cat lying each way, and with less motion asked for. Other tests show that every evening can be won in full, and that none earns a star without the horn.
+Everything that the page shows is. Tests in Chromium play whole evenings, and try held keys, several fingers, a hidden tab, full storage, random presses, three frame rates and a hundred sizes of window. One checks the horn against what's held over 200 drawn moves, and all of them check that a settled result is in the record. A script wipes the canvases, as a restart of the graphics driver does. They read back the figures, and read pixels for the shade from each of two perches, the landing circle, the interest ring and the wagons. They also read the cat's warnings: its pupils, the beam of its gaze, the rise and lash of its tail, and its crouch, frame by frame until the paws land. The tail and the crouch are tried with the cat lying each way, and with less motion asked for. Other tests show that every evening can be won in full, and that none earns a star without the horn.
 
 The tests check which sounds are asked for, but not how they sound. The page has only been tried in Chromium.
 
