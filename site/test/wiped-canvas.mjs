@@ -84,8 +84,12 @@ const flags = ["--headless", "--no-sandbox", "--disable-gpu", "--window-size=900
 const browser = spawn(
   process.env.CHROME ?? process.env.CHROME_PATH ?? "chromium",
   [...flags, "--remote-debugging-port=0", `--user-data-dir=${profile}`, address],
-  { stdio: "ignore" },
+  { stdio: ["ignore", "ignore", "pipe"] },
 );
+
+// Chromium's helpers write to the profile after it has gone. They share the pipe, so "close" waits
+// for them too.
+browser.stderr.resume();
 const closed = new Promise((resolve) => browser.on("close", resolve));
 browser.on("error", (error) => report([`Chromium didn't start: ${error.message}`]));
 setTimeout(() => report(["the page didn't answer within 50 seconds"]), 50_000).unref();
@@ -95,6 +99,6 @@ browser.kill();
 await closed;
 server.closeAllConnections();
 server.close();
-rmSync(profile, { recursive: true, force: true, maxRetries: 10 });
+rmSync(profile, { recursive: true, force: true });
 for (const fault of faults) console.error(fault);
 process.exitCode = faults.length === 0 ? 0 : 1;
