@@ -16,8 +16,8 @@ It's written in Stet, whose pages are experimental.
 
 SPEC.md doesn't settle these, so each is left as it was built.
 
-- **Should one rhythm win the whole week?** A third of a second of horn and three quarters of silence, over and over, takes all 21 stars without a look at the cat. So do 90 of the 720 steady rhythms that were tried. The later days could be retuned so that the player has to watch, which would need new tunes for the carter.
-- **Should quick taps move the hay?** Each blast makes the horses wait again, so at five taps a second the hay never gets home, though Monday's advice is to blow short blasts. The advice could give a pace, or a tap could cost less of a wait.
+- **Should one rhythm win the whole week?** Half a second of horn and a second of silence, over and over, takes all 21 stars without a look at the cat. So do 90 of the 720 steady rhythms that were tried. The later days could be retuned so that the player has to watch, which would need new tunes for the carter.
+- **Should quick taps move the hay?** Each blast makes the horses wait again, so with a tenth of a second on and a tenth off the hay never starts, though Monday's advice is to blow short blasts. The advice could give a pace, or a tap could cost less of a wait.
 - **Should an abandoned evening count?** One that's left with hay still on the road earns nothing, even with two stars' worth delivered. Each delivery could be noted at once, and stars would then be won in the middle of an evening.
 - **Should hay come first in the commentary?** The line goes by the fullest ring in the valley, even one that's fading. So a cart's can hold back the warning about hay until just before the crouch. Hay could always come first, at the cost of warnings while a cart is doing its job.
 - **Should the whole tail fit in a crouch?** Its tip swings just above the top of the picture. The rest of it, the crouch and the circle all show. It could be shortened.
