@@ -132,6 +132,24 @@ test "a cart that has left for the fields doesn't hold back the warning about th
   expect about(game) == :eyeing_hay
 }
 
+test "the warning about the hay doesn't wait for its ring to be fuller than a cart's" {
+  var game = Day.monday.begin(), changes = List<(Int, Remark)>()
+  while not game.is_over() {
+    before = about(game)
+    game.step(game.ticks % 78 < 18)
+    if about(game) != before { changes.push((game.ticks, about(game))) }
+  }
+
+  expect changes[0..5] == [
+    (187, Remark.eyeing_cart),
+    (247, :eyeing_hay),
+    (273, :eyeing_cart),
+    (288, :eyeing_hay),
+    (555, :crouch_at_hay),
+  ]
+  expect game.ticks == 2226 and game.tally() == Tally { traveling: 0, delivered: 12, scattered: 3 }
+}
+
 test "the advice to blow is only withheld for a cart that's near the fields" {
   var game = each(Day.all).begin(), crouches = 0
   while not game.is_over() {
