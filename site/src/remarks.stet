@@ -61,20 +61,21 @@ pub proof fn names_the_quarry(before: Harvest, is_horn_blowing: Bool, after: Har
   }
 }
 
-// Until it crouches, the line is about the fullest ring in the valley, once one is two fifths full.
-pub proof fn names_the_favorite(game: Harvest) {
+// Until it crouches, the line is about hay in the valley whose ring is two fifths full. Failing
+// that, it's about a cart whose ring is.
+pub proof fn puts_the_hay_first(game: Harvest) {
   require game.cat.mood == :watching and not game.is_over()
-  claim match about(game) {
-    :eyeing_cart => any wagon in game.wagons { wagon.load == :empty and is_favorite(wagon, game) }
-    :eyeing_hay => any wagon in game.wagons { wagon.load != :empty and is_favorite(wagon, game) }
-    :idle => every wagon in game.wagons { interest_at_hand(wagon) < 40_000 }
-    else => false
-  }
+  claim (about(game) == :eyeing_hay)
+    == any wagon in game.wagons { wagon.load != :empty and interest_at_hand(wagon) >= 40_000 }
+  claim (about(game) == :idle) == every wagon in game.wagons { interest_at_hand(wagon) < 40_000 }
+  claim about(game) is :eyeing_hay | :eyeing_cart | :idle
 }
 
-spec fn is_favorite(wagon: Wagon, game: Harvest) -> Bool {
-  interest_at_hand(wagon) >= 40_000
-    and every other in game.wagons { interest_at_hand(other) <= wagon.interest }
+// Whichever line shows, it's never good news while a watching cat is keen on hay.
+pub proof fn is_never_cheerful_with_hay_at_risk(game: Harvest, hay: Wagon) {
+  require game.cat.mood == :watching and game.wagons.has(hay)
+  require hay.load != :empty and interest_at_hand(hay) >= 40_000
+  claim about(game).tone != :good
 }
 
 // A wagon that's gone, in the fields or in the yard is in no danger, however keen the cat was.
