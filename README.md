@@ -19,7 +19,6 @@ SPEC.md doesn't settle these, so each is left as it was built.
 - **Should one rhythm win the whole week?** Half a second of horn and a second of silence, over and over, takes all 21 stars without a look at the cat. So do 90 of the 720 steady rhythms that were tried. The later days could be retuned so that the player has to watch, which would need new tunes for the carter.
 - **Should quick taps move the hay?** Each blast makes the horses wait again, so with a tenth of a second on and a tenth off the hay never starts, though Monday's advice is to blow short blasts. The advice could give a pace, or a tap could cost less of a wait.
 - **Should an abandoned evening count?** One that's left with hay still on the road earns nothing, even with two stars' worth delivered. Each delivery could be noted at once, and stars would then be won in the middle of an evening.
-- **Should hay come first in the commentary?** The line goes by the fullest ring in the valley, even one that's fading. So a cart's can hold back the warning about hay until just before the crouch. Hay could always come first, at the cost of warnings while a cart is doing its job.
 - **Should the whole tail fit in a crouch?** Its tip swings just above the top of the picture. The rest of it, the crouch and the circle all show. It could be shortened.
 
 ## The rules
@@ -36,6 +35,7 @@ Where SPEC.md is silent, this was decided:
 - A barn hides a wagon if the line from the cat's eyes to the wagon's middle crosses the barn's front wall. That ground is drawn in shade. The cat ignores the yard beyond the fence, and the fields off the left edge.
 - The horn sounds for as long as it's held, even through a pause or a new start. Leaving the window or opening the help lets go of it.
 - The cat watches one wagon at a time. Its interest in that one grows, and in the others fades. It crouches when its interest in one is full, and aims for where that one would be if the horn stayed quiet.
+- While the cat is watching, hay comes first in the commentary. The line warns of it whenever a load in the valley has a ring at least two fifths full. Otherwise it's about a cart in the valley whose ring is that full, or else it's the idle line. It's blank during a pause.
 - From the crouch until the paws land, the commentary names the kind of wagon that the cat crouched for, hay or empty cart, even if that hay gets home in the meantime. It doesn't say to blow for a cart that's near the fields, since that one may be in the circle already.
 - The paws bat every wagon in the red circle, seen or not. A batted wagon is gone for the evening. An empty cart keeps the cat busy for longer than hay or a miss does.
 - An evening ends with the last load or at nightfall, though a pounce that has begun is played out. Hay that's still out then, even if it hasn't left the fields, stays counted as traveling.
@@ -53,7 +53,7 @@ These hold for any valley and any blowing of the horn, in each tick that runs to
 - **The cat does pounce.** Its interest grows in the wagon that it watches, by how tempting that is, and fades in the others. It crouches in the tick in which that interest is full. So no wagon can trot in view for 313 ticks, more tempting than any other, without a crouch. That it pounces while its gaze moves from wagon to wagon is only tested.
 - **The pounce.** A crouch lasts just 66 ticks and a leap 24, and then the paws land. No wagon is lost without those 90 ticks of warning, and the landing spot never changes from the crouch until the cat is back on the ridge. That's 140 ticks after it lands, or 270 if it caught an empty cart.
 - **The aim.** If the horn stays quiet after a crouch, the paws come down right on the wagon that the cat chose. That leaves out one that's by then home, or too near the fields or the yard for the whole circle to fit. For those it's proved that the spot is in the valley, and where is only tested.
-- **The commentary.** When the cat crouches, the line that's chosen is one for the kind of wagon that it picked, and it stays the same until the paws land. If it's the line that says to blow, holding the horn from the crouch saves that cart. While the cat is watching, the line is about the fullest ring in the valley, once one is two fifths full. The words and colors, that it does say to blow away from the fields, and when the other lines show are only tested.
+- **The commentary.** When the cat crouches, the line that's chosen is one for the kind of wagon that it picked, and it stays the same until the paws land. If it's the line that says to blow, holding the horn from the crouch saves that cart. While the cat is watching and the evening isn't over, the line warns of the hay just when a load in the valley has a ring two fifths full, so it's never cheerful then. Otherwise it's about a cart just when one in the valley has such a ring. The words and colors, that it does say to blow away from the fields, and when the other lines show are only tested.
 - **The bales.** Traveling, delivered and scattered always add up to the bales that set out, and each bale is under the heading for what became of its wagon. A wagon is batted just when it's within the paws' reach as they land. Hay is delivered in the tick in which it reaches the fence, and nowhere else. Neither is ever undone. That the reach is 52 paces is only tested.
 - **The evening.** It's over just when night has fallen or no hay is left on the road, and the cat isn't crouching or leaping. That's at most 90 ticks after nightfall, and then the tally can't change.
 - **The record.** Noting a result never lowers that day's best or changes another day's, and merging two records keeps the better of each. Wherever the page notes one, it's the delivered bales of the evening on the screen, whose tally can no longer change, and the player is driving at that moment. That last proof rests on Stet's experimental model of a page. That the player drove it from the start, that a result is noted at all, saving it, the stars and which days are open are only tested.

@@ -44,9 +44,9 @@ fn about_pounce(spot: Point, quarry: Load) -> Remark {
 // This goes by interest and not by the gaze, which flits about too quickly to read.
 fn about_watching(game: Harvest) -> Remark {
   at_hand = game.wagons.filter(it => it.fate == :rolling and valley.is_in_valley(it.place()))
-  favorite = at_hand.max_by(wagon => wagon.interest) else return :idle
-  if favorite.interest < full_interest * 2 / 5 { return :idle }
-  if favorite.is_loaded() { :eyeing_hay } else { :eyeing_cart }
+  tempting = at_hand.filter(wagon => wagon.interest >= full_interest * 2 / 5)
+  if tempting.any(wagon => wagon.is_loaded()) { return :eyeing_hay }
+  if tempting.is_empty() { :idle } else { :eyeing_cart }
 }
 
 // A crouch is put down to the wagon that the cat chose, and nothing changes that until it lands.

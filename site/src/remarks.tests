@@ -18,8 +18,12 @@ test "the commentary follows a pounce on the hay" {
 }
 
 test "the commentary follows a pounce on a cart" {
-  heard = remarks_until_return(ticks => carter.is_blowing(:monday, ticks))
-  expect heard[heard.size - 4..] == [:eyeing_cart, :crouch_at_cart, :playing, :returning]
+  expect remarks_until_return(ticks => ticks % 60 < 30)
+    == [:idle, :eyeing_cart, :crouch_at_cart, :playing, :returning]
+
+  // The carter cuts it fine. The hay's ring is nine tenths full when the cart's fills.
+  expect remarks_until_return(ticks => carter.is_blowing(:monday, ticks))
+    == [:idle, :eyeing_hay, :crouch_at_cart, :playing, :returning]
 }
 
 // `heard` has each remark from the crouch until the paws land. The rest is as they land.
