@@ -2,6 +2,7 @@
 import math { pi }
 import test_tabs { BrowserTab, TestColor, wait }
 import ../carter
+import ../cat
 import ../harvest { Harvest }
 import ../helpers { bales, color_at, is_red, open_game, start_day }
 import ../loads { Load }
@@ -79,6 +80,22 @@ test "the tail lies low and sways while the cat is bored, and rises and lashes b
   keen = watch_tail(tab, perch)
   expect bored.all(angle => angle < 25) and 0 < travel(bored) < 15
   expect keen.any(angle => angle > 55) and travel(keen) > 50
+}
+
+test "the tail stays below the top of the picture in every frame of a crouch" {
+  set_time_limit(3m)
+  (tab, day, perch) = start_each_way()
+  wait_ticks(at_the_crouch(day).ticks)
+  tab.set_frame_rate(60)
+  for _ in 0..cat.crouch_ticks {
+    // The top of the sky is blue, and no part of the cat is.
+    for behind in 220..420 by 20 {
+      color = color_at(tab, perch.x + perch.side * behind, 0)
+      expect color.b > color.r
+    }
+
+    wait_ticks(1)
+  }
 }
 
 type Posture = lying | crouching | other
