@@ -8,6 +8,7 @@ import ./paint { Pen, at, line, oval, shape }
 import ./pose { Pose }
 
 const shadow = "rgb(50 45 20 / 0.22)"
+const tail_width = 34.0
 
 pub fn draw(pen: Pen, pose: Pose, mood: Mood, expression: Expression, seconds: F64) {
   chest = pose.head.moved(34.0 * pose.side, 44)
@@ -97,7 +98,7 @@ fn draw_paw(pen: Pen, size: F64) {
 }
 
 // The tail lies along the ridge while the cat is bored, and rises and lashes as it gets keen.
-fn draw_tail(pen: Pen, pose: Pose, expression: Expression) {
+fn tail_joints(pose: Pose, expression: Expression) -> List<Place> {
   var joints: List<Place> = [pose.haunch.moved(66.0 * pose.side, 22)]
   for index in 0..18 {
     along = F64(index) / 18.0
@@ -107,13 +108,18 @@ fn draw_tail(pen: Pen, pose: Pose, expression: Expression) {
     joints.push(joints[index].moved(11.0 * angle.cos() * pose.side, -11.0 * angle.sin()))
   }
 
+  joints
+}
+
+fn draw_tail(pen: Pen, pose: Pose, expression: Expression) {
+  joints = tail_joints(pose, expression)
   path = "M" + joints.map(joint => joint.xy()).join(" L")
-  line(pen, ginger, 34, path)
+  line(pen, ginger, tail_width, path)
   pen.save()
   pen.stroke_style = stripe
   pen.line_cap = :butt
   pen.set_line_dash([13, 19])
   pen.stroke(Path2D(path))
   pen.restore()
-  line(pen, cream, 34.5, "M{joints[17].xy()} L{joints[18].xy()}")
+  line(pen, cream, tail_width + 0.5, "M{joints[17].xy()} L{joints[18].xy()}")
 }

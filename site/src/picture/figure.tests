@@ -1,9 +1,9 @@
-// The cat's warnings, as they're read back from the pixels of the page.
+// The cat's warnings, most of them as they're read back from the pixels of the page.
 import math { pi }
 import test_tabs { BrowserTab, TestColor, wait }
 import ../carter
 import ../cat
-import ../harvest { Harvest }
+import ../harvest { Harvest, Setting }
 import ../helpers { bales, color_at, is_red, open_game, start_day }
 import ../loads { Load }
 import ../wagon { Wagon }
@@ -95,6 +95,47 @@ test "the tail stays below the top of the picture in every frame of a crouch" {
     }
 
     wait_ticks(1)
+  }
+}
+
+// The cat's pose in each tick, from lying down at `perch` to the end of its first crouch.
+fn poses_until_the_leap(perch: Int) -> List<Pose> {
+  monday = Day.monday.begin()
+  var game = Harvest(Setting { ..monday.setting, perches: [perch] }, monday.wagons)
+  var poses = List<Pose>()
+  while game.cat.mood is not :leaping(_, _) {
+    poses.push(pose.of(game, F64(game.ticks) / 60.0))
+    game.step(false)
+  }
+
+  poses
+}
+
+// The tail at each point of one whole lash.
+fn tails_through_a_lash(body: Pose, excitement: F64) -> List<List<Place>> {
+  List.filled_by(32, i => {
+    tail_joints(body, Expression { excitement, tail_swing: F64(i) * pi / 16.0 })
+  })
+}
+
+test "all of the tail shows while the cat watches or crouches, wherever it lies and either way" {
+  perch = each(Day.all.flat_map(day => day.evening().setting.perches))
+  margin = tail_width / 2.0 + 1.0
+  for body in poses_until_the_leap(each(perch, 1200 - perch)) {
+    for excitement in [0.0, 0.5, 0.9, 1.0] {
+      for tail in tails_through_a_lash(body, excitement) {
+        expect tail.all(joint => margin < joint.x < 1200.0 - margin and margin < joint.y < 300.0)
+      }
+    }
+  }
+}
+
+test "all through a crouch, the tail's tip is high over the rump and lashes widely" {
+  poses = poses_until_the_leap(each(600, 620))
+  for body in poses[poses.size - cat.crouch_ticks..] {
+    tips = tails_through_a_lash(body, 1.0).map(tail => tail[tail.size - 1])
+    expect tips.all(tip => tip.y < 102.0) and tips.any(tip => tip.y < 40.0)
+    expect tips.any(left => tips.any(right => right.x - left.x > 140.0))
   }
 }
 
