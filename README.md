@@ -19,7 +19,6 @@ SPEC.md doesn't settle these, so each is left as it was built.
 - **Should one rhythm win the whole week?** Half a second of horn and a second of silence, over and over, takes all 21 stars without a look at the cat. So do 90 of the 720 steady rhythms that were tried. The later days could be retuned so that the player has to watch, which would need new tunes for the carter.
 - **Should quick taps move the hay?** Each blast makes the horses wait again, so with a tenth of a second on and a tenth off the hay never starts, though Monday's advice is to blow short blasts. The advice could give a pace, or a tap could cost less of a wait.
 - **Should an abandoned evening count?** One that's left with hay still on the road earns nothing, even with two stars' worth delivered. Each delivery could be noted at once, and stars would then be won in the middle of an evening.
-- **Should the whole tail fit in a crouch?** Its tip swings just above the top of the picture. The rest of it, the crouch and the circle all show. It could be shortened.
 
 ## The rules
 
@@ -35,6 +34,7 @@ Where SPEC.md is silent, this was decided:
 - A barn hides a wagon if the line from the cat's eyes to the wagon's middle crosses the barn's front wall. That ground is drawn in shade. The cat ignores the yard beyond the fence, and the fields off the left edge.
 - The horn sounds for as long as it's held, even through a pause or a new start. Leaving the window or opening the help lets go of it.
 - The cat watches one wagon at a time. Its interest in that one grows, and in the others fades. It crouches when its interest in one is full, and aims for where that one would be if the horn stayed quiet.
+- All of the tail shows while the cat is watching or crouching, and it rises and lashes through the crouch.
 - While the cat is watching, hay comes first in the commentary. The line warns of it whenever a load in the valley has a ring at least two fifths full. Otherwise it's about a cart in the valley whose ring is that full, or else it's the idle line. It's blank during a pause.
 - From the crouch until the paws land, the commentary names the kind of wagon that the cat crouched for, hay or empty cart, even if that hay gets home in the meantime. It doesn't say to blow for a cart that's near the fields, since that one may be in the circle already.
 - The paws bat every wagon in the red circle, seen or not. A batted wagon is gone for the evening. An empty cart keeps the cat busy for longer than hay or a miss does.
@@ -60,7 +60,7 @@ These hold for any valley and any blowing of the horn, in each tick that runs to
 
 ## What's only tested
 
-Everything that the page shows is. Tests in Chromium play whole evenings, and try held keys, several fingers, a hidden tab, full storage, random presses, three frame rates and a hundred sizes of window. One checks the horn against what's held over 200 drawn moves, and all of them check that a settled result is in the record. A script wipes the canvases, as a restart of the graphics driver does. They read back the figures, and read pixels for the shade from each of two perches, the landing circle, the interest ring and the wagons. They also read the cat's warnings: its pupils, the beam of its gaze, the rise and lash of its tail, and its crouch, frame by frame until the paws land. The tail and the crouch are tried with the cat lying each way, and with less motion asked for. Other tests show that every evening can be won in full, and that none earns a star without the horn.
+Everything that the page shows is. Tests in Chromium play whole evenings, and try held keys, several fingers, a hidden tab, full storage, random presses, three frame rates and a hundred sizes of window. One checks the horn against what's held over 200 drawn moves, and all of them check that a settled result is in the record. A script wipes the canvases, as a restart of the graphics driver does. They read back the figures, and read pixels for the shade from each of two perches, the landing circle, the interest ring and the wagons. They also read the cat's warnings: its pupils, the beam of its gaze, the rise and lash of its tail, and its crouch, frame by frame until the paws land. The tail and the crouch are tried with the cat lying each way, and with less motion asked for. The whole tail is checked against the picture's edges at every perch, all through its lash. Other tests show that every evening can be won in full, and that none earns a star without the horn.
 
 The tests check which sounds are asked for, but not how they sound. The page has only been tried in Chromium.
 

@@ -97,14 +97,16 @@ fn draw_paw(pen: Pen, size: F64) {
   line(pen, "#c9a57a", 2.4, "M-10 8 V19 M10 8 V19")
 }
 
-// The tail lies along the ridge while the cat is bored, and rises and lashes as it gets keen.
+// The tail lies along the ridge while the cat is bored, and rises and lashes as it gets keen. A
+// crouch lifts the rump, so then the tail starts lower and leans back, to stay in the picture.
 fn tail_joints(pose: Pose, expression: Expression) -> List<Place> {
-  var joints: List<Place> = [pose.haunch.moved(66.0 * pose.side, 22)]
+  var joints: List<Place> = [pose.haunch.moved(66.0 * pose.side, 22.0 + 30.0 * pose.crouch)]
+  lean = 0.4 * pose.crouch
   for index in 0..18 {
     along = F64(index) / 18.0
     lash =
       (expression.tail_swing - 3.0 * along).sin() * along * mix(0.45, 1.2, expression.excitement)
-    angle = mix(-0.35 + 2.2 * along * along, 0.5 + 1.7 * along, expression.excitement) + lash
+    angle = mix(-0.35 + 2.2 * along * along, 0.5 + 1.7 * along, expression.excitement) + lash - lean
     joints.push(joints[index].moved(11.0 * angle.cos() * pose.side, -11.0 * angle.sin()))
   }
 

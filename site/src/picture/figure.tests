@@ -130,7 +130,7 @@ test "all of the tail shows while the cat watches or crouches, wherever it lies 
   }
 }
 
-test "all through a crouch, the tail's tip is high over the rump and lashes widely" {
+test "all through a crouch, the tail's tip stays high and lashes widely" {
   poses = poses_until_the_leap(each(600, 620))
   for body in poses[poses.size - cat.crouch_ticks..] {
     tips = tails_through_a_lash(body, 1.0).map(tail => tail[tail.size - 1])

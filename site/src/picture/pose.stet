@@ -7,6 +7,7 @@ import ./blend { Place, ease, mix, share_of }
 
 // `side` is 1 when the body lies to the right of the head, and -1 when it lies to the left.
 // `paws` is the point between the front paws, which are `spread` to each side of it.
+// `crouch` goes from 0 to 1 as the cat sinks into a crouch.
 pub data Pose {
   head: Place,
   haunch: Place,
@@ -14,6 +15,7 @@ pub data Pose {
   paws: Place,
   spread: F64,
   side: F64,
+  crouch: F64 = 0.0,
   height: F64 = 0.0,
 }
 
@@ -62,6 +64,7 @@ fn crouched(perch: Int, ticks: Int) -> Pose {
     paws: pose.paws.moved(0, 24),
     haunch: pose.haunch.moved(wiggle - pose.side * 70.0, -52),
     spread: 76.0,
+    crouch: 1.0,
   }
 }
 
@@ -99,6 +102,7 @@ fn Pose.toward(self, other: Pose, share: F64) -> Pose {
     paws: @paws.toward(other.paws, share),
     spread: mix(@spread, other.spread, share),
     side: mix(@side, other.side, share),
+    crouch: mix(@crouch, other.crouch, share),
   }
 }
 
