@@ -1,5 +1,5 @@
-import test_tabs { BrowserTab, css }
-import ./helpers { open_game }
+import test_tabs { BrowserTab, css, role }
+import ./helpers { bales, finish, open_game, start_game }
 
 with test_tabs
 
@@ -58,4 +58,29 @@ test "nothing is cut off in any window, from a small phone's to a large monitor'
   }
 
   expect faults == []
+}
+
+// The parts of the page that lie under a notice, whoever drew it.
+fn parts_covered(tab: BrowserTab, width: Int, height: Int) -> List<Text> {
+  notices = tab.bounding_boxes(role(:alert))
+  [".horn", "canvas", ".remark", ".bales", ".supplies", ".notice button", "header button"]
+    .filter(part => {
+      tab.count(css(part)) > 0
+        and tab.bounding_boxes(css(part)).any(box => notices.any(notice => notice.overlaps(box)))
+    })
+    .map(part => "{part} at {width} by {height}")
+}
+
+test "the notice that the stars couldn't be saved is out of the way in the next evening" {
+  set_time_limit(3m)
+  tab = start_game()
+  tab.set_storage_full(true)
+  finish(tab)
+  expect bales(tab) == ["0", "6", "9"]
+  tab.click("Try again")
+  for (width, height) in [(1280, 800), (390, 800), (844, 390)] {
+    tab.resize(width, height)
+    expect parts_covered(tab, width, height) == []
+    expect tab.texts(role(:alert)) == ["Your stars couldn’t be saved."]
+  }
 }
