@@ -43,32 +43,34 @@ test "nothing is cut off in a window that's short, narrow or square" {
   expect parts_cut_off(tab, width, height) == []
 }
 
-test "nothing is cut off in any window, from a small phone's to a large monitor's" {
-  set_time_limit(3m)
-  tab = open_game()
-  tab.click("Set off")
+// Gathers what `check` finds in each window, from a small phone's to a large monitor's.
+fn faults_in_any_window(tab: BrowserTab, check: fn(Int, Int) -> List<Text>) -> List<Text> {
   var faults = List<Text>()
   for width in [320, 420, 500, 568, 640, 700, 736, 737, 832, 833, 1280, 1920] {
     for height in [320, 420, 512, 560, 600, 601, 700, 840, 1200] {
       // No device is this small both ways.
       if width < 500 and height < 500 { continue }
       tab.resize(width, height)
-      faults += parts_cut_off(tab, width, height)
+      faults += check(width, height)
     }
   }
 
-  expect faults == []
+  faults
 }
 
-// The parts of the page that lie under a notice, whoever drew it.
+test "nothing is cut off in any window, from a small phone's to a large monitor's" {
+  set_time_limit(3m)
+  tab = open_game()
+  tab.click("Set off")
+  expect faults_in_any_window(tab, (width, height) => parts_cut_off(tab, width, height)) == []
+}
+
+// The parts of the page that lie under an alert, whoever drew it. There has to be one.
 fn parts_covered(tab: BrowserTab, width: Int, height: Int) -> List<Text> {
-  notices = tab.bounding_boxes(role(:alert))
-  [".horn", "canvas", ".remark", ".bales", ".supplies", ".notice button", "header button"]
-    .filter(part => {
-      tab.count(css(part)) > 0
-        and tab.bounding_boxes(css(part)).any(box => notices.any(notice => notice.overlaps(box)))
-    })
-    .map(part => "{part} at {width} by {height}")
+  alerts = tab.bounding_boxes(role(:alert))
+  tab.bounding_boxes(css(".horn, canvas, .remark, .figures, .notice button, header button"))
+    .filter(part => alerts.any(alert => alert.overlaps(part)))
+    .map(part => "the part at {part.x.to_fixed(0)}, {part.y.to_fixed(0)} in {width} by {height}")
 }
 
 test "the notice that the stars couldn't be saved is out of the way in the next evening" {
@@ -83,4 +85,18 @@ test "the notice that the stars couldn't be saved is out of the way in the next 
     expect parts_covered(tab, width, height) == []
     expect tab.texts(role(:alert)) == ["Your stars couldn’t be saved."]
   }
+}
+
+test "the longest notice covers nothing and pushes nothing out, in any window or beside any card" {
+  set_time_limit(5m)
+  tab = start_game()
+  tab.set_storage_full(true)
+  tab.press("m")
+  finish(tab)
+  for button in ["Watch the old carter", "My turn", "Pause", "Monday, 0 stars", "Set off"] {
+    expect faults_in_any_window(tab, (width, height) => parts_covered(tab, width, height)) == []
+    tab.click(button)
+  }
+
+  expect faults_in_any_window(tab, (width, height) => parts_cut_off(tab, width, height)) == []
 }
