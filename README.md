@@ -40,6 +40,7 @@ Where SPEC.md is silent, this was decided:
 - The paws bat every wagon in the red circle, seen or not. A batted wagon is gone for the evening. An empty cart keeps the cat busy for longer than hay or a miss does.
 - An evening ends with the last load or at nightfall, though a pounce that has begun is played out. Hay that's still out then, even if it hasn't left the fields, stays counted as traveling.
 - One star opens the next day, and three take every bale. The best of each day is kept in the browser, as soon as the result can't change. The carter's drives earn nothing.
+- If the browser won't save the stars or the sound setting, the page says which, in the title's place, until a later save of it works. That never covers the horn, the valley, the commentary, the tally or a card's buttons.
 - Nothing in the rules is random, so the same blasts always bring the same result.
 
 ## What's proved
@@ -60,7 +61,7 @@ These hold for any valley and any blowing of the horn, in each tick that runs to
 
 ## What's only tested
 
-Everything that the page shows is. Tests in Chromium play whole evenings, and try held keys, several fingers, a hidden tab, full storage, random presses, three frame rates and a hundred sizes of window. One checks the horn against what's held over 200 drawn moves, and all of them check that a settled result is in the record. A script wipes the canvases, as a restart of the graphics driver does. They read back the figures, and read pixels for the shade from each of two perches, the landing circle, the interest ring and the wagons. They also read the cat's warnings: its pupils, the beam of its gaze, the rise and lash of its tail, and its crouch, frame by frame until the paws land. The tail and the crouch are tried with the cat lying each way, and with less motion asked for. The whole tail is checked against the picture's edges at every perch, all through its lash. Other tests show that every evening can be won in full, and that none earns a star without the horn.
+Everything that the page shows is. Tests in Chromium play whole evenings, and try held keys, several fingers, a hidden tab, full storage, random presses, three frame rates and a hundred sizes of window. The notice about saving is tried in all those sizes, in play and beside every card. One checks the horn against what's held over 200 drawn moves, and all of them check that a settled result is in the record. A script wipes the canvases, as a restart of the graphics driver does. They read back the figures, and read pixels for the shade from each of two perches, the landing circle, the interest ring and the wagons. They also read the cat's warnings: its pupils, the beam of its gaze, the rise and lash of its tail, and its crouch, frame by frame until the paws land. The tail and the crouch are tried with the cat lying each way, and with less motion asked for. The whole tail is checked against the picture's edges at every perch, all through its lash. Other tests show that every evening can be won in full, and that none earns a star without the horn.
 
 The tests check which sounds are asked for, but not how they sound. The page has only been tried in Chromium.
 
@@ -79,4 +80,4 @@ It's all in site/src, with each file's tests beside it.
 
 A change to the rules or to a map may spoil the carter's tunes. carter.tests says how to find new ones. A change to a timing or a weight has to be made in promises or weight too, which write their numbers out.
 
-The page uses Stet's look, icons, dialog, shortcuts and tooltips. The cards before and after an evening aren't dialogs, since the week and the switches have to stay usable beside them. The commentary isn't made of toasts, since it's one line that follows the cat and mustn't cover the valley. No other part fits.
+The page uses Stet's look, icons, dialog, shortcuts and tooltips. The cards before and after an evening aren't dialogs, since the week and the switches have to stay usable beside them. The commentary isn't made of toasts, since it's one line that follows the cat and mustn't cover the valley. Nor is the notice about saving, since a toast floats over the page, and a phone has no corner to spare. No other part fits.

@@ -36,7 +36,9 @@ view Page() {
     on.pointercancel={horn.lift(event)}
   >
     <header>
-      <h1>"Hay Past the Cat"</h1>
+      // The title gives up its place to a warning, which then covers nothing that's needed in play.
+      <h1 class.sr-only={saved.warning is not none}>"Hay Past the Cat"</h1>
+      if saved.warning is some(words) { <p class="unsaved" role="alert">{words}</p> }
       <Calendar/>
       <Switches/>
     </header>
