@@ -17,8 +17,6 @@ It's written in Stet, whose pages are experimental.
 SPEC.md doesn't settle these, so each is left as it was built.
 
 - **Should one rhythm win the whole week?** Half a second of horn and a second of silence, over and over, takes all 21 stars without a look at the cat. So do 90 of the 720 steady rhythms that were tried. The later days could be retuned so that the player has to watch, which would need new tunes for the carter.
-- **Should quick taps move the hay?** Each blast makes the horses wait again, so with a tenth of a second on and a tenth off the hay never starts, though Monday's advice is to blow short blasts. The advice could give a pace, or a tap could cost less of a wait.
-- **Should an abandoned evening count?** One that's left with hay still on the road earns nothing, even with two stars' worth delivered. Each delivery could be noted at once, and stars would then be won in the middle of an evening.
 
 ## The rules
 
@@ -33,13 +31,14 @@ Where SPEC.md is silent, this was decided:
 
 - A barn hides a wagon if the line from the cat's eyes to the wagon's middle crosses the barn's front wall. That ground is drawn in shade. The cat ignores the yard beyond the fence, and the fields off the left edge.
 - The horn sounds for as long as it's held, even through a pause or a new start. Leaving the window or opening the help lets go of it.
+- Each blast makes the horses wait again, so quick taps never move the hay. Monday's advice and the help give a pace, about half a second of horn and a second of quiet, and say that hay needs the quiet to get going.
 - The cat watches one wagon at a time. Its interest in that one grows, and in the others fades. It crouches when its interest in one is full, and aims for where that one would be if the horn stayed quiet.
 - All of the tail shows while the cat is watching or crouching, and it rises and lashes through the crouch.
 - While the cat is watching, hay comes first in the commentary. The line warns of it whenever a load in the valley has a ring at least two fifths full. Otherwise it's about a cart in the valley whose ring is that full, or else it's the idle line. It's blank during a pause.
 - From the crouch until the paws land, the commentary names the kind of wagon that the cat crouched for, hay or empty cart, even if that hay gets home in the meantime. It doesn't say to blow for a cart that's near the fields, since that one may be in the circle already.
 - The paws bat every wagon in the red circle, seen or not. A batted wagon is gone for the evening. An empty cart keeps the cat busy for longer than hay or a miss does.
 - An evening ends with the last load or at nightfall, though a pounce that has begun is played out. Hay that's still out then, even if it hasn't left the fields, stays counted as traveling.
-- One star opens the next day, and three take every bale. The best of each day is kept in the browser, as soon as the result can't change. The carter's drives earn nothing.
+- One star opens the next day, and three take every bale. The best of each day is kept in the browser, as soon as the result can't change. An evening that's abandoned with hay on the road earns nothing, and nor do the carter's drives.
 - If the browser won't save the stars or the sound setting, the page says which, in the title's place, until a later save of it works. That never covers the horn, the valley, the commentary, the tally or a card's buttons.
 - Nothing in the rules is random, so the same blasts always bring the same result.
 

@@ -1,4 +1,4 @@
-import test_tabs { wait }
+import test_tabs { css, wait }
 import ./helpers { daylight, is_blowing, open_game, start_game }
 
 with test_tabs
@@ -21,6 +21,14 @@ test "the help can be read before setting off" {
   tab.click("How to play")
   tab.click("Close")
   expect tab.is_focused("Set off")
+}
+
+test "Monday's briefing and the help both give the pace, and say why" {
+  pace = "about half a second of horn, then a second of quiet: hay needs the quiet to get going"
+  tab = open_game()
+  expect tab.has_text(css(".notice"), pace)
+  tab.click("How to play")
+  expect tab.has_text(css(".help"), pace)
 }
 
 test "M turns the sound off and on, without letting go of the horn" {

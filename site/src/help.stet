@@ -19,7 +19,7 @@ pub view Help() {
     </p>
     <div class="topics">
       <Topic title="One horn">
-        "Hold Space, or press the valley, and every wagon halts. Hay rolls on, and is slow to start. Empty carts stop short, and dart off as soon as you let go."
+        "Hold Space, or press the valley, and every wagon halts. Hay rolls on, and is slow to start. Empty carts stop short, and dart off as soon as you let go. Try about half a second of horn, then a second of quiet: hay needs the quiet to get going."
       </Topic>
       <Topic title="One gaze">
         "The cat watches whatever moves most temptingly. Its pupils widen, its tail twitches, and a ring over that wagon fills. It likes speed, and it likes hay best of all."

@@ -16,7 +16,7 @@ pub table Day | title: Str  | heading: Str        | one_star: Int | two_stars: I
 }
 
 pub table advice(day: Day) -> Str {
-  :monday    => "Get the hay home before dark, past the giant’s cat. Your horn halts every wagon, so blow short blasts: the empty carts dart off after each and catch its eye, while the hay only creeps. When it pounces on a cart, let everything run."
+  :monday    => "Get the hay past the giant’s cat before dark. Your horn halts every wagon. Try about half a second of horn, then a second of quiet: hay needs the quiet to get going, and the empty carts dart off and catch the cat’s eye. When it pounces on one, let everything run."
   :tuesday   => "A wain rolls on long after the horn, and once the cat crouches it’s too late. Blow while the ring over it is still filling."
   :wednesday => "The cat can’t see into the shade behind a barn, but it loves whatever bursts out. Ease the hay into the light, and let the carts trot out."
   :thursday  => "The paws bat everything inside the circle. Don’t tempt the cat with a cart that’s passing close to the hay."

@@ -39,11 +39,23 @@ test "holding the horn all evening leaves every bale on the road" {
     == Tally { traveling: day.bales(), delivered: 0, scattered: 0 }
 }
 
-test "short blasts about a second apart pass Monday, as its advice says" {
+test "short blasts about a second apart pass Monday" {
   blast = each(15, 20, 25, 30)
   pause = each(35, 45, 55)
   game = play(:monday, game => game.ticks % (blast + pause) < blast)
   expect game.tally().delivered >= Day.monday.one_star
+}
+
+test "half a second of horn and a second of quiet wins Monday and Tuesday" {
+  (day, ticks, bales) = each((Day.monday, 2637, 15), (Day.tuesday, 2263, 18))
+  game = play(day, game => game.ticks % 90 < 30)
+  expect game.ticks == ticks and game.tally().delivered == bales
+}
+
+test "quick taps never get the hay going" {
+  game = play(:monday, game => game.ticks % 12 < 6)
+  expect game.ticks >= 75 * 60
+  expect game.tally() == Tally { traveling: 15, delivered: 0, scattered: 0 }
 }
 
 test "no road runs through a barn" {
