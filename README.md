@@ -12,12 +12,6 @@ Hold **Space**, the horn's button or the picture to blow. **P** pauses, **R** st
 
 It's written in Stet, whose pages are experimental.
 
-## Questions for the owner
-
-SPEC.md doesn't settle these, so each is left as it was built.
-
-- **Should one rhythm win the whole week?** Half a second of horn and a second of silence, over and over, takes all 21 stars without a look at the cat. So do 90 of the 720 steady rhythms that were tried. The later days could be retuned so that the player has to watch, which would need new tunes for the carter.
-
 ## The rules
 
 From SPEC.md:
@@ -41,6 +35,13 @@ Where SPEC.md is silent, this was decided:
 - One star opens the next day, and three take every bale. The best of each day is kept in the browser, as soon as the result can't change. An evening that's abandoned with hay on the road earns nothing, and nor do the carter's drives.
 - If the browser won't save the stars or the sound setting, the page says which, in the title's place, until a later save of it works. That never covers the horn, the valley, the commentary, the tally or a card's buttons.
 - Nothing in the rules is random, so the same blasts always bring the same result.
+
+Monday and Tuesday are for learning. From Wednesday on, three stars almost always take watching the cat:
+
+- A steady rhythm is one blast and one silence, repeated from the first tick. Of the 600 whose blast is 0.1 to 2 seconds and whose silence is 0.1 to 3, in tenths, at most 6 earn three stars on each of those five days, and none does on more than two.
+- Wednesday's advice says that a steady beat will no longer do, and teaches one way of playing: blow at Monday's pace while the line warns of the hay, and otherwise let everything run. A player who does that 0.3 seconds late, and misjudges each blast and silence by up to 4 ticks, gets three stars in at least a third of tries on each day.
+- Every evening can be won in full. The carter brings every bale home, with at least five seconds to spare.
+- Nobody loses a star that they had won. So a change to a day has to keep its bales, and the bales for each star.
 
 ## What's proved
 
