@@ -3,6 +3,7 @@ import ./helpers {
   bales, daylight, finish, is_blowing, open_game, open_with_record, play_like_the_carter,
   start_game,
 }
+import ./week { Day }
 
 with test_tabs
 
@@ -99,6 +100,14 @@ test "a briefing shows the day's goals, and those already met" {
   tab.click("Monday, 2 stars")
   expect tab.texts(css(".goals li")) == ["9 bales", "12 bales", "15 bales"]
   expect tab.texts(css(".goals .earned")) == ["9 bales", "12 bales"]
+}
+
+test "a record of every bale has every day open, with its three stars" {
+  tab = open_with_record(
+    `{"best":{"monday":15,"tuesday":18,"wednesday":21,"thursday":21,"friday":21,"saturday":27,"sunday":36}}`
+  )
+  for day in Day.all { expect tab.is_enabled("{day.title}, 3 stars") }
+  expect tab.count(css(".week .earned")) == 21
 }
 
 test "choosing another day abandons the evening" {

@@ -28,6 +28,19 @@ test "stars are earned at each day's marks" {
   expect Day.all.all(day => 0 < day.one_star < day.two_stars < day.bales())
 }
 
+// A record holds bales, so raising one of these marks would take away a star that had been won.
+test "each star takes the bales that it always has" {
+  expect Day.all.map(day => day.goals()) == [
+    [9, 12, 15],
+    [9, 15, 18],
+    [12, 18, 21],
+    [12, 18, 21],
+    [15, 18, 21],
+    [15, 21, 27],
+    [21, 30, 36],
+  ]
+}
+
 test "leaving the horn alone never earns a star" {
   day = each(Day.all)
   expect day.stars_for(play(day, _ => false).tally().delivered) == 0
