@@ -2,7 +2,7 @@
 
 A game with one button. The giant's cat lies across the valley at harvest time, and pounces on whatever moves most temptingly. You have a horn that halts every wagon at once. Hay rolls on and is slow to start, while empty carts stop short and dart off, so short blasts turn the cat toward the carts as the hay creeps home.
 
-Hold **Space**, the horn's button or the picture to blow. **P** pauses, **R** starts again, **M** switches the sound, and **?** explains the rest. There are seven evenings, each about a minute long. If one has you stuck, watch the old carter drive it.
+Hold **Space**, the horn's button or the picture to blow. **P** pauses, **R** starts again, **M** switches the sound, and **?** explains the rest. There are seven evenings, each with 35 to 75 seconds of daylight. If one has you stuck, watch the old carter drive it.
 
     stet run --watch    # serves it at http://127.0.0.1:8080
     stet test           # runs the tests, for which it needs Node 22.15 or later, and Chromium
@@ -61,7 +61,7 @@ These hold for any valley and any blowing of the horn, in each tick that runs to
 
 ## What's only tested
 
-Everything that the page shows is. Tests in Chromium play whole evenings, and try held keys, several fingers, a hidden tab, full storage, random presses, three frame rates and a hundred sizes of window. The notice about saving is tried in all those sizes, in play and beside every card. One checks the horn against what's held over 200 drawn moves, and all of them check that a settled result is in the record. A script wipes the canvases, as a restart of the graphics driver does. They read back the figures, and read pixels for the shade from each of two perches, the landing circle, the interest ring and the wagons. They also read the cat's warnings: its pupils, the beam of its gaze, the rise and lash of its tail, and its crouch, frame by frame until the paws land. The tail and the crouch are tried with the cat lying each way, and with less motion asked for. The whole tail is checked against the picture's edges at every perch, all through its lash. Other tests show that every evening can be won in full, and that none earns a star without the horn.
+Everything that the page shows is. Tests in Chromium play whole evenings, and try held keys, several fingers, a hidden tab, full storage, random presses, three frame rates and a hundred sizes of window. The notice about saving is tried in all those sizes, in play and beside every card. One checks the horn against what's held over 200 drawn moves, and all of them check that a settled result is in the record. A script wipes the canvases, as a restart of the graphics driver does. They read back the figures, and read pixels for the shade from each of two perches, the landing circle, the interest ring and the wagons. They also read the cat's warnings: its pupils, the beam of its gaze, the rise and lash of its tail, and its crouch, frame by frame until the paws land. The tail and the crouch are tried with the cat lying each way, and with less motion asked for. The whole tail is checked against the picture's edges at every perch, all through its lash. Other tests show that every evening can be won in full, and that none earns a star without the horn. They also play all 600 steady rhythms on every day.
 
 The tests check which sounds are asked for, but not how they sound. The page has only been tried in Chromium.
 
@@ -78,6 +78,6 @@ It's all in site/src, with each file's tests beside it.
 | app, screen, horn, tally, cards, calendar, commands, help | The views |
 | picture/, sound/ | What's drawn on the canvas, and what's heard |
 
-A change to the rules or to a map may spoil the carter's tunes. carter.tests says how to find new ones. A change to a timing or a weight has to be made in promises or weight too, which write their numbers out.
+A change to the rules or to a map may spoil the carter's tunes, or change who can win a day. carter.tests says how to find new tunes, and difficulty.tests checks who wins. A change to a timing or a weight has to be made in promises or weight too, which write their numbers out.
 
 The page uses Stet's look, icons, dialog, shortcuts and tooltips. The cards before and after an evening aren't dialogs, since the week and the switches have to stay usable beside them. The commentary isn't made of toasts, since it's one line that follows the cat and mustn't cover the valley. Nor is the notice about saving, since a toast floats over the page, and a phone has no corner to spare. No other part fits.

@@ -9,11 +9,11 @@ pub const beat_ticks = 24
 table tune(day: Day) -> Str {
   :monday    => "....#...#...#...#..#....................#......#..#........#..#...#............."
   :tuesday   => "..#...#..#...#...................#.#....#....#...#..#..#..............."
-  :wednesday => ".........#....#.......................#........#..#......##..#............"
-  :thursday  => "......#..#.....#.........#..#.................#....#....#...#...#........"
-  :friday    => ".....#.....#....#...#....#...............##..........#.#.............."
-  :saturday  => ".....#......#...#...#..................#...#..#...#...#......................."
-  :sunday    => ".....#....#.....#....#....#................#.....#...#..#..#....#....................."
+  :wednesday => ".........#..#.....................................##..#..............."
+  :thursday  => "..........#....#............................#...#....#....#....#..#............."
+  :friday    => "....#..#...#...#......#........................#.#.........................#...#."
+  :saturday  => "..........##......#....#..................#...#........#...#...............#.#..."
+  :sunday    => "........#...#..#...#..................#....#...#...#.....#.....#..#......................"
 }
 
 pub fn is_blowing(day: Day, ticks: Int) -> Bool { tune(day).bytes.get(ticks / beat_ticks) == '#' }

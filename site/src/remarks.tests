@@ -49,18 +49,18 @@ test "the cat is still going for the last hay after that has got home" {
     tally: Tally { traveling: 0, delivered: 6, scattered: 12 },
   }
 
-  expect pounce_from(:thursday, 1744, ticks => carter.is_blowing(:thursday, ticks)) == Pounce {
+  expect pounce_from(:wednesday, 1847, ticks => ticks % 240 < 42) == Pounce {
     heard: [:crouch_at_hay],
-    landed_at: 1834,
+    landed_at: 1937,
     afterward: :finished,
     tally: Tally { traveling: 0, delivered: 21, scattered: 0 },
   }
 
-  expect pounce_from(:saturday, 1447, _ => false) == Pounce {
+  expect pounce_from(:saturday, 1894, ticks => ticks % 78 < 12) == Pounce {
     heard: [:crouch_at_hay],
-    landed_at: 1537,
+    landed_at: 1984,
     afterward: :finished,
-    tally: Tally { traveling: 0, delivered: 12, scattered: 15 },
+    tally: Tally { traveling: 0, delivered: 9, scattered: 18 },
   }
 }
 
@@ -74,9 +74,9 @@ test "the cat is still going for hay that has got home, while more is on the roa
 }
 
 test "the cat is still going for hay that has got home, with no wagon left on any road" {
-  expect pounce_from(:friday, 1879, ticks => ticks % 104 < 24) == Pounce {
+  expect pounce_from(:friday, 2178, ticks => ticks % 96 < 20) == Pounce {
     heard: [:crouch_at_hay],
-    landed_at: 1969,
+    landed_at: 2268,
     afterward: :finished,
     tally: Tally { traveling: 0, delivered: 15, scattered: 6 },
   }
@@ -108,7 +108,7 @@ test "every tick of a crouch and a leap is put down to the wagon that the cat ch
 }
 
 test "the player isn't told to blow for a cart that the horn would halt under the paws" {
-  (day, blast, pause, crouched_at) = each((Day.friday, 48, 127, 1312), (Day.monday, 48, 64, 2753))
+  (day, blast, pause, crouched_at) = each((Day.friday, 48, 67, 1458), (Day.monday, 48, 64, 2753))
   var game = day.begin()
   for _ in 0..crouched_at { game.step(game.ticks % (blast + pause) < blast) }
   cart = game.gaze else panic("a crouch has a target")
@@ -128,10 +128,10 @@ test "the player isn't told to blow for a cart that the horn would halt under th
 
 test "a cart that has left for the fields doesn't hold back the warning about the hay" {
   var game = Day.friday.begin()
-  for _ in 0..1225 { game.step(game.ticks % 139 < 30) }
+  for _ in 0..1116 { game.step(game.ticks % 45 < 10) }
   cart = game.wagons[3]
   watched = game.wagons[game.gaze else panic("the cat is watching something")]
-  expect cart.load == :empty and cart.place().x < 0
+  expect cart.load == :empty and cart.place().x < 0 and cart.interest > watched.interest
   expect watched.is_loaded() and watched.interest > 95_000
   expect about(game) == :eyeing_hay
 }

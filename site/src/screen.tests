@@ -20,8 +20,8 @@ test "every barn has its shade, which swings when the cat lies somewhere new" {
   tab = start_day(:saturday)
   barns = week.Day.saturday.evening().setting.barns
 
-  // Left alone, the cat is back from its first pounce after 8.6 s.
-  for (time, eye_x) in [(300ms, 420), (8600ms, 760)] {
+  // Left alone, the cat is back from its first pounce after 9 s.
+  for (time, eye_x) in [(300ms, 420), (9s, 760)] {
     wait(time)
     for x in 20..1060 by 20 {
       // A point at the very edge of the shade could be drawn either way.

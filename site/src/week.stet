@@ -48,6 +48,8 @@ pub fn Day.bales(self) -> Int {
   @evening().lanes.sum(lane => lane.load.bales * lane.starts.size)
 }
 
+// From Wednesday on, the daylight is too short for a steady beat, and even a small move of a wagon
+// or a barn changes who can win. difficulty.tests checks that.
 pub fn Day.evening(self) -> Evening {
   match self {
     :monday => evening(seconds: 75, perches: [600], barns: [barn(880, 500)], lanes: [
@@ -65,54 +67,54 @@ pub fn Day.evening(self) -> Evening {
       ],
     )
     :wednesday => evening(
-      seconds: 54,
+      seconds: 35,
       perches: [620],
-      barns: [barn(330, 385), barn(620, 372), barn(850, 392)],
+      barns: [barn(320, 385), barn(620, 372), barn(850, 392)],
       lanes: [
-        lane(:half, [440, 440, 425, 445, 435], [70, -200, -420]),
-        lane(:empty, [545, 550, 540, 555, 545], [1000, 670, 340, 10]),
-        lane(:full, [655, 660, 650, 665, 650], [-40, -560]),
+        lane(:half, [440, 440, 425, 445, 435], [150, -250, -550]),
+        lane(:empty, [545, 550, 540, 555, 545], [1030, 780, 230, 10]),
+        lane(:full, [655, 660, 650, 665, 650], [-90, -470]),
       ],
     )
     :thursday => evening(
-      seconds: 54,
+      seconds: 39,
       perches: [600],
-      barns: [barn(560, 395), barn(160, 600)],
+      barns: [barn(520, 395), barn(160, 600)],
       lanes: [
-        lane(:half, [350, 455, 455, 445, 350], [90, -160, -410]),
-        lane(:empty, [490, 500, 500, 545, 490], [1020, 690, 360, 30]),
-        lane(:full, [650, 655, 600, 590, 640], [20, -500]),
+        lane(:half, [350, 455, 455, 445, 350], [70, -470, -740]),
+        lane(:empty, [490, 500, 500, 545, 490], [940, 700, 520, 30]),
+        lane(:full, [650, 655, 600, 590, 640], [-40, -560]),
       ],
     )
     :friday => evening(
-      seconds: 54,
+      seconds: 42,
       perches: [660],
-      barns: [barn(420, 455), barn(820, 590)],
+      barns: [barn(280, 455), barn(930, 590)],
       lanes: [
-        lane(:half, [350, 340, 360, 345, 355], [80, -180, -440]),
-        lane(:empty, [495, 510, 500, 480, 495], [1040]),
-        lane(:full, [640, 630, 655, 650, 635], [10, -290]),
+        lane(:half, [350, 340, 360, 345, 355], [100, -250, -750]),
+        lane(:empty, [495, 510, 500, 480, 495], [940]),
+        lane(:full, [640, 630, 655, 650, 635], [-10, -290]),
       ],
     )
     :saturday => evening(
-      seconds: 55,
+      seconds: 43,
       perches: [420, 760, 560],
-      barns: [barn(290, 452), barn(600, 445), barn(860, 458)],
+      barns: [barn(290, 452), barn(590, 445), barn(810, 458)],
       lanes: [
-        lane(:empty, [345, 340, 335, 350, 340], [1000, 560, 120]),
-        lane(:half, [500, 505, 495, 510, 495], [90, -200, -490]),
-        lane(:full, [630, 615, 645, 625, 645], [20, -300, -620]),
+        lane(:empty, [345, 340, 335, 350, 340], [1000, 720, 70]),
+        lane(:half, [500, 505, 495, 510, 495], [100, -310, -600]),
+        lane(:full, [630, 615, 645, 625, 645], [90, -260, -710]),
       ],
     )
     :sunday => evening(
-      seconds: 60,
+      seconds: 43,
       perches: [600, 400, 780],
       barns: [barn(390, 402), barn(790, 400), barn(590, 622)],
       lanes: [
-        lane(:empty, [330, 315, 335, 312, 330], [1000, 340]),
-        lane(:full, [440, 450, 440, 448, 435], [70, -220, -510, -800]),
-        lane(:empty, [550, 555, 490, 555, 550], [670, 10]),
-        lane(:half, [660, 650, 672, 655, 660], [120, -140, -400, -660]),
+        lane(:empty, [330, 315, 335, 312, 330], [1000, 410]),
+        lane(:full, [440, 450, 440, 448, 435], [70, -360, -540, -890]),
+        lane(:empty, [550, 555, 490, 555, 550], [790, 150]),
+        lane(:half, [660, 650, 672, 655, 660], [150, -140, -440, -820]),
       ],
     )
   }
