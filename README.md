@@ -61,7 +61,7 @@ These hold for any valley and any blowing of the horn, in each tick that runs to
 
 ## What's only tested
 
-Everything that the page shows is. Tests in Chromium play whole evenings, and try held keys, several fingers, a hidden tab, full storage, random presses, three frame rates and a hundred sizes of window. The notice about saving is tried in all those sizes, in play and beside every card. One checks the horn against what's held over 200 drawn moves, and all of them check that a settled result is in the record. A script wipes the canvases, as a restart of the graphics driver does. They read back the figures, and read pixels for the shade from each of two perches, the landing circle, the interest ring and the wagons. They also read the cat's warnings: its pupils, the beam of its gaze, the rise and lash of its tail, and its crouch, frame by frame until the paws land. The tail and the crouch are tried with the cat lying each way, and with less motion asked for. The whole tail is checked against the picture's edges at every perch, all through its lash. Other tests show that every evening can be won in full, and that none earns a star without the horn. They also play all 600 steady rhythms on every day.
+Everything that the page shows is. Tests in Chromium play whole evenings, and try held keys, several fingers, a hidden tab, full storage, random presses, three frame rates and a hundred sizes of window. The notice about saving is tried in all those sizes, in play and beside every card. One checks the horn against what's held over 200 drawn moves, and all of them check that a settled result is in the record. A script wipes the canvases, as a restart of the graphics driver does. They read back the figures, and read pixels for the shade from each of two perches, the landing circle, the interest ring and the wagons. They also read the cat's warnings: its pupils, the beam of its gaze, the rise and lash of its tail, and its crouch, frame by frame until the paws land. The tail and the crouch are tried with the cat lying each way, and with less motion asked for. The whole tail is checked against the picture's edges at every perch, all through its lash. Other tests show that every evening can be won in full, and that none earns a star without the horn. They also play all 600 steady rhythms on every day, and the late and uneven player from Wednesday on. That player is a model, and no person has tried the later days as they're now tuned.
 
 The tests check which sounds are asked for, but not how they sound. The page has only been tried in Chromium.
 

@@ -102,6 +102,13 @@ test "a briefing shows the day's goals, and those already met" {
   expect tab.texts(css(".goals .earned")) == ["9 bales", "12 bales"]
 }
 
+test "Wednesday's briefing says that a steady beat won't do, and what to watch for" {
+  tab = open_with_record(`{"best":{"monday":9,"tuesday":9}}`)
+  expect tab.is_visible("Wednesday: Barn to barn") and daylight(tab) == "35 s"
+  advice = "A steady beat will no longer do. Watch the rings over the hay"
+  expect tab.has_text(css(".notice"), advice)
+}
+
 test "a record of every bale has every day open, with its three stars" {
   tab = open_with_record(
     `{"best":{"monday":15,"tuesday":18,"wednesday":21,"thursday":21,"friday":21,"saturday":27,"sunday":36}}`

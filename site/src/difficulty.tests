@@ -1,4 +1,6 @@
 // Who can win each evening. From Wednesday on, it has to be a player who watches the cat.
+import random { Rng }
+import ./remarks
 import ./week { Day }
 
 const later_days: List<Day> = [:wednesday, :thursday, :friday, :saturday, :sunday]
@@ -38,4 +40,45 @@ test "at most 6 steady rhythms win each later day, and none wins more than two o
 
 test "the pace that wins Monday and Tuesday wins no later day" {
   expect not Rhythm { blast: 30, silence: 60 }.earns_three_stars(each(later_days))
+}
+
+const reaction_ticks = 18
+
+fn misjudgment(edit rng: Rng) -> Int { rng.below(9) - 4 }
+
+// Plays as Wednesday's advice says, going only by the line under the valley. While that warns of
+// the hay, it's half a second of horn and a second of quiet. Otherwise everything runs.
+fn stars_by_watching(day: Day, edit rng: Rng) -> Int {
+  var game = day.begin(), warnings = List<Bool>()
+  var is_blowing = false, ticks_left = 0, error = misjudgment(edit rng)
+  while not game.is_over() {
+    warnings.push(remarks.about(game) == :eyeing_hay)
+
+    // A silence that runs long makes the player later still, but nothing makes them any quicker.
+    is_warned = warnings.get(game.ticks - reaction_ticks - max(error, 0)) == true
+    if ticks_left <= 0 and (is_blowing or is_warned) {
+      is_blowing = not is_blowing
+      error = misjudgment(edit rng)
+      ticks_left = (if is_blowing { 30 } else { 60 }) + error
+    }
+
+    game.step(is_blowing)
+    ticks_left -= 1
+  }
+
+  day.stars_for(game.tally().delivered)
+}
+
+test "a late and uneven player who follows the advice wins at least 10 of 30 tries on each day" (
+  seed: u16,
+) {
+  var rng = random.new(seed)
+  for day in later_days {
+    var wins = 0
+    for _ in 0..30 {
+      if stars_by_watching(day, edit rng) == 3 { wins += 1 }
+    }
+
+    expect wins >= 10
+  }
 }

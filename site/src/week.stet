@@ -18,7 +18,7 @@ pub table Day | title: Str  | heading: Str        | one_star: Int | two_stars: I
 pub table advice(day: Day) -> Str {
   :monday    => "Get the hay past the giant’s cat before dark. Your horn halts every wagon. Try about half a second of horn, then a second of quiet: hay needs the quiet to get going, and the empty carts dart off and catch the cat’s eye. When it pounces on one, let everything run."
   :tuesday   => "A wain rolls on long after the horn, and once the cat crouches it’s too late. Blow while the ring over it is still filling."
-  :wednesday => "The cat can’t see into the shade behind a barn, but it loves whatever bursts out. Ease the hay into the light, and let the carts trot out."
+  :wednesday => "A steady beat will no longer do. Watch the rings over the hay: once one is two fifths full, the line under the valley warns you. Blow at Monday’s pace while it does, and otherwise let everything run. A barn’s shade hides the hay, but the cat loves whatever bursts out."
   :thursday  => "The paws bat everything inside the circle. Don’t tempt the cat with a cart that’s passing close to the hay."
   :friday    => "A batted cart is gone for the evening. Unless it’s almost at the fields, blow as the cat crouches and the cart will stop short, to tempt it another time."
   :saturday  => "After each pounce the cat lies down somewhere new, and the shade swings round with it."
