@@ -2,7 +2,7 @@
 
 A game with one button. The giant's cat lies across the valley at harvest time, and pounces on whatever moves most temptingly. You have a horn that halts every wagon at once. Hay rolls on and is slow to start, while empty carts stop short and dart off, so short blasts turn the cat toward the carts as the hay creeps home.
 
-Hold **Space**, the horn's button or the picture to blow. **P** pauses, **R** starts again, **M** switches the sound, and **?** explains the rest. There are seven evenings, each with 35 to 75 seconds of daylight. If one has you stuck, watch the old carter drive it.
+Hold **Space**, the horn's button or the picture to blow. **P** pauses, **R** starts again, **M** switches the sound, and **?** explains the rest. There are seven evenings, each with 35 to 75 seconds of daylight. If one has you stuck, watch the old carter drive it. A star on Sunday opens the long harvest, which goes on through new valleys until 12 bales are lost.
 
     stet run --watch    # serves it at http://127.0.0.1:8080
     stet test           # runs the tests, for which it needs Node 22.15 or later, and Chromium
@@ -33,8 +33,9 @@ Where SPEC.md is silent, this was decided:
 - The paws bat every wagon in the red circle, seen or not. A batted wagon is gone for the evening. An empty cart keeps the cat busy for longer than hay or a miss does.
 - An evening ends with the last load or at nightfall, though a pounce that has begun is played out. Hay that's still out then, even if it hasn't left the fields, stays counted as traveling.
 - One star opens the next day, and three take every bale. The best of each day is kept in the browser, as soon as the result can't change. An evening that's abandoned with hay on the road earns nothing, and nor do the carter's drives.
-- If the browser won't save the stars or the sound setting, the page says which, in the title's place, until a later save of it works. That never covers the horn, the valley, the commentary, the tally or a card's buttons.
-- Nothing in the rules is random, so the same blasts always bring the same result.
+- If the browser won't save the stars, the harvest, the best score or the sound setting, the page says which, in the title's place, until a later save of it works. That never covers the horn, the valley, the commentary, the tally or a card's buttons.
+- Before any evening, "Study the valley" moves the briefing to the horn's place, where it covers nothing. No daylight passes. An upright phone has no such button, since its cards are under the picture already.
+- Nothing in an evening's rules is random, so the same blasts always bring the same result.
 
 Monday and Tuesday are for learning. From Wednesday on, three stars almost always take watching the cat:
 
@@ -42,6 +43,28 @@ Monday and Tuesday are for learning. From Wednesday on, three stars almost alway
 - Wednesday's advice says that a steady beat will no longer do, and teaches one way of playing: blow at Monday's pace while the line warns of the hay, and otherwise let everything run. A player who does that 0.3 seconds late, and misjudges each blast and silence by up to 4 ticks, gets three stars in at least a third of tries on each day.
 - Every evening can be won in full. The carter brings every bale home, with at least five seconds to spare.
 - Nobody loses a star that they had won. So a change to a day has to keep its bales, and the bales for each star.
+
+### The long harvest
+
+These must always hold:
+
+- Every bale of an evening that the player set off on is counted exactly once, as delivered or lost, whatever they reload or watch, and in however many tabs.
+- The same number always gives the same valleys, and each can be won in full. So a change to how valleys are drawn, or to the rules of an evening, changes every harvest that people have raced on.
+- The week plays as before, and nobody loses a star or a best score.
+
+The rest of its rules:
+
+- One star on Sunday opens it, in the calendar and on Sunday's result. A harvest has a whole number from 1 to 9999. The page suggests one at random, takes another in digits, and refuses anything else in words.
+- The harvest's number and the evening's settle the valley, which is ready within two seconds. Evening 1 has 15 bales, and each later one 3 more, up to 36. From evening 4 the cat has three perches. There's no last evening.
+- A valley has at most 60 seconds of daylight, and the carter wins it with five to spare. Without the horn at most half of its bales get home, and Monday's pace never brings them all, wherever in its beat it begins. Over many valleys, the late and uneven player delivers at least four fifths.
+- No barn stands on a road or another barn, roads don't cross, wagons don't run into each other, and the whole tail shows.
+- The score is the bales delivered. Those that are scattered, or still traveling at nightfall, are lost. Both figures, and the best score, change when an evening is settled and not before. The harvest ends after the evening that brings the losses to 12 or more, whose deliveries count.
+- There's one try at each evening, so R does nothing. From setting off until the result is settled, the calendar can't be used, and the pause card offers "Give up". That, a reload or closing the page loses all of the evening's bales, and so ends the harvest.
+- Between evenings the player may play the week, or drop the harvest by beginning another. The page opens on the saved harvest if there is one, even if it has ended.
+- The carter can be watched from an evening's result, or from the last card. He changes no count.
+- All of a browser's tabs share one harvest. Opening a second tab costs nothing: it says that the evening is being driven elsewhere, and offers only "Give up". A page that's served without https can't tell whether another tab is still open, so there a new tab counts as a reload.
+- The best score is kept with its harvest's number, apart from the harvest and the stars. A tie keeps the older, and a score of 0 sets no best. A damaged saved harvest is dropped, and costs neither.
+- If the harvest can't be saved, play goes on in that tab. The copy that was saved earlier is removed, since a reload would otherwise give a second try at an evening.
 
 ## What's proved
 
