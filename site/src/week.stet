@@ -31,11 +31,12 @@ pub data Lane { load: Load, road: Road, starts: List<Int> }
 
 pub data Evening { lanes: List<Lane>, setting: Setting }
 
-pub fn Day.begin(self) -> Harvest {
-  evening = @evening()
-  wagons = evening.lanes.flat_map(lane => lane.starts.map(x => Wagon(lane.load, lane.road, x)))
-  Harvest(evening.setting, wagons)
+pub fn Evening.begin(self) -> Harvest {
+  wagons = @lanes.flat_map(lane => lane.starts.map(x => Wagon(lane.load, lane.road, x)))
+  Harvest(@setting, wagons)
 }
+
+pub fn Day.begin(self) -> Harvest { @evening().begin() }
 
 pub fn Day.next(self) -> Day? { Day.all.get(Int(self) + 1) }
 
@@ -133,4 +134,4 @@ fn lane(load: Load, bends: [Int; 5], take starts: List<Int>) -> Lane {
   Lane { load, road: Road { bends }, starts }
 }
 
-fn barn(middle: Int, y: Int) -> Barn { Barn { left: middle - 58, right: middle + 58, y } }
+pub fn barn(middle: Int, y: Int) -> Barn { Barn { left: middle - 58, right: middle + 58, y } }

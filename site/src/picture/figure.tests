@@ -6,6 +6,7 @@ import ../cat
 import ../harvest { Harvest, Setting }
 import ../helpers { bales, color_at, is_red, open_game, start_day }
 import ../loads { Load }
+import ../sketch
 import ../wagon { Wagon }
 import ../week { Day }
 
@@ -120,8 +121,17 @@ fn tails_through_a_lash(body: Pose, excitement: F64) -> List<List<Place>> {
 
 test "all of the tail shows while the cat watches or crouches, wherever it lies and either way" {
   perch = each(Day.all.flat_map(day => day.evening().setting.perches))
+  expect_whole_tail(each(perch, 1200 - perch))
+}
+
+// The tail comes nearest an edge from the middle of the ridge, where the cat turns over.
+test "all of the tail shows from one end of the long harvest's perches to the other" {
+  expect_whole_tail(each(sketch.leftmost_perch, 600, 601, sketch.rightmost_perch))
+}
+
+fn expect_whole_tail(perch: Int) {
   margin = tail_width / 2.0 + 1.0
-  for body in poses_until_the_leap(each(perch, 1200 - perch)) {
+  for body in poses_until_the_leap(perch) {
     for excitement in [0.0, 0.5, 0.9, 1.0] {
       for tail in tails_through_a_lash(body, excitement) {
         expect tail.all(joint => margin < joint.x < 1200.0 - margin and margin < joint.y < 300.0)
