@@ -1,11 +1,39 @@
 // The old carter, who plays an evening to show how it's done. He has only the horn, as the player
-// has. His tunes were found by `find_tune`, in carter.tests.
+// has. His tunes for the week were found by `find_tune`, in carter.tests.
+import ./harvest { Harvest }
+import ./remarks
 import ./week { Day }
+
+// Each # in `notes` is a beat of the horn, and each dot is a beat of silence.
+pub data Tune { beat_ticks: Int, notes: Text } where @beat_ticks > 0
+
+pub fn Tune.is_blowing(self, ticks: Int) -> Bool { @notes.bytes.get(ticks / @beat_ticks) == '#' }
+
+// The game at its end, if this tune is played on the horn.
+pub fn Tune.played(self, start: Harvest) -> Harvest {
+  claim result.is_over() and result.setting == start.setting and result.bales == start.bales
+  claim result == @game_after(start, result.ticks - start.ticks)
+
+  var game = copy start
+  while not game.is_over() {
+    invariant game.setting == start.setting and game.bales == start.bales
+    invariant game.ticks >= start.ticks and game == @game_after(start, game.ticks - start.ticks)
+
+    game.step(@is_blowing(game.ticks))
+  }
+
+  game
+}
+
+pub spec fn Tune.game_after(self, start: Harvest, ticks: Int) -> Harvest {
+  if ticks <= 0 { return start }
+  before = @game_after(start, ticks - 1)
+  before.stepped(@is_blowing(before.ticks))
+}
 
 // He changes his mind no faster than a hand could follow.
 pub const beat_ticks = 24
 
-// Each # is a beat of the horn, and each dot is a beat of silence.
 table tune(day: Day) -> Str {
   :monday    => "....#...#...#...#..#....................#......#..#........#..#...#............."
   :tuesday   => "..#...#..#...#...................#.#....#....#...#..#..#..............."
@@ -16,4 +44,20 @@ table tune(day: Day) -> Str {
   :sunday    => "........#...#..#...#..................#....#...#...#.....#.....#..#......................"
 }
 
-pub fn is_blowing(day: Day, ticks: Int) -> Bool { tune(day).bytes.get(ticks / beat_ticks) == '#' }
+pub fn tune_for(day: Day) -> Tune { Tune { beat_ticks, notes: tune(day) } }
+
+pub fn is_blowing(day: Day, ticks: Int) -> Bool { tune_for(day).is_blowing(ticks) }
+
+// In a valley that's new to him he follows Wednesday's advice, glancing at the line every half
+// second. So where his tune wins, a player who watches the cat has a good chance too.
+pub fn improvise(start: Harvest) -> Tune {
+  var game = copy start, made = Tune { beat_ticks: 30, notes: "" }
+  while not game.is_over() {
+    made.notes += if remarks.about(game) == :eyeing_hay { "#.." } else { "." }
+    while not game.is_over() and game.ticks < made.notes.size * made.beat_ticks {
+      game.step(made.is_blowing(game.ticks))
+    }
+  }
+
+  made
+}

@@ -1,7 +1,7 @@
 // Who can win each evening. From Wednesday on, it has to be a player who watches the cat.
 import random { Rng }
 import ./remarks
-import ./week { Day }
+import ./week { Day, Evening }
 
 const later_days: List<Day> = [:wednesday, :thursday, :friday, :saturday, :sunday]
 
@@ -48,8 +48,8 @@ fn misjudgment(edit rng: Rng) -> Int { rng.below(9) - 4 }
 
 // Plays as Wednesday's advice says, going only by the line under the valley. While that warns of
 // the hay, it's half a second of horn and a second of quiet. Otherwise everything runs.
-fn stars_by_watching(day: Day, edit rng: Rng) -> Int {
-  var game = day.begin(), warnings = List<Bool>()
+pub fn bales_by_watching(evening: Evening, edit rng: Rng) -> Int {
+  var game = evening.begin(), warnings = List<Bool>()
   var is_blowing = false, ticks_left = 0, error = misjudgment(edit rng)
   while not game.is_over() {
     warnings.push(remarks.about(game) == :eyeing_hay)
@@ -66,7 +66,7 @@ fn stars_by_watching(day: Day, edit rng: Rng) -> Int {
     ticks_left -= 1
   }
 
-  day.stars_for(game.tally().delivered)
+  game.tally().delivered
 }
 
 test "a late and uneven player who follows the advice wins at least 10 of 30 tries on each day" (
@@ -76,7 +76,7 @@ test "a late and uneven player who follows the advice wins at least 10 of 30 tri
   for day in later_days {
     var wins = 0
     for _ in 0..30 {
-      if stars_by_watching(day, edit rng) == 3 { wins += 1 }
+      if day.stars_for(bales_by_watching(day.evening(), edit rng)) == 3 { wins += 1 }
     }
 
     expect wins >= 10
