@@ -1,8 +1,7 @@
 import ./difficulty { bales_by_watching }
 import ./harvest { Harvest }
+import ./long_harvest { EveningNumber }
 import ./sketch { is_tidy }
-
-type EveningNumber = Size where it >= 1
 
 // The first ten evenings of harvests 1 to 20.
 fn two_hundred_valleys() -> List<Valley> {
