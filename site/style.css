@@ -130,6 +130,10 @@ canvas { display: block; width: 100%; aspect-ratio: 5 / 3; }
 .demonstration p { font-size: 0.85rem; line-height: 1.25; }
 .demonstration button { min-height: 2.1rem; }
 
+.notice.study { grid-area: horn; place-self: stretch; display: flex; align-items: center; width: auto; min-height: 4rem; margin: 0; padding: 0.5rem; }
+.study button { flex: 1; padding-inline: 0.5rem; white-space: nowrap; }
+.game:has(.study) .horn { display: none; }
+
 /* The help */
 
 .help { width: min(44rem, 100% - 1.5rem); max-width: none; padding: 1.4rem 1.7rem; color: var(--ink); color-scheme: light; background: var(--paper); }
@@ -174,7 +178,8 @@ canvas { display: block; width: 100%; aspect-ratio: 5 / 3; }
   .notice button { padding-inline: 0.9rem; }
   .goals { gap: 3vw; }
   .demonstration { grid-area: horn; display: flex; align-items: center; justify-content: space-between; margin: 0; padding: 0.6rem 0.6rem 0.6rem 1rem; }
-  .game:has(.notice) .horn { display: none; }
+  .notice.study { align-self: start; }
+  .game:has(.notice) .horn, .to-study { display: none; }
 }
 
 /* On its side, a phone gives the picture all its height and keeps the rest under one thumb. So does
@@ -204,7 +209,8 @@ canvas { display: block; width: 100%; aspect-ratio: 5 / 3; }
   .figures dd { font-size: 1.3rem; }
   .remark { margin: 0.2rem 0; font-size: 0.8rem; }
   .horn { margin-bottom: 0.6rem; }
-  .notice:not(.demonstration) { align-self: center; gap: 0.3rem; margin: 0; padding: 0.6rem 0.8rem 0.7rem; }
+  .notice.study { align-self: end; margin-bottom: 0.6rem; }
+  .notice:not(.demonstration, .study) { align-self: center; gap: 0.3rem; margin: 0; padding: 0.6rem 0.8rem 0.7rem; }
   .notice h2 { font-size: 1.2rem; }
   .notice p { font-size: 0.85rem; }
 }

@@ -8,6 +8,7 @@ import ./week { Day }
 pub view Card() {
   match session.phase {
     :briefing => <Briefing day={session.day} key={session.day.name}/>
+    :studying => <Study/>
     :paused => <Pause/>
     :finished => <Outcome day={session.day} tally={session.game.tally()}/>
     :playing => if session.driver == :carter { <Demonstration/> }
@@ -27,9 +28,22 @@ view Briefing(day: Day) {
     <Goals day={day} delivered={saved.record.best_on(day)}/>
     <footer>
       <button class="primary" autofocus on.click={session.start()}>"Set off"</button>
+      <StudyButton/>
       <WatchButton/>
     </footer>
   </Notice>
+}
+
+view StudyButton() {
+  <button class="to-study" on.click={session.switch_study()}>"Study the valley"</button>
+}
+
+// This takes the horn's place, so that none of the picture is covered.
+view Study() {
+  <div class="notice study">
+    <button class="primary" autofocus on.click={session.start()}>"Set off"</button>
+    <button on.click={session.switch_study()}>"Back"</button>
+  </div>
 }
 
 view WatchButton() {

@@ -164,3 +164,12 @@ test "a cart that the cat catches comes off the count, and scatters nothing" {
   expect becomes_true(20s, () => tab.is_visible("It’s playing with the cart. Let everything run!"))
   expect tab.texts(css(".carts dd")) == ["4"] and bales(tab)[2] == "0"
 }
+
+test "studying a valley names the hay that's out of the picture, and leads back to the briefing" {
+  tab = open_with_record(`{"best":{"monday":9,"tuesday":9}}`)
+  tab.click("Study the valley")
+  expect tab.texts(css(".remark")) == ["Still in the fields: 2 hay wagons and 2 wains."]
+  expect not tab.is_visible("Wednesday: Barn to barn") and tab.is_focused("Set off")
+  tab.click("Back")
+  expect tab.is_visible("Wednesday: Barn to barn") and tab.texts(css(".remark")) == [""]
+}

@@ -1,5 +1,5 @@
-import test_tabs { BrowserTab, css, role }
-import ./helpers { bales, finish, open_game, start_game }
+import test_tabs { BrowserTab, css, role, wait }
+import ./helpers { bales, daylight, finish, open_game, open_with_record, start_game }
 
 with test_tabs
 
@@ -99,4 +99,41 @@ test "the longest notice covers nothing and pushes nothing out, in any window or
   }
 
   expect faults_in_any_window(tab, (width, height) => parts_cut_off(tab, width, height)) == []
+}
+
+// Whether all of the picture is in the window, with no card over it.
+fn is_valley_clear(tab: BrowserTab, height: Int) -> Bool {
+  valley = tab.bounding_box(css("canvas"))
+  is_on_screen(tab, css("canvas"), height)
+    and is_on_screen(tab, "Set off", height)
+    and not tab.bounding_box(css(".notice")).overlaps(valley)
+}
+
+fn expect_room_to_study(tab: BrowserTab) {
+  (width, height) = each((1280, 800), (390, 800), (844, 390))
+  tab.resize(width, height)
+  light = daylight(tab)
+
+  // An upright phone's cards are under the picture from the start.
+  if width > height { tab.click("Study the valley") }
+  wait(3s)
+  expect is_valley_clear(tab, height) and daylight(tab) == light
+  tab.click("Set off")
+  wait(1500ms)
+  expect daylight(tab) != light and tab.is_focused("Horn")
+}
+
+test "Wednesday's valley can be studied with nothing over it, while no daylight passes" {
+  expect_room_to_study(open_with_record(`{"best":{"monday":9,"tuesday":9}}`))
+}
+
+test "a valley that's being studied is clear in any window" {
+  set_time_limit(3m)
+  tab = open_game()
+  tab.click("Study the valley")
+  covered = faults_in_any_window(tab, (width, height) => {
+    if is_valley_clear(tab, height) { [] } else { ["{width} by {height}"] }
+  })
+
+  expect covered == []
 }

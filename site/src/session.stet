@@ -6,7 +6,7 @@ import ./sound/cues
 import ./sound/speaker { Speaker }
 import ./week { Day }
 
-pub type Phase = briefing | playing | paused | finished
+pub type Phase = briefing | studying | playing | paused | finished
 
 pub type Driver = player | carter
 
@@ -54,6 +54,15 @@ pub fn start(who: Driver = :player) {
   open(@day)
   @driver = who
   @phase = :playing
+}
+
+// Puts the briefing aside to show the whole valley, or brings it back.
+pub fn switch_study() {
+  match @phase {
+    :briefing => @phase = :studying
+    :studying => @phase = :briefing
+    else => {}
+  }
 }
 
 pub fn pause() {

@@ -1,5 +1,6 @@
 // The figures and the commentary under the picture.
-import ./loads { ticks_per_second }
+import ./harvest { Harvest }
+import ./loads { Load, ticks_per_second }
 import ./remarks
 import ./session
 
@@ -8,7 +9,19 @@ pub view Commentary() {
 
   <p class="remark" role="status" data-tone={@remark.tone.name}>
     if session.phase == :playing { {@remark.words} }
+    if session.phase == :studying { {still_to_come(session.game)} }
   </p>
+}
+
+// The picture can't show the loads that begin off its left edge.
+fn still_to_come(game: Harvest) -> Text {
+  waiting = game.wagons.filter(wagon => wagon.place().x < 0)
+  kinds = [(Load.half, "hay wagon"), (Load.full, "wain")].filter_map(((load, name)) => {
+    count = waiting.count(wagon => wagon.load == load)
+    if count > 0 { count.with_noun(name, "{name}s") } else { none }
+  })
+
+  "Still in the fields: {kinds.join(" and ")}."
 }
 
 pub view Bales() {
