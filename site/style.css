@@ -21,12 +21,13 @@ body { color: var(--paper); background: var(--night); }
   display: grid;
   grid-template:
     "header header header" auto
+    "count  count  count" auto
     "stage  stage  stage" auto
     "remark remark remark" auto
     "bales  horn   supplies" auto / 1fr minmax(12rem, 19rem) 1fr;
   align-content: center;
   column-gap: 1rem;
-  width: min(100% - 2rem, max((100dvh - 11.25rem) * 5 / 3, 44rem));
+  width: min(100% - 2rem, max((100dvh - 11.25rem - var(--standing, 0rem)) * 5 / 3, 44rem));
   min-height: 100dvh;
   margin: 0 auto;
   padding: 0 0 0.75rem;
@@ -41,12 +42,14 @@ h1 { margin: 0; font-size: 1.6rem; font-style: italic; color: var(--hay); white-
 .switches button:not(:hover) { background: none; }
 .switches svg { width: 1.3rem; height: 1.3rem; }
 
-.week { display: flex; gap: 0.2rem; margin-left: auto; }
-.week button { display: grid; justify-items: center; gap: 0.1rem; width: 3.2rem; padding: 0.2rem 0 0.3rem; font-size: 0.8rem; line-height: 1.3; border-radius: 8px; }
+.week { display: flex; gap: 0.2rem; min-width: 0; margin-left: auto; }
+.week button { display: grid; justify-items: center; gap: 0.1rem; width: 3.2rem; min-width: 0; padding: 0.2rem 0 0.3rem; font-size: 0.8rem; line-height: 1.3; border-radius: 8px; }
 .week button:hover:enabled { background: var(--dusk); }
 .week button[aria-current="true"] { background: var(--dusk); box-shadow: inset 0 0 0 1px var(--hay); }
 .week button:disabled { opacity: 0.45; }
-.week svg { width: 0.75rem; height: 0.75rem; color: var(--dim); }
+.week .long { display: flex; flex: none; align-items: center; justify-content: center; width: min-content; padding-inline: 0.45rem; line-height: 1.1; text-align: center; white-space: normal; }
+.week .long:enabled { color: var(--hay); }
+.week svg { flex: none; width: 0.75rem; height: 0.75rem; color: var(--dim); }
 .stars { display: flex; }
 .stars .earned { color: var(--hay); fill: currentColor; }
 
@@ -95,6 +98,12 @@ canvas { display: block; width: 100%; aspect-ratio: 5 / 3; }
 .carts { color: var(--cart); }
 .daylight { min-width: 4rem; }
 
+.game:has(.standing) { --standing: 1.75rem; }
+.standing { grid-area: count; display: flex; justify-content: center; gap: 0 min(2.5rem, 4vw); height: var(--standing); margin: 0; line-height: 1.3; white-space: nowrap; }
+.standing div { display: flex; align-items: baseline; gap: 0.3em; }
+.standing dt { margin: 0; font-size: 0.8em; color: var(--dim); }
+.standing dd { margin: 0; font: bold 1.1em/1.3 var(--font-heading); font-variant-numeric: lining-nums; color: inherit; }
+
 /* The cards */
 
 .notice {
@@ -126,6 +135,12 @@ canvas { display: block; width: 100%; aspect-ratio: 5 / 3; }
 :is(.notice, .help) button.primary { color: #fff; background: #a8402f; border-color: transparent; }
 :is(.notice, .help) button.primary:hover { background: #8f3324; }
 
+.notice form { display: flex; flex-flow: row wrap; justify-content: center; align-items: center; gap: 0.6rem; max-width: none; }
+.notice label { display: flex; align-items: center; gap: 0.5rem; margin: 0; font-size: 0.97rem; color: inherit; }
+.notice input { width: 5rem; min-height: 2.6rem; font-size: 1.1rem; text-align: center; color: inherit; background: #fff; border: 1px solid #b9a27a; }
+.refusal { font-weight: bold; color: #a8402f; }
+.scores strong { font: bold 1.4em/1 var(--font-heading); font-variant-numeric: lining-nums; }
+
 .demonstration { place-self: start; gap: 0.3rem; width: 8rem; margin: 0.6rem; padding: 0.5rem; }
 .demonstration p { font-size: 0.85rem; line-height: 1.25; }
 .demonstration button { min-height: 2.1rem; }
@@ -150,6 +165,7 @@ canvas { display: block; width: 100%; aspect-ratio: 5 / 3; }
   .game {
     grid-template:
       "header header" auto
+      "count  count" auto
       "stage  stage" auto
       "bales  supplies" auto
       "remark remark" auto
@@ -161,9 +177,11 @@ canvas { display: block; width: 100%; aspect-ratio: 5 / 3; }
 
   .game > header { flex-wrap: wrap; justify-content: space-between; gap: 0.3rem 0; }
   h1 { font-size: 1.4rem; }
-  .week { order: 1; width: 100%; }
-  .week button { flex: 1; width: auto; min-width: 0; }
-  .stage { justify-self: center; width: clamp(16rem, (100dvh - 21rem) * 5 / 3, 100% + 1.5rem); margin: 0 -0.75rem 0.6rem; border-radius: 0; }
+  .week { order: 1; gap: 0; width: 100%; }
+  .week button { flex: 1; width: auto; }
+  .week svg { width: min(0.75rem, 3vw); }
+  .stage { justify-self: center; width: clamp(16rem, (100dvh - 21rem - var(--standing, 0rem)) * 5 / 3, 100% + 1.5rem); margin: 0 -0.75rem 0.6rem; border-radius: 0; }
+  .standing { gap: 3vw; font-size: min(1rem, 3.5vw); }
   .figures { gap: 2.5vw; }
   .figures dt { font-size: min(0.8rem, 3.2vw); }
   .figures dd { font-size: 1.5rem; }
@@ -189,6 +207,7 @@ canvas { display: block; width: 100%; aspect-ratio: 5 / 3; }
   .game {
     grid-template:
       "stage  header" auto
+      "stage  count" auto
       "stage  bales" auto
       "stage  supplies" auto
       "stage  horn" 1fr
@@ -201,9 +220,11 @@ canvas { display: block; width: 100%; aspect-ratio: 5 / 3; }
   .game > header { flex-wrap: wrap; justify-content: space-between; gap: 0; padding: 0 0 0.4rem; }
   h1 { font-size: 0.9rem; }
   .unsaved { font-size: 0.7rem; line-height: 1.1; }
-  .week { order: 1; gap: 0; width: 100%; }
-  .week button { flex: 1; width: auto; min-width: 0; font-size: 0.7rem; }
+  .week { order: 1; flex-wrap: wrap; gap: 0; width: 100%; }
+  .week button { flex: 1; width: auto; font-size: 0.7rem; }
   .week svg { width: 0.55rem; height: 0.55rem; }
+  .week .long { gap: 0.3rem; width: 100%; min-height: 1.5rem; }
+  .standing { display: grid; grid-template-columns: auto auto; justify-content: space-evenly; gap: 0; height: auto; margin-bottom: 0.3rem; font-size: 0.85rem; }
   .stage { align-self: center; }
   .figures { justify-content: space-evenly; gap: 0; margin-bottom: 0.4rem; text-align: center; }
   .figures dd { font-size: 1.3rem; }

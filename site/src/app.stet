@@ -9,14 +9,22 @@ import ./saved
 import ./screen { Screen }
 import ./session
 import ./sound/speaker { Speaker, WebSpeaker }
-import ./tally { Bales, Commentary, Supplies }
+import ./tally { Bales, Commentary, Standing, Supplies }
 
 with Speaker = WebSpeaker {}
 
 // Only a result that can't change goes into the record, and only while the player is driving.
 claim before saved.note(day, delivered) {
   session.driver == :player
-    and day == session.day
+    and session.outing == :day(day)
+    and session.game.is_settled()
+    and delivered == session.game.tally().delivered
+}
+
+// The same goes for the count of a long harvest, so the carter adds nothing to that either.
+claim before saved.settle(delivered) {
+  session.driver == :player
+    and session.outing is :long(_, _)
     and session.game.is_settled()
     and delivered == session.game.tally().delivered
 }
@@ -42,6 +50,7 @@ view Page() {
       <Calendar/>
       <Switches/>
     </header>
+    <Standing/>
     <Pad class="stage"><Screen/></Pad>
 
     // A card that appears as the help closes takes the focus, so that Space carries on.

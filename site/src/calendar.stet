@@ -1,4 +1,4 @@
-// The strip of days, each with its stars.
+// The strip of days, each with its stars, and the long harvest after them.
 import icons { Icon }
 import ./saved
 import ./session
@@ -7,6 +7,7 @@ import ./week { Day }
 pub view Calendar() {
   <nav class="week" aria-label="Harvest week">
     for day in Day.all { <DayButton day={day}/> }
+    <LongHarvestButton/>
   </nav>
 }
 
@@ -17,12 +18,27 @@ view DayButton(day: Day) {
   <button
     class="plain"
     aria-label="{day.title}, {if @is_open { @stars.with_noun("star", "stars") } else { "locked" }}"
-    aria-current={day == session.day}
+    aria-current={session.outing == :day(day)}
     disabled={not @is_open}
-    on.click={session.open(day)}
+    on.click={session.open(:day(day))}
   >
     {day.title.first_bytes(3)}
     if @is_open { <Stars earned={@stars}/> } else { <Icon name={icons.lock}/> }
+  </button>
+}
+
+view LongHarvestButton() {
+  live is_open = saved.record.is_long_harvest_open()
+
+  <button
+    class="plain long"
+    aria-label={if @is_open { "Long harvest" } else { "Long harvest, locked" }}
+    aria-current={session.outing is :long(_, _)}
+    disabled={not @is_open}
+    on.click={session.open_harvest()}
+  >
+    "Long harvest"
+    if not @is_open { <Icon name={icons.lock}/> }
   </button>
 }
 

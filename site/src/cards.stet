@@ -1,21 +1,24 @@
 // What's said before an evening, during a pause and afterward.
 import icons { Icon }
 import ./harvest { Tally }
+import ./long_cards { Chooser, LongCard }
 import ./saved
 import ./session
 import ./week { Day }
 
 pub view Card() {
-  match session.phase {
-    :briefing => <Briefing day={session.day} key={session.day.name}/>
-    :studying => <Study/>
-    :paused => <Pause/>
-    :finished => <Outcome day={session.day} tally={session.game.tally()}/>
-    :playing => if session.driver == :carter { <Demonstration/> }
+  match (session.phase, session.outing) {
+    (:playing, _) => if session.driver == :carter { <Demonstration/> }
+    (:studying, _) => <Study/>
+    (:paused, _) => <Pause/>
+    (:finished, :day(day)) => <Outcome day={day} tally={session.game.tally()}/>
+    (_, :day(day)) => <Briefing day={day} key={day.name}/>
+    (:choosing, :long(suggested, _)) => <Chooser suggested={suggested} key={suggested}/>
+    (_, :long(_, _)) => if saved.harvest is some(harvest) { <LongCard harvest={harvest}/> }
   }
 }
 
-view Notice(title: Str, children: view()) {
+pub view Notice(title: Str, children: view()) {
   <section class="notice" aria-labelledby="notice-title">
     <h2 id="notice-title">{title}</h2>
     children()
@@ -27,42 +30,44 @@ view Briefing(day: Day) {
     <p>{week.advice(day)}</p>
     <Goals day={day} delivered={saved.record.best_on(day)}/>
     <footer>
-      <button class="primary" autofocus on.click={session.start()}>"Set off"</button>
+      <button class="primary" autofocus on.click={session.set_off()}>"Set off"</button>
       <StudyButton/>
       <WatchButton/>
     </footer>
   </Notice>
 }
 
-view StudyButton() {
+pub view StudyButton() {
   <button class="to-study" on.click={session.switch_study()}>"Study the valley"</button>
 }
 
 // This takes the horn's place, so that none of the picture is covered.
 view Study() {
   <div class="notice study">
-    <button class="primary" autofocus on.click={session.start()}>"Set off"</button>
+    <button class="primary" autofocus on.click={session.set_off()}>"Set off"</button>
     <button on.click={session.switch_study()}>"Back"</button>
   </div>
 }
 
 view WatchButton() {
-  <button on.click={session.start(who: :carter)}>"Watch the old carter"</button>
+  <button on.click={session.watch_carter()}>"Watch the old carter"</button>
 }
 
 view Demonstration() {
   <div class="notice demonstration">
     <p>"The old carter has the horn."</p>
-    <button class="primary" autofocus on.click={session.start()}>"My turn"</button>
+    <button class="primary" autofocus on.click={session.start_again()}>"My turn"</button>
   </div>
 }
 
 view Pause() {
   <Notice title="Paused">
-    <p>{week.advice(session.day)}</p>
+    if session.outing is :day(day) { <p>{week.advice(day)}</p> }
     <footer>
       <button class="primary" autofocus on.click={session.resume()}>"Carry on"</button>
-      <button on.click={session.start()}>"Start again"</button>
+      if session.outing is :day(_) {
+        <button on.click={session.start_again()}>"Start again"</button>
+      }
     </footer>
   </Notice>
 }
@@ -76,12 +81,18 @@ view Outcome(day: Day, tally: Tally) {
     <p>{account(tally)}</p>
     <footer>
       if @next_day is some(next) {
-        <button class="primary" autofocus on.click={session.open(next)}>
+        <button class="primary" autofocus on.click={session.open(:day(next))}>
           "On to {next.title}"
         </button>
-        <button on.click={session.start()}>"Try again"</button>
+        <button on.click={session.start_again()}>"Try again"</button>
+      } else if day == :sunday and saved.record.is_long_harvest_open() {
+        <button class="primary" autofocus on.click={session.open_harvest()}>
+          "On to the long harvest"
+        </button>
+        <button on.click={session.start_again()}>"Try again"</button>
+        <WatchButton/>
       } else {
-        <button class="primary" autofocus on.click={session.start()}>"Try again"</button>
+        <button class="primary" autofocus on.click={session.start_again()}>"Try again"</button>
         <WatchButton/>
       }
     </footer>
@@ -112,7 +123,7 @@ table verdict(stars: Int, is_last_day: Bool) -> Str {
   _ | false => "Every bale is home!"
 }
 
-fn account(tally: Tally) -> Text {
+pub fn account(tally: Tally) -> Text {
   stranded = if tally.traveling > 0 {
     " Night fell with {tally.traveling} still on the road."
   } else {

@@ -26,7 +26,7 @@ pub fn key_down(event: KeyEvent) {
 fn run(chosen: Action) {
   match chosen {
     :pause => if session.phase == :paused { session.resume() } else { session.pause() }
-    :restart => session.start()
+    :restart => session.start_again()
     :switch_sound => saved.switch_sound()
     :help => help.open()
   }

@@ -1,5 +1,6 @@
 import test_tabs { BrowserTab, TestColor, css, open_tab, wait }
 import ./carter
+import ./countryside { HarvestNumber }
 import ./week { Day }
 
 // Ten frames a second is the fewest at which the game keeps up with the clock.
@@ -66,5 +67,50 @@ pub fn play_like_the_carter(tab: BrowserTab, day: Day) {
     if is_blast { tab.key_up("space") }
   }
 
+  finish(tab)
+}
+
+// Sunday has one star, and the other days have three.
+pub const finished_week = `{"best":{"monday":15,"tuesday":18,"wednesday":21,"thursday":21,"friday":21,"saturday":27,"sunday":21}}`
+
+pub fn begin_harvest(number: HarvestNumber) -> BrowserTab {
+  tab = open_with_record(finished_week)
+  tab.click("Long harvest")
+  tab.type("Harvest number", "{number}")
+  tab.click("Begin")
+  tab
+}
+
+// Opens the page on a saved harvest, which is waiting at this evening.
+pub fn resume_harvest(number: Int, evening: Int, score: Int, lost: Int) -> BrowserTab {
+  tab = open_game()
+  figures = "\"number\":{number},\"evening\":{evening},\"score\":{score},\"lost\":{lost}"
+  tab.store(:local, "hay-past-the-cat.record", finished_week)
+  tab.store(:local, "hay-past-the-cat.harvest", `{` + figures + `,"stage":"waiting"}`)
+  reload(tab)
+  tab
+}
+
+pub fn reload(tab: BrowserTab) {
+  tab.reload()
+  tab.set_frame_rate(10)
+}
+
+// The long harvest's number, evening, score and losses.
+pub fn standing(tab: BrowserTab) -> List<Text> { tab.texts(css(".standing dd")) }
+
+// Plays the carter's tune for an evening of a long harvest on the Space bar, until `is_done`.
+pub fn drive_until(tab: BrowserTab, number: HarvestNumber, evening: Int, is_done: fn() -> Bool) {
+  for note in countryside.valley_for(number, evening).tune.notes.bytes {
+    if is_done() { return }
+    if note == '#' { tab.key_down("space") }
+    wait(500ms)
+    if note == '#' { tab.key_up("space") }
+  }
+}
+
+pub fn win_evening(tab: BrowserTab, number: HarvestNumber, evening: Int) {
+  tab.click("Set off")
+  drive_until(tab, number, evening, () => false)
   finish(tab)
 }

@@ -23,6 +23,8 @@ pub fn Record.is_open(self, day: Day) -> Bool {
   day == :monday or @stars_on(Day.all[Int(day) - 1]) > 0
 }
 
+pub fn Record.is_long_harvest_open(self) -> Bool { @stars_on(:sunday) > 0 }
+
 // The day to offer first: the first without a star, or else the first that could be bettered.
 pub fn Record.day_to_play(self) -> Day {
   Day.all.first_where(day => @stars_on(day) == 0)

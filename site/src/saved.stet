@@ -1,6 +1,9 @@
 // What's kept in the browser between visits.
 import storage
+import ./countryside { HarvestNumber }
+import ./long_harvest { Best, LongHarvest, OutOfTurn }
 import ./record { Record }
+import ./this_page
 import ./week { Day }
 
 live record_slot = storage.slot("hay-past-the-cat.record", Record {}, shows_notice: false)
@@ -13,6 +16,56 @@ pub live record = @record_slot.value.merged(@this_visit)
 pub fn note(day: Day, delivered: Int) {
   @this_visit.note(day, delivered)
   @record_slot.change(it => it.note(day, delivered))
+}
+
+// Each of these has its own slot, so that damage to one costs nothing else.
+live harvest_slot =
+  storage.slot<LongHarvest?>("hay-past-the-cat.harvest", none, shows_notice: false)
+
+live best_slot = storage.slot<Best?>("hay-past-the-cat.best", none, shows_notice: false)
+
+pub live harvest = @harvest_slot.value
+pub live best = @best_slot.value
+
+// Drops whatever harvest there was, unless one of its evenings is being driven.
+pub fn begin_harvest(number: HarvestNumber) -> Bool {
+  change_harvest(it => {
+    if it?.driver() is not none { fail OutOfTurn {} }
+    it = LongHarvest(number)
+  })
+}
+
+pub fn set_off(number: Int, evening: Int) -> Bool {
+  driver = copy this_page.name
+  make_move(it => it.set_off(driver, number, evening))
+}
+
+pub fn settle(delivered: Int) -> Bool {
+  driver = copy this_page.name
+  make_move(it => it.settle(driver, delivered))
+}
+
+fn make_move(move: pure fn(edit LongHarvest) fails OutOfTurn) -> Bool {
+  change_harvest(it => if edit it is some(under_way) {
+    move(edit under_way)
+  } else {
+    fail OutOfTurn {}
+  })
+}
+
+// The change is tried on the newest saved harvest, which this tab may not have heard of. If it's
+// refused, that's what `harvest` then holds.
+fn change_harvest(change: pure fn(edit LongHarvest?) fails OutOfTurn) -> Bool {
+  @harvest_slot.change(it => change(edit it)) catch _ {
+    @harvest_slot.read_again()
+    return false
+  }
+
+  if @harvest is some(counted) and counted.score > 0 {
+    @best_slot.change(it => it = long_harvest.best_after(it, counted))
+  }
+
+  true
 }
 
 live sound_slot = storage.slot("hay-past-the-cat.sound", true, shows_notice: false)

@@ -3,12 +3,11 @@ import browser
 import ./picture/land
 import ./picture/paint { Pen }
 import ./picture/scene { Scene }
-import ./session
+import ./session { Outing }
 import ./valley
-import ./week { Day }
 
-// The day and the width that the canvases are ready for.
-var painted: (Day, Int)? = none
+// The evening and the width that the canvases are ready for.
+var painted: (Outing, Int)? = none
 
 pub view Screen() {
   <canvas
@@ -42,10 +41,10 @@ fn animate(canvas: HTMLCanvasElement) {
 
     if session.phase != :paused { scene.follow(session.game, session.is_blowing, seconds) }
     pixels = pixels_across()
-    if @painted != (session.day, pixels) {
-      @painted = (session.day, pixels)
+    if @painted != (session.outing, pixels) {
+      @painted = (session.outing, pixels)
       _ = resized(canvas, pixels)
-      paint_backdrop(backdrop, session.day, pixels)
+      paint_backdrop(backdrop, pixels)
     }
 
     is_calm = Window.matches_media("(prefers-reduced-motion: reduce)")
@@ -53,8 +52,13 @@ fn animate(canvas: HTMLCanvasElement) {
   }
 }
 
-fn paint_backdrop(backdrop: HTMLCanvasElement, day: Day, pixels: Int) {
-  if resized(backdrop, pixels) is some(pen) { land.draw(pen, day.evening(), Int(day)) }
+fn paint_backdrop(backdrop: HTMLCanvasElement, pixels: Int) {
+  seed = match session.outing {
+    :day(day) => Int(day)
+    :long(number, evening) => number + evening
+  }
+
+  if resized(backdrop, pixels) is some(pen) { land.draw(pen, session.valley.evening, seed) }
 }
 
 // Enough for a sharp picture at the largest size that fits the window.

@@ -2,6 +2,7 @@ import test_tabs { BrowserTab, css, wait }
 import ./harvest { Harvest }
 import ./helpers { color_at, is_red, open_game, start_day, start_game }
 import ./valley { Point, is_hidden }
+import ./week
 
 with test_tabs
 

@@ -1,12 +1,18 @@
 // The evening that's on the screen, and the hands that are on the horn.
 import ./carter
+import ./countryside { HarvestNumber, Valley }
 import ./loads { ticks_per_second }
+import ./long_harvest { EveningNumber }
 import ./saved
 import ./sound/cues
 import ./sound/speaker { Speaker }
 import ./week { Day }
 
-pub type Phase = briefing | studying | playing | paused | finished
+// An evening of the week, or of a long harvest.
+pub type Outing = day(Day) | long(number: HarvestNumber, evening: EveningNumber)
+
+// In `choosing`, the page asks for a harvest's number, over the first valley of one it suggests.
+pub type Phase = choosing | briefing | studying | playing | paused | finished
 
 pub type Driver = player | carter
 
@@ -18,8 +24,9 @@ const lingering_ticks = 90
 
 pub var phase = Phase.briefing
 pub var driver = Driver.player
-pub var day = saved.record.day_to_play()
-pub var game = @day.begin()
+pub var outing = first_outing()
+pub var valley = valley_of(@outing)
+pub var game = @valley.evening.begin()
 
 // This changes whenever `game` is replaced by a new one.
 pub var attempt = 0
@@ -34,24 +41,71 @@ pub live has_the_horn = @phase == :playing and @driver == :player
 
 pub live is_blowing = @phase == :playing and not @game.is_over() and match @driver {
   :player => not @grips.is_empty()
-  :carter => carter.is_blowing(@day, @game.ticks)
+  :carter => @valley.tune.is_blowing(@game.ticks)
 }
 
 // From the moment that the player's result can't change, it's in the record.
 tested claim if @driver == :player and (@game.is_over() or @game.tally().traveling == 0) {
-  saved.record.best_on(@day) >= @game.tally().delivered
+  if @outing is :day(day) { saved.record.best_on(day) >= @game.tally().delivered }
 }
 
-pub fn open(chosen: Day) {
-  @day = chosen
-  @game = chosen.begin()
+fn first_outing() -> Outing {
+  if saved.record.is_long_harvest_open() and saved.harvest is some(harvest) {
+    return :long(harvest.number, harvest.evening)
+  }
+
+  :day(saved.record.day_to_play())
+}
+
+fn valley_of(chosen: Outing) -> Valley {
+  match chosen {
+    :day(day) => Valley { evening: day.evening(), tune: carter.tune_for(day) }
+    :long(number, evening) => countryside.valley_for(number, evening)
+  }
+}
+
+pub fn open(chosen: Outing) {
+  if chosen != @outing { @valley = valley_of(chosen) }
+  @outing = chosen
+  @game = @valley.evening.begin()
   @attempt += 1
   @ticks_since_end = 0
   @phase = :briefing
 }
 
-pub fn start(who: Driver = :player) {
-  open(@day)
+// Shows the long harvest as it now stands.
+pub fn open_harvest() {
+  harvest = saved.harvest else return choose_harvest()
+  open(:long(harvest.number, harvest.evening))
+}
+
+pub fn choose_harvest() {
+  open(:long(1 + Random.below(9999), 1))
+  @phase = :choosing
+}
+
+pub fn begin_harvest(number: HarvestNumber) {
+  _ = saved.begin_harvest(number)
+  open_harvest()
+}
+
+pub fn set_off() {
+  if @outing is :long(number, evening) and not saved.set_off(number, evening) {
+    return open_harvest()
+  }
+
+  start(:player)
+}
+
+// An evening of the long harvest gets only one try.
+pub fn start_again() {
+  if @outing is :day(_) { start(:player) }
+}
+
+pub fn watch_carter() { start(:carter) }
+
+fn start(who: Driver) {
+  open(@outing)
   @driver = who
   @phase = :playing
 }
@@ -101,13 +155,17 @@ fn tick() {
   }
 
   if @driver == :player and @game.is_settled() and not before.is_settled() {
-    saved.note(@day, @game.tally().delivered)
+    delivered = @game.tally().delivered
+    match @outing {
+      :day(day) => saved.note(day, delivered)
+      :long(_, _) => if not saved.settle(delivered) { return open_harvest() }
+    }
   }
 
   if @phase != :playing or not @game.is_over() { return }
   @ticks_since_end += 1
   if @ticks_since_end < lingering_ticks { return }
-  if @driver == :player { @phase = :finished } else { open(@day) }
+  if @driver == :player { @phase = :finished } else { open(@outing) }
 }
 
 task sound_the_horn {

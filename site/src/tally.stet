@@ -1,7 +1,9 @@
-// The figures and the commentary under the picture.
+// The figures and the commentary around the picture.
 import ./harvest { Harvest }
 import ./loads { Load, ticks_per_second }
+import ./long_harvest { losses_to_end }
 import ./remarks
+import ./saved
 import ./session
 
 pub view Commentary() {
@@ -22,6 +24,24 @@ fn still_to_come(game: Harvest) -> Text {
   })
 
   "Still in the fields: {kinds.join(" and ")}."
+}
+
+// The score and the losses leave out the evening on the screen until that's settled.
+pub view Standing() {
+  if session.outing is :long(number, evening) and session.phase != :choosing {
+    harvest = saved.harvest else return
+    <dl class="standing" aria-label="The long harvest">
+      <div><dt>"Harvest"</dt><dd>{number}</dd></div>
+      <div><dt>"Evening"</dt><dd>{evening}</dd></div>
+      <div class="delivered"><dt>"Score"</dt><dd>{harvest.score}</dd></div>
+      <div class="scattered">
+        <dt>"Lost"</dt>
+        <dd>
+          if harvest.is_over() { {harvest.lost} } else { "{harvest.lost} of {losses_to_end}" }
+        </dd>
+      </div>
+    </dl>
+  }
 }
 
 pub view Bales() {

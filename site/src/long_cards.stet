@@ -1,0 +1,115 @@
+// What's said between the evenings of a long harvest.
+import ./cards { Notice, StudyButton }
+import ./countryside { HarvestNumber }
+import ./long_harvest { LongHarvest, losses_to_end }
+import ./saved
+import ./session
+
+pub view Chooser(suggested: HarvestNumber) {
+  var typed = "{suggested}"
+  var is_refused = false
+
+  fn begin() {
+    number = long_harvest.read_number(@typed)
+    @is_refused = number is none
+    if number is some(chosen) { session.begin_harvest(chosen) }
+  }
+
+  <Notice title="The long harvest">
+    <p>
+      "New valleys, one after another, until {losses_to_end} bales are lost. The same number always gives the same valleys, so you can race a friend."
+    </p>
+    if saved.harvest is some(harvest) and not harvest.is_over() {
+      <p>"A new one drops harvest {harvest.number}, with its score of {harvest.score}."</p>
+    }
+    <form on.submit={begin()}>
+      <label>
+        "Harvest number"
+        <input
+          inputmode="numeric"
+          autocomplete="off"
+          aria-invalid={@is_refused}
+          value={edit @typed}
+        />
+      </label>
+      <button class="primary" autofocus>"Begin"</button>
+      if saved.harvest is not none {
+        <button type="button" on.click={session.open_harvest()}>"Back"</button>
+      }
+    </form>
+    if @is_refused {
+      <p class="refusal" role="alert">"That isn’t a whole number from 1 to 9999."</p>
+    }
+  </Notice>
+}
+
+pub view LongCard(harvest: LongHarvest) {
+  if harvest.is_over() {
+    <LastCard harvest={harvest}/>
+  } else if session.phase == :finished {
+    <Outcome harvest={harvest}/>
+  } else {
+    <Briefing harvest={harvest}/>
+  }
+}
+
+view Briefing(harvest: LongHarvest) {
+  <Notice title="Harvest {harvest.number}, evening {harvest.evening}">
+    <p>
+      "Bring in {session.game.bales} bales. "
+      if session.game.setting.perches.size > 1 { "The cat won’t lie still. " }
+      "You have one try: once you set off, giving up, reloading or closing the page loses them all, even those at home, and ends the harvest."
+    </p>
+    <footer>
+      <button class="primary" autofocus on.click={session.set_off()}>"Set off"</button>
+      <StudyButton/>
+      <NewButton/>
+    </footer>
+  </Notice>
+}
+
+view NewButton() {
+  <button on.click={session.choose_harvest()}>"New harvest"</button>
+}
+
+view Outcome(harvest: LongHarvest) {
+  live tally = session.game.tally()
+
+  <Notice
+    title={
+      if @tally.delivered == session.game.bales {
+        "Every bale is home!"
+      } else {
+        "The harvest goes on"
+      }
+    }
+  >
+    <p>{cards.account(@tally)}</p>
+    <footer>
+      <button class="primary" autofocus on.click={session.open_harvest()}>
+        "On to evening {harvest.evening}"
+      </button>
+    </footer>
+  </Notice>
+}
+
+view LastCard(harvest: LongHarvest) {
+  <Notice title="Harvest {harvest.number} is over">
+    <p class="scores">
+      "You scored " <strong>{harvest.score}</strong> ", with {harvest.lost} lost. "
+      match saved.best {
+        some(best) => {
+          "Your best is " <strong>{best.score}</strong> ", from harvest {best.number}."
+        }
+        none => "Your best is still 0."
+      }
+    </p>
+    if session.phase == :finished { <p>"This evening: {cards.account(session.game.tally())}"</p> }
+    <footer>
+      <button class="primary" autofocus on.click={session.begin_harvest(harvest.number)}>
+        "Harvest {harvest.number} again"
+      </button>
+      <NewButton/>
+    </footer>
+  </Notice>
+}
