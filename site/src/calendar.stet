@@ -19,7 +19,7 @@ view DayButton(day: Day) {
     class="plain"
     aria-label="{day.title}, {if @is_open { @stars.with_noun("star", "stars") } else { "locked" }}"
     aria-current={session.outing == :day(day)}
-    disabled={not @is_open}
+    disabled={not @is_open or session.is_committed}
     on.click={session.open(:day(day))}
   >
     {day.title.first_bytes(3)}
@@ -34,7 +34,7 @@ view LongHarvestButton() {
     class="plain long"
     aria-label={if @is_open { "Long harvest" } else { "Long harvest, locked" }}
     aria-current={session.outing is :long(_, _)}
-    disabled={not @is_open}
+    disabled={not @is_open or session.is_committed}
     on.click={session.open_harvest()}
   >
     "Long harvest"

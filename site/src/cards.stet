@@ -1,7 +1,7 @@
 // What's said before an evening, during a pause and afterward.
 import icons { Icon }
 import ./harvest { Tally }
-import ./long_cards { Chooser, LongCard }
+import ./long_cards { Chooser, GiveUpButton, LongCard }
 import ./saved
 import ./session
 import ./week { Day }
@@ -63,11 +63,17 @@ view Demonstration() {
 view Pause() {
   <Notice title="Paused">
     if session.outing is :day(day) { <p>{week.advice(day)}</p> }
+    if session.is_committed {
+      <p>
+        "Giving up loses all {session.game.bales} of this evening’s bales, even those at home, and ends the harvest."
+      </p>
+    }
     <footer>
       <button class="primary" autofocus on.click={session.resume()}>"Carry on"</button>
       if session.outing is :day(_) {
         <button on.click={session.start_again()}>"Start again"</button>
       }
+      if session.is_committed { <GiveUpButton/> }
     </footer>
   </Notice>
 }

@@ -46,6 +46,8 @@ pub view Chooser(suggested: HarvestNumber) {
 pub view LongCard(harvest: LongHarvest) {
   if harvest.is_over() {
     <LastCard harvest={harvest}/>
+  } else if harvest.stage is :driven(_) {
+    <Elsewhere harvest={harvest}/>
   } else if session.phase == :finished {
     <Outcome harvest={harvest}/>
   } else {
@@ -70,6 +72,17 @@ view Briefing(harvest: LongHarvest) {
 
 view NewButton() {
   <button on.click={session.choose_harvest()}>"New harvest"</button>
+}
+
+pub view GiveUpButton() {
+  <button on.click={session.give_up()}>"Give up"</button>
+}
+
+view Elsewhere(harvest: LongHarvest) {
+  <Notice title="Evening {harvest.evening} is being driven in another tab">
+    <p>"Finish it there. Giving up, or closing that tab, loses its bales and ends the harvest."</p>
+    <footer><GiveUpButton/></footer>
+  </Notice>
 }
 
 view Outcome(harvest: LongHarvest) {
@@ -104,7 +117,13 @@ view LastCard(harvest: LongHarvest) {
         none => "Your best is still 0."
       }
     </p>
-    if session.phase == :finished { <p>"This evening: {cards.account(session.game.tally())}"</p> }
+    if harvest.stage == :given_up {
+      <p>
+        "Evening {harvest.evening} wasn’t finished, so all {session.game.bales} of its bales were lost."
+      </p>
+    } else if session.phase == :finished {
+      <p>"This evening: {cards.account(session.game.tally())}"</p>
+    }
     <footer>
       <button class="primary" autofocus on.click={session.begin_harvest(harvest.number)}>
         "Harvest {harvest.number} again"

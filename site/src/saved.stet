@@ -19,10 +19,17 @@ pub fn note(day: Day, delivered: Int) {
 }
 
 // Each of these has its own slot, so that damage to one costs nothing else.
-live harvest_slot =
-  storage.slot<LongHarvest?>("hay-past-the-cat.harvest", none, shows_notice: false)
+live harvest_slot = storage.slot<LongHarvest?>(
+  "hay-past-the-cat.harvest",
+  none,
+  shows_notice: false,
+  on.outside_change: @outside_changes += 1,
+)
 
 live best_slot = storage.slot<Best?>("hay-past-the-cat.best", none, shows_notice: false)
+
+// This goes up whenever another tab changes the harvest.
+pub var outside_changes = 0
 
 pub live harvest = @harvest_slot.value
 pub live best = @best_slot.value
@@ -36,13 +43,33 @@ pub fn begin_harvest(number: HarvestNumber) -> Bool {
 }
 
 pub fn set_off(number: Int, evening: Int) -> Bool {
-  driver = copy this_page.name
-  make_move(it => it.set_off(driver, number, evening))
+  name = copy this_page.name
+  make_move(it => it.set_off(name, number, evening))
 }
 
 pub fn settle(delivered: Int) -> Bool {
-  driver = copy this_page.name
-  make_move(it => it.settle(driver, delivered))
+  name = copy this_page.name
+  make_move(it => it.settle(name, delivered))
+}
+
+pub fn give_up() {
+  quitter = @driver else return
+  _ = make_move(it => it.give_up(quitter))
+}
+
+// The page that's driving an evening, which was saved before its first tick.
+pub live driver = @harvest?.driver()
+
+var driver_at_load = @driver
+
+// An evening whose page has been closed or reloaded is given up by whichever page finds it.
+task give_up_for_a_closed_page {
+  restart on @driver
+
+  other = @driver else return
+  if other == this_page.name { return }
+  is_closed = await this_page.outlive(other)
+  if is_closed or other == @driver_at_load { _ = make_move(it => it.give_up(other)) }
 }
 
 fn make_move(move: pure fn(edit LongHarvest) fails OutOfTurn) -> Bool {

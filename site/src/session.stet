@@ -6,6 +6,7 @@ import ./long_harvest { EveningNumber }
 import ./saved
 import ./sound/cues
 import ./sound/speaker { Speaker }
+import ./this_page
 import ./week { Day }
 
 // An evening of the week, or of a long harvest.
@@ -39,6 +40,9 @@ var ticks_owed = 0.0
 
 pub live has_the_horn = @phase == :playing and @driver == :player
 
+// From setting off on an evening of the long harvest until its result is settled.
+pub live is_committed = saved.driver == this_page.name
+
 pub live is_blowing = @phase == :playing and not @game.is_over() and match @driver {
   :player => not @grips.is_empty()
   :carter => @valley.tune.is_blowing(@game.ticks)
@@ -47,6 +51,14 @@ pub live is_blowing = @phase == :playing and not @game.is_over() and match @driv
 // From the moment that the player's result can't change, it's in the record.
 tested claim if @driver == :player and (@game.is_over() or @game.tally().traveling == 0) {
   if @outing is :day(day) { saved.record.best_on(day) >= @game.tally().delivered }
+}
+
+// An evening that this page has set off on stays on the screen until it's counted.
+tested claim if @is_committed {
+  @outing is :long(_, _)
+    and @driver == :player
+    and @phase is :playing | :paused
+    and not @game.is_settled()
 }
 
 fn first_outing() -> Outing {
@@ -95,6 +107,11 @@ pub fn set_off() {
   }
 
   start(:player)
+}
+
+pub fn give_up() {
+  saved.give_up()
+  open_harvest()
 }
 
 // An evening of the long harvest gets only one try.
@@ -166,6 +183,12 @@ fn tick() {
   @ticks_since_end += 1
   if @ticks_since_end < lingering_ticks { return }
   if @driver == :player { @phase = :finished } else { open(@outing) }
+}
+
+task follow_other_tabs {
+  restart on saved.outside_changes
+
+  if @outing is :long(_, _) and not @is_committed { open_harvest() }
 }
 
 task sound_the_horn {

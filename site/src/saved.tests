@@ -1,0 +1,147 @@
+// The long harvest's count, through reloads and in several tabs.
+import test_tabs { BrowserTab, becomes_true, css, wait }
+import ./helpers {
+  bales, daylight, drive_until, finish, finished_week, open_game, reload, resume_harvest, standing,
+  win_evening,
+}
+
+with test_tabs
+
+fn is_over(tab: BrowserTab, number: Int) -> Bool {
+  becomes_true(3s, () => tab.is_visible("Harvest {number} is over"))
+}
+
+fn scores(tab: BrowserTab) -> Text { tab.texts(css(".scores")).join("") }
+
+type Exit = reload | close | give_up
+
+test "R changes nothing, and leaving with one load home loses the whole evening" {
+  set_time_limit(3m)
+  var tab = resume_harvest(7, evening: 3, score: 33, lost: 0)
+  tab.click("Set off")
+  drive_until(tab, 7, 3, () => bales(tab)[1] != "0")
+  before = (bales(tab), daylight(tab))
+  tab.press("r")
+  expect (bales(tab), daylight(tab)) == before and before.0[0] != "0" and before.0[1] != "0"
+  match each(Exit.all) {
+    :reload => reload(tab)
+    :close => {
+      tab.close()
+      tab = open_game()
+    }
+    :give_up => {
+      tab.press("p")
+      tab.click("Give up")
+    }
+  }
+
+  for _ in 0..2 {
+    expect is_over(tab, 7) and standing(tab) == ["7", "3", "33", "21"]
+    expect scores(tab) == "You scored 33, with 21 lost. Your best is 33, from harvest 7."
+    expect tab.is_visible("Evening 3 wasn’t finished, so all 21 of its bales were lost.")
+    reload(tab)
+  }
+}
+
+test "a later 33 in harvest 8 leaves the best with harvest 7" {
+  set_time_limit(3m)
+  tab = resume_harvest(8, evening: 2, score: 15, lost: 0)
+  tab.store(:local, "hay-past-the-cat.best", `{"score":33,"number":7}`)
+  win_evening(tab, 8, 2)
+  tab.click("On to evening 3")
+  tab.click("Set off")
+  reload(tab)
+  expect is_over(tab, 8)
+  expect scores(tab) == "You scored 33, with 21 lost. Your best is 33, from harvest 7."
+}
+
+test "the calendar is shut from setting off until the result is settled, which a reload then keeps" {
+  set_time_limit(3m)
+  tab = helpers.begin_harvest(7)
+  expect tab.count(css(".week button:enabled")) == 8
+  tab.click("Set off")
+  tab.press("p")
+  expect tab.count(css(".week button:enabled")) == 0
+  expect tab.texts(css(".notice button")) == ["Carry on", "Give up"]
+  tab.click("Carry on")
+  drive_until(tab, 7, 1, () => false)
+
+  // The last load is home, but its card is still to come.
+  expect tab.count(css(".week button:enabled")) == 8 and not tab.is_visible(css(".notice"))
+  reload(tab)
+  wait(1s)
+  expect tab.is_visible("Harvest 7, evening 2") and standing(tab) == ["7", "2", "15", "0 of 12"]
+}
+
+test "a tab that's opened during an evening costs nothing, and can't drive it too" {
+  set_time_limit(3m)
+  first = resume_harvest(7, evening: 2, score: 15, lost: 0)
+  first.click("Set off")
+  first.press("p")
+  second = open_game()
+  wait(3s)
+  expect second.is_visible("Evening 2 is being driven in another tab")
+  expect second.texts(css(".notice button")) == ["Give up"]
+  second.close()
+  first.click("Carry on")
+  drive_until(first, 7, 2, () => false)
+  finish(first)
+  expect standing(first) == ["7", "2", "33", "0 of 12"]
+}
+
+test "every other tab counts a closed tab's evening, and it's lost only once" {
+  first = resume_harvest(7, evening: 2, score: 15, lost: 0)
+  others = [open_game(), open_game()]
+  first.click("Set off")
+  wait(1s)
+  expect others.all(tab => tab.is_visible("Evening 2 is being driven in another tab"))
+  first.close()
+  expect others.all(tab => is_over(tab, 7) and standing(tab) == ["7", "2", "15", "18"])
+}
+
+test "giving up in another tab stops the evening" {
+  first = resume_harvest(7, evening: 2, score: 15, lost: 0)
+  second = open_game()
+  first.click("Set off")
+  wait(1s)
+  second.click("Give up")
+  expect [first, second].all(tab => is_over(tab, 7) and standing(tab) == ["7", "2", "15", "18"])
+  expect first.is_disabled("Horn")
+}
+
+test "a tab that has missed the news can't drive an evening again" {
+  tab = resume_harvest(7, evening: 2, score: 15, lost: 0)
+  later = `{"number":7,"evening":3,"score":33,"lost":0,"stage":"waiting"}`
+  tab.store(:local, "hay-past-the-cat.harvest", later, is_heard: false)
+  tab.click("Set off")
+  expect tab.is_visible("Harvest 7, evening 3") and standing(tab) == ["7", "3", "33", "0 of 12"]
+  expect tab.stored(:local, "hay-past-the-cat.harvest") == later
+}
+
+test "nor can it count an evening that has been counted already" {
+  set_time_limit(3m)
+  tab = resume_harvest(7, evening: 2, score: 15, lost: 0)
+  tab.click("Set off")
+  later = `{"number":7,"evening":2,"score":15,"lost":18,"stage":"given_up"}`
+  tab.store(:local, "hay-past-the-cat.harvest", later, is_heard: false)
+  finish(tab)
+  expect standing(tab) == ["7", "2", "15", "18"]
+  expect tab.stored(:local, "hay-past-the-cat.harvest") == later
+}
+
+test "a damaged harvest is dropped, and costs neither a star nor the best" {
+  tab = resume_harvest(7, evening: 3, score: 33, lost: 0)
+  tab.store(:local, "hay-past-the-cat.best", `{"score":48,"number":5}`)
+  damaged = each("pram", `{"number":7,"evening":3,"score":900,"lost":0,"stage":"waiting"}`)
+  tab.store(:local, "hay-past-the-cat.harvest", damaged)
+  reload(tab)
+  expect tab.is_visible("Sunday: Harvest home") and tab.count(css(".week .earned")) == 19
+  tab.click("Long harvest")
+  tab.type("Harvest number", "8")
+  tab.click("Begin")
+  tab.click("Set off")
+  reload(tab)
+  expect is_over(tab, 8)
+  expect scores(tab) == "You scored 0, with 15 lost. Your best is 48, from harvest 5."
+  expect tab.stored(:local, "hay-past-the-cat.record") == finished_week
+}
