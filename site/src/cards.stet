@@ -49,14 +49,18 @@ view Study() {
   </div>
 }
 
-view WatchButton() {
+pub view WatchButton() {
   <button on.click={session.watch_carter()}>"Watch the old carter"</button>
 }
 
 view Demonstration() {
   <div class="notice demonstration">
     <p>"The old carter has the horn."</p>
-    <button class="primary" autofocus on.click={session.start_again()}>"My turn"</button>
+    if session.outing is :day(_) {
+      <button class="primary" autofocus on.click={session.start_again()}>"My turn"</button>
+    } else {
+      <button class="primary" autofocus on.click={session.stop_watching()}>"Back"</button>
+    }
   </div>
 }
 

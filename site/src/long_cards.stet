@@ -1,5 +1,5 @@
 // What's said between the evenings of a long harvest.
-import ./cards { Notice, StudyButton }
+import ./cards { Notice, StudyButton, WatchButton }
 import ./countryside { HarvestNumber }
 import ./long_harvest { LongHarvest, losses_to_end }
 import ./saved
@@ -102,6 +102,7 @@ view Outcome(harvest: LongHarvest) {
       <button class="primary" autofocus on.click={session.open_harvest()}>
         "On to evening {harvest.evening}"
       </button>
+      <WatchButton/>
     </footer>
   </Notice>
 }
@@ -129,6 +130,7 @@ view LastCard(harvest: LongHarvest) {
         "Harvest {harvest.number} again"
       </button>
       <NewButton/>
+      <WatchButton/>
     </footer>
   </Notice>
 }

@@ -1,4 +1,4 @@
-import test_tabs { css, role }
+import test_tabs { becomes_true, css, role, wait }
 import ./helpers {
   bales, begin_harvest, daylight, drive_until, finish, finished_week, open_with_record,
   play_like_the_carter, reload, resume_harvest, standing, win_evening,
@@ -120,4 +120,34 @@ test "a harvest is only dropped once another has begun" {
   tab.type("Harvest number", "8")
   tab.click("Begin")
   expect standing(tab) == ["8", "1", "0", "0 of 12"]
+}
+
+test "the carter drives only an evening that's been driven, wins it and changes no count" {
+  set_time_limit(3m)
+  tab = resume_harvest(7, evening: 4, score: 45, lost: 9)
+  expect tab.texts(css(".notice button")) == ["Set off", "Study the valley", "New harvest"]
+  tab.click("Set off")
+  finish(tab)
+  (card, tally, figures) = (tab.texts(css(".notice")), bales(tab), standing(tab))
+  tab.click("Watch the old carter")
+  tab.press("r")
+  expect tab.texts(css(".notice button")) == ["Back"] and tab.is_disabled("Horn")
+  expect becomes_true(55s, () => bales(tab) == ["0", "24", "0"])
+  wait(4s)
+  expect (tab.texts(css(".notice")), bales(tab), standing(tab)) == (card, tally, figures)
+  expect tab.stored(:local, "hay-past-the-cat.best") == `{"score":48,"number":7}`
+}
+
+test "the carter can be watched on an evening that was given up, and left at any time" {
+  tab = begin_harvest(7)
+  tab.click("Set off")
+  tab.press("p")
+  tab.click("Give up")
+  tab.click("Watch the old carter")
+  wait(1s)
+  tab.press("p")
+  expect tab.texts(css(".notice button")) == ["Carry on"]
+  tab.click("Carry on")
+  tab.click("Back")
+  expect tab.is_visible("Harvest 7 is over") and standing(tab) == ["7", "1", "0", "15"]
 }

@@ -73,6 +73,24 @@ test "the calendar is shut from setting off until the result is settled, which a
   expect tab.is_visible("Harvest 7, evening 2") and standing(tab) == ["7", "2", "15", "0 of 12"]
 }
 
+test "an evening that's won and watched in one of two tabs is counted once in both" {
+  set_time_limit(3m)
+  first = resume_harvest(7, evening: 2, score: 15, lost: 0)
+  second = open_game()
+  expect second.is_visible("Harvest 7, evening 2")
+
+  // A hidden tab draws nothing, which halves the time that this takes.
+  second.hide()
+  win_evening(first, 7, 2)
+  first.click("Watch the old carter")
+  expect becomes_true(60s, () => first.is_visible("On to evening 3"))
+  second.show()
+  first.click("On to evening 3")
+  for tab in [first, second] {
+    expect tab.is_visible("Harvest 7, evening 3") and standing(tab) == ["7", "3", "33", "0 of 12"]
+  }
+}
+
 test "a tab that's opened during an evening costs nothing, and can't drive it too" {
   set_time_limit(3m)
   first = resume_harvest(7, evening: 2, score: 15, lost: 0)

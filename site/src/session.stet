@@ -1,6 +1,7 @@
 // The evening that's on the screen, and the hands that are on the horn.
 import ./carter
 import ./countryside { HarvestNumber, Valley }
+import ./harvest { Harvest }
 import ./loads { ticks_per_second }
 import ./long_harvest { EveningNumber }
 import ./saved
@@ -31,6 +32,9 @@ pub var game = @valley.evening.begin()
 
 // This changes whenever `game` is replaced by a new one.
 pub var attempt = 0
+
+// The player's finished evening of a long harvest, which comes back when the carter has done.
+var set_aside: Harvest? = none
 
 var grips: List<Grip> = []
 var ticks_since_end = 0
@@ -119,7 +123,17 @@ pub fn start_again() {
   if @outing is :day(_) { start(:player) }
 }
 
-pub fn watch_carter() { start(:carter) }
+pub fn watch_carter() {
+  @set_aside = if @outing is :long(_, _) and @phase == :finished { copy @game } else { none }
+  start(:carter)
+}
+
+pub fn stop_watching() {
+  open(@outing)
+  @game = @set_aside.take() else return
+  @driver = :player
+  @phase = :finished
+}
 
 fn start(who: Driver) {
   open(@outing)
@@ -182,7 +196,7 @@ fn tick() {
   if @phase != :playing or not @game.is_over() { return }
   @ticks_since_end += 1
   if @ticks_since_end < lingering_ticks { return }
-  if @driver == :player { @phase = :finished } else { open(@outing) }
+  if @driver == :player { @phase = :finished } else { stop_watching() }
 }
 
 task follow_other_tabs {
