@@ -27,7 +27,8 @@ body { color: var(--paper); background: var(--night); }
     "bales  horn   supplies" auto / 1fr minmax(12rem, 19rem) 1fr;
   align-content: center;
   column-gap: 1rem;
-  width: min(100% - 2rem, max((100dvh - 11.25rem - var(--standing, 0rem)) * 5 / 3, 44rem));
+  --widest-picture: calc((100dvh - 11.25rem - var(--standing, 0rem)) * 5 / 3);
+  width: min(100% - 2rem, max(var(--widest-picture), 44rem));
   min-height: 100dvh;
   margin: 0 auto;
   padding: 0 0 0.75rem;
@@ -54,7 +55,7 @@ h1 { margin: 0; font-size: 1.6rem; font-style: italic; color: var(--hay); white-
 .stars .earned { color: var(--hay); fill: currentColor; }
 
 .stage, .horn { touch-action: none; user-select: none; -webkit-user-select: none; -webkit-touch-callout: none; }
-.stage { grid-area: stage; overflow: hidden; border-radius: 14px; box-shadow: 0 10px 40px #0007; }
+.stage { grid-area: stage; justify-self: center; width: min(100%, var(--widest-picture)); overflow: hidden; border-radius: 14px; box-shadow: 0 10px 40px #0007; }
 canvas { display: block; width: 100%; aspect-ratio: 5 / 3; }
 
 .remark { grid-area: remark; min-height: 1.4em; margin: 0.5rem 0; font-size: 1rem; line-height: 1.4; text-align: center; color: var(--dim); }
@@ -180,7 +181,7 @@ canvas { display: block; width: 100%; aspect-ratio: 5 / 3; }
   .week { order: 1; gap: 0; width: 100%; }
   .week button { flex: 1; width: auto; }
   .week svg { width: min(0.75rem, 3vw); }
-  .stage { justify-self: center; width: clamp(16rem, (100dvh - 21rem - var(--standing, 0rem)) * 5 / 3, 100% + 1.5rem); margin: 0 -0.75rem 0.6rem; border-radius: 0; }
+  .stage { width: clamp(16rem, (100dvh - 21rem - var(--standing, 0rem)) * 5 / 3, 100% + 1.5rem); margin: 0 -0.75rem 0.6rem; border-radius: 0; }
   .standing { gap: 3vw; font-size: min(1rem, 3.5vw); }
   .figures { gap: 2.5vw; }
   .figures dt { font-size: min(0.8rem, 3.2vw); }
@@ -225,7 +226,7 @@ canvas { display: block; width: 100%; aspect-ratio: 5 / 3; }
   .week svg { width: 0.55rem; height: 0.55rem; }
   .week .long { gap: 0.3rem; width: 100%; min-height: 1.5rem; }
   .standing { display: grid; grid-template-columns: auto auto; justify-content: space-evenly; gap: 0; height: auto; margin-bottom: 0.3rem; font-size: 0.85rem; }
-  .stage { align-self: center; }
+  .stage { align-self: center; width: 100%; }
   .figures { justify-content: space-evenly; gap: 0; margin-bottom: 0.4rem; text-align: center; }
   .figures dd { font-size: 1.3rem; }
   .remark { margin: 0.2rem 0; font-size: 0.8rem; }

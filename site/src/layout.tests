@@ -1,5 +1,7 @@
-import test_tabs { BrowserTab, css, role, wait }
-import ./helpers { bales, daylight, finish, open_game, open_with_record, start_game }
+import test_tabs { BoundingBox, BrowserTab, css, role, wait }
+import ./helpers {
+  bales, begin_harvest, daylight, finish, open_game, open_with_record, resume_harvest, start_game,
+}
 
 with test_tabs
 
@@ -68,7 +70,9 @@ test "nothing is cut off in any window, from a small phone's to a large monitor'
 // The parts of the page that lie under an alert, whoever drew it. There has to be one.
 fn parts_covered(tab: BrowserTab, width: Int, height: Int) -> List<Text> {
   alerts = tab.bounding_boxes(role(:alert))
-  tab.bounding_boxes(css(".horn, canvas, .remark, .figures, .notice button, header button"))
+  tab.bounding_boxes(
+    css(".horn, canvas, .remark, .figures, .standing, .notice button, header button")
+  )
     .filter(part => alerts.any(alert => alert.overlaps(part)))
     .map(part => "the part at {part.x.to_fixed(0)}, {part.y.to_fixed(0)} in {width} by {height}")
 }
@@ -136,4 +140,66 @@ test "a valley that's being studied is clear in any window" {
   })
 
   expect covered == []
+}
+
+test "so can the first valley of a long harvest" { expect_room_to_study(begin_harvest(7)) }
+
+fn boxes_if_any(tab: BrowserTab, selector: Str) -> List<BoundingBox> {
+  if tab.count(css(selector)) > 0 { tab.bounding_boxes(css(selector)) } else { [] }
+}
+
+// The long harvest's figures, and a card's buttons, that are cut off or lie under something else.
+fn long_harvest_faults(tab: BrowserTab, width: Int, height: Int) -> List<Text> {
+  parts =
+    tab.bounding_boxes(css(".standing div, header button, .figures, .unsaved, .notice button"))
+  cards = boxes_if_any(tab, ".notice")
+  is_cut_off = parts.any(box => {
+    box.x < 0.0 or box.y < 0.0 or box.x + box.width > F64(width) or box.y + box.height > F64(height)
+  })
+
+  is_covered = boxes_if_any(tab, ".standing div").any(figure => {
+    parts.count(part => part.overlaps(figure)) > 1 or cards.any(card => card.overlaps(figure))
+  })
+
+  if is_cut_off or is_covered { ["{width} by {height}"] } else { [] }
+}
+
+// Its figures are as wide as they're likely to get, and the notice about saving is at its longest.
+fn crowded_harvest() -> BrowserTab {
+  tab = resume_harvest(9999, evening: 50, score: 1671, lost: 9)
+  tab.store(:local, "hay-past-the-cat.record", `{"best":{"sunday":21}}`)
+  tab.set_storage_full(true)
+  tab.press("m")
+  tab.click("Monday, 0 stars")
+  tab.click("Set off")
+  finish(tab)
+  tab.click("Long harvest")
+  tab
+}
+
+test "the long harvest's figures and the notice about saving fit in any window, in play" {
+  set_time_limit(5m)
+  tab = crowded_harvest()
+  tab.click("Set off")
+  expect tab.texts(role(:alert)) == ["Your stars, harvest and sound setting couldn’t be saved."]
+  faults = faults_in_any_window(tab, (width, height) => {
+    parts_cut_off(tab, width, height)
+      + parts_covered(tab, width, height)
+      + long_harvest_faults(tab, width, height)
+  })
+
+  expect faults == []
+}
+
+test "they fit beside each of its cards too, on a phone or a laptop" {
+  set_time_limit(5m)
+  tab = crowded_harvest()
+  for button in ["Study the valley", "Set off", "Pause", "Give up", "New harvest", "Back"] {
+    for (width, height) in [(360, 667), (390, 800), (667, 375), (844, 390), (1280, 800)] {
+      tab.resize(width, height)
+      expect long_harvest_faults(tab, width, height) == []
+    }
+
+    tab.click(button)
+  }
 }

@@ -18,9 +18,11 @@ pub fn note(day: Day, delivered: Int) {
   @record_slot.change(it => it.note(day, delivered))
 }
 
+const harvest_key = "hay-past-the-cat.harvest"
+
 // Each of these has its own slot, so that damage to one costs nothing else.
 live harvest_slot = storage.slot<LongHarvest?>(
-  "hay-past-the-cat.harvest",
+  harvest_key,
   none,
   shows_notice: false,
   on.outside_change: @outside_changes += 1,
@@ -83,9 +85,20 @@ fn make_move(move: pure fn(edit LongHarvest) fails OutOfTurn) -> Bool {
 // The change is tried on the newest saved harvest, which this tab may not have heard of. If it's
 // refused, that's what `harvest` then holds.
 fn change_harvest(change: pure fn(edit LongHarvest?) fails OutOfTurn) -> Bool {
+  was_saved = not @harvest_slot.has_failed
   @harvest_slot.change(it => change(edit it)) catch _ {
     @harvest_slot.read_again()
     return false
+  }
+
+  if @harvest_slot.has_failed {
+    if was_saved {
+      // What's saved is now out of date, and after a reload would offer an evening a second time.
+      _ = Storage.set(:local, harvest_key, none)
+    } else if Storage.get(:local, harvest_key) is none {
+      // `change` takes that removal for another tab's work, and won't save over it.
+      @harvest_slot.set(copy @harvest)
+    }
   }
 
   if @harvest is some(counted) and counted.score > 0 {
@@ -101,12 +114,18 @@ pub live is_sound_on = @sound_slot.value
 
 pub fn switch_sound() { @sound_slot.set(not @is_sound_on) }
 
-// What to tell the player, if the browser refused the latest save of either.
-pub live warning = warning_for(@record_slot.has_failed, @sound_slot.has_failed)
+// What to tell the player, if the browser refused the latest save of any of these. The best score
+// is only named by itself, since it's otherwise part of the harvest that couldn't be saved.
+pub live warning = warning_for([
+  ("stars", @record_slot.has_failed),
+  ("harvest", @harvest_slot.has_failed),
+  ("best score", @best_slot.has_failed and not @harvest_slot.has_failed),
+  ("sound setting", @sound_slot.has_failed),
+])
 
-table warning_for(has_record_failed: Bool, has_sound_failed: Bool) -> Text? {
-  true  | true  => "Your stars and sound setting couldn’t be saved."
-  true  | false => "Your stars couldn’t be saved."
-  false | true  => "Your sound setting couldn’t be saved."
-  false | false => none
+fn warning_for(saves: [(Str, Bool)]) -> Text? {
+  var names: List<Text> = saves.filter(save => save.1).map(save => "{save.0}")
+  last = try names.pop()
+  listed = if names.is_empty() { last } else { "{names.join(", ")} and {last}" }
+  "Your {listed} couldn’t be saved."
 }

@@ -1,8 +1,8 @@
 // The long harvest's count, through reloads and in several tabs.
-import test_tabs { BrowserTab, becomes_true, css, wait }
+import test_tabs { BrowserTab, becomes_true, css, role, wait }
 import ./helpers {
-  bales, daylight, drive_until, finish, finished_week, open_game, reload, resume_harvest, standing,
-  win_evening,
+  bales, daylight, drive_until, finish, finished_week, open_game, open_with_record, reload,
+  resume_harvest, standing, win_evening,
 }
 
 with test_tabs
@@ -162,4 +162,55 @@ test "a damaged harvest is dropped, and costs neither a star nor the best" {
   expect is_over(tab, 8)
   expect scores(tab) == "You scored 0, with 15 lost. Your best is 48, from harvest 5."
   expect tab.stored(:local, "hay-past-the-cat.record") == finished_week
+}
+
+test "with storage full the harvest goes on, and the page says so until it has been saved" {
+  set_time_limit(3m)
+  tab = open_with_record(finished_week)
+  tab.set_storage_full(true)
+  tab.click("Long harvest")
+  tab.type("Harvest number", "7")
+  tab.click("Begin")
+  win_evening(tab, 7, 1)
+  tab.click("On to evening 2")
+  expect standing(tab) == ["7", "2", "15", "0 of 12"]
+  expect tab.texts(role(:alert)) == ["Your harvest couldn’t be saved."]
+  tab.set_storage_full(false)
+  tab.click("Set off")
+  expect tab.texts(role(:alert)) == []
+  reload(tab)
+  expect is_over(tab, 7)
+  expect scores(tab) == "You scored 15, with 18 lost. Your best is 15, from harvest 7."
+}
+
+test "a save that fails doesn't buy a second try at an evening" {
+  tab = resume_harvest(7, evening: 2, score: 15, lost: 0)
+  tab.store(:local, "hay-past-the-cat.best", `{"score":15,"number":7}`)
+  tab.set_storage_full(true)
+  tab.click("Set off")
+  expect tab.is_enabled("Horn") and tab.texts(role(:alert)) == ["Your harvest couldn’t be saved."]
+  reload(tab)
+  tab.click("Long harvest")
+  expect tab.is_visible("The long harvest") and standing(tab) == []
+  expect tab.stored(:local, "hay-past-the-cat.best") == `{"score":15,"number":7}`
+}
+
+test "a harvest whose saved copy was removed is saved again once there's room" {
+  tab = resume_harvest(7, evening: 2, score: 15, lost: 0)
+  tab.set_storage_full(true)
+  tab.click("Set off")
+  tab.set_storage_full(false)
+  tab.press("p")
+  tab.click("Give up")
+  expect tab.texts(role(:alert)) == []
+  reload(tab)
+  expect standing(tab) == ["7", "2", "15", "18"]
+}
+
+test "the notice names everything that couldn't be saved" {
+  expect warning_for([("stars", false), ("harvest", false)]) is none
+  expect warning_for([("stars", false), ("best score", true)])
+    == "Your best score couldn’t be saved."
+  expect warning_for([("stars", true), ("harvest", true), ("sound setting", true)])
+    == "Your stars, harvest and sound setting couldn’t be saved."
 }
