@@ -44,11 +44,11 @@ h1 { margin: 0; font-size: 1.6rem; font-style: italic; color: var(--hay); white-
 .switches svg { width: 1.3rem; height: 1.3rem; }
 
 .week { display: flex; gap: 0.2rem; min-width: 0; margin-left: auto; }
-.week button { display: grid; justify-items: center; gap: 0.1rem; width: 3.2rem; min-width: 0; padding: 0.2rem 0 0.3rem; font-size: 0.8rem; line-height: 1.3; border-radius: 8px; }
+.week button { display: grid; flex: 0 1 auto; justify-items: center; gap: 0.1rem; width: 3.2rem; min-width: 0; padding: 0.2rem 0 0.3rem; font-size: 0.8rem; line-height: 1.3; border-radius: 8px; }
 .week button:hover:enabled { background: var(--dusk); }
 .week button[aria-current="true"] { background: var(--dusk); box-shadow: inset 0 0 0 1px var(--hay); }
 .week button:disabled { opacity: 0.45; }
-.week .long { display: flex; flex: none; align-items: center; justify-content: center; width: min-content; padding-inline: 0.45rem; line-height: 1.1; text-align: center; white-space: normal; }
+.week .long { display: flex; flex: none; align-items: center; justify-content: center; gap: 0.2rem; width: min-content; padding-inline: 0.45rem; line-height: 1.1; text-align: center; white-space: normal; }
 .week .long:enabled { color: var(--hay); }
 .week svg { flex: none; width: 0.75rem; height: 0.75rem; color: var(--dim); }
 .stars { display: flex; }
@@ -222,9 +222,9 @@ canvas { display: block; width: 100%; aspect-ratio: 5 / 3; }
   h1 { font-size: 0.9rem; }
   .unsaved { font-size: 0.7rem; line-height: 1.1; }
   .week { order: 1; flex-wrap: wrap; gap: 0; width: 100%; }
-  .week button { flex: 1; width: auto; font-size: 0.7rem; }
+  .week button { flex: 1 1 14%; width: auto; font-size: 0.7rem; }
   .week svg { width: 0.55rem; height: 0.55rem; }
-  .week .long { gap: 0.3rem; width: 100%; min-height: 1.5rem; }
+  .week .long { width: 100%; min-height: 1.5rem; }
   .standing { display: grid; grid-template-columns: auto auto; justify-content: space-evenly; gap: 0; height: auto; margin-bottom: 0.3rem; font-size: 0.85rem; }
   .stage { align-self: center; width: 100%; }
   .figures { justify-content: space-evenly; gap: 0; margin-bottom: 0.4rem; text-align: center; }

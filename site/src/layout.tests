@@ -203,3 +203,18 @@ test "they fit beside each of its cards too, on a phone or a laptop" {
     tab.click(button)
   }
 }
+
+test "each button in the header has room of its own, in any window" {
+  set_time_limit(3m)
+  tab = open_game()
+  crowded = faults_in_any_window(tab, (width, height) => {
+    buttons = tab.bounding_boxes(css("header button"))
+    has_room = buttons.all(box => {
+      box.width >= 28.0 and box.height >= 24.0 and buttons.count(it => it.overlaps(box)) == 1
+    })
+
+    if has_room { [] } else { ["{width} by {height}"] }
+  })
+
+  expect crowded == []
+}
