@@ -214,3 +214,18 @@ test "the notice names everything that couldn't be saved" {
   expect warning_for([("stars", true), ("harvest", true), ("sound setting", true)])
     == "Your stars, harvest and sound setting couldn’t be saved."
 }
+
+test "whatever is pressed in two tabs, they agree on the harvest and keep the best" {
+  set_time_limit(5m)
+  tabs = [resume_harvest(7, evening: 3, score: 30, lost: 3), open_game()]
+  tabs[0].store(:local, "hay-past-the-cat.best", `{"score":3000,"number":5}`)
+  for round in 0..10 {
+    tabs[round % 2].run_random_steps(4)
+    wait(500ms)
+
+    // A tab that's showing the week has no figures.
+    shown = tabs.map(tab => standing(tab)).filter(figures => not figures.is_empty())
+    expect shown.all(figures => figures == shown[0])
+    expect tabs[0].stored(:local, "hay-past-the-cat.best") == `{"score":3000,"number":5}`
+  }
+}
