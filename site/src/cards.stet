@@ -95,18 +95,21 @@ view Outcome(day: Day, tally: Tally) {
           "On to {next.title}"
         </button>
         <button on.click={session.start_again()}>"Try again"</button>
-      } else if day == :sunday and saved.record.is_long_harvest_open() {
-        <button class="primary" autofocus on.click={session.open_harvest()}>
-          "On to the long harvest"
-        </button>
+      } else if @stars > 0 {
+        <OnToHarvestButton class="primary" autofocus/>
         <button on.click={session.start_again()}>"Try again"</button>
         <WatchButton/>
       } else {
         <button class="primary" autofocus on.click={session.start_again()}>"Try again"</button>
         <WatchButton/>
+        if day == :sunday and saved.record.is_long_harvest_open() { <OnToHarvestButton/> }
       }
     </footer>
   </Notice>
+}
+
+view OnToHarvestButton(...button) {
+  <button ... on.click={session.open_harvest()}>"On to the long harvest"</button>
 }
 
 // The three stars, each with the bales that it takes.

@@ -24,8 +24,17 @@ test "Sunday's result offers the long harvest, once Sunday has a star" {
   expect tab.texts(css(".notice button")) == ["Try again", "Watch the old carter"]
   tab.click("Try again")
   play_like_the_carter(tab, :sunday)
+  expect tab.is_focused("On to the long harvest")
   tab.click("On to the long harvest")
   expect tab.is_visible("The long harvest")
+}
+
+test "a Sunday that's lost after that offers it too, but Space still tries again" {
+  set_time_limit(3m)
+  tab = open_with_record(finished_week)
+  tab.click("Set off")
+  finish(tab)
+  expect tab.is_focused("Try again") and tab.is_enabled("On to the long harvest")
 }
 
 test "the page suggests a number at random, and takes 1 or 9999 in its place" {

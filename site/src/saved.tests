@@ -207,6 +207,17 @@ test "a harvest whose saved copy was removed is saved again once there's room" {
   expect standing(tab) == ["7", "2", "15", "18"]
 }
 
+test "an evening's result shows even if storage fills up while it's being driven" {
+  set_time_limit(3m)
+  tab = helpers.begin_harvest(7)
+  tab.click("Set off")
+  tab.set_storage_full(true)
+  drive_until(tab, 7, 1, () => false)
+  finish(tab)
+  expect tab.is_visible("Every bale is home!") and standing(tab) == ["7", "1", "15", "0 of 12"]
+  expect tab.texts(role(:alert)) == ["Your harvest couldn’t be saved."]
+}
+
 test "the notice names everything that couldn't be saved" {
   expect warning_for([("stars", false), ("harvest", false)]) is none
   expect warning_for([("stars", false), ("best score", true)])
