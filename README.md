@@ -51,6 +51,8 @@ These must always hold:
 - Every bale of an evening that the player set off on is counted exactly once, as delivered or lost, whatever they reload or watch, and in however many tabs.
 - The same number always gives the same valleys, and each can be won in full. So a change to how valleys are drawn, or to the rules of an evening, changes every harvest that people have raced on.
 - The week plays as before, and nobody loses a star or a best score.
+- A link gives the same valleys as typing its number.
+- A link never opens the long harvest to someone who has no star on Sunday.
 
 The rest of its rules:
 
@@ -65,6 +67,15 @@ The rest of its rules:
 - All of a browser's tabs share one harvest. Opening a second tab costs nothing: it says that the evening is being driven elsewhere, and offers only "Give up". A page that's served without https, other than from localhost, can't tell whether another tab is still open, so there a new tab counts as a reload.
 - The best score is kept with its harvest's number, apart from the harvest and the stars. A tie keeps the older, and a score of 0 sets no best. A damaged saved harvest is dropped, and costs neither.
 - If the harvest can't be saved, play goes on in that tab. The copy that was saved earlier is removed, since a reload would otherwise give a second try at an evening.
+
+### Links to a harvest
+
+- "Copy link", on the long harvest's briefing and its last card, copies the page's own address, ending in `?harvest=7` for harvest 7, and says so. If the browser won't copy, the card shows the whole link. Either way, Space then works the card's main button.
+- Opening a link begins that harvest afresh, in place of whatever harvest the browser had. Anything else in the address is ignored.
+- If the browser has an unfinished harvest that's past evening 1, even one with the same number, the page asks first, on the card that "New harvest" shows.
+- If the box would refuse the number, the page says that the link is no good. Otherwise, without a star on Sunday, it says that the harvest needs one. Either way it opens as it does without a link. The message is in the title's place until an evening starts, and gives way to the notice about saving.
+- A link is used once, and is taken out of the address as the page opens. So a reload never begins the harvest again, or buys a second try at an evening.
+- A link never drops an evening that has been set off on, even evening 1, since its bales have to be counted. It waits, and the card about the other tab says so. If that evening is given up, or its page has been closed, the link goes ahead. If it's played out, the page asks first, so that its result isn't swept from the other tab. A link that's waiting doesn't interrupt the week.
 
 ## What's proved
 
