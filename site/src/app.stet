@@ -5,6 +5,7 @@ import ./cards { Card }
 import ./commands { Switches }
 import ./help { Help }
 import ./horn { Horn, Pad }
+import ./invitation
 import ./saved
 import ./screen { Screen }
 import ./session

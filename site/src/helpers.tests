@@ -4,8 +4,8 @@ import ./countryside { HarvestNumber }
 import ./week { Day }
 
 // Ten frames a second is the fewest at which the game keeps up with the clock.
-pub fn open_game() -> BrowserTab {
-  tab = open_tab("/")
+pub fn open_game(address: Str = "/") -> BrowserTab {
+  tab = open_tab(address)
   tab.resize(900, 640)
   tab.set_frame_rate(10)
   tab
@@ -93,6 +93,11 @@ pub fn resume_harvest(number: Int, evening: Int, score: Int, lost: Int) -> Brows
 
 pub fn reload(tab: BrowserTab) {
   tab.reload()
+  tab.set_frame_rate(10)
+}
+
+pub fn visit(tab: BrowserTab, address: Str) {
+  tab.visit(address)
   tab.set_frame_rate(10)
 }
 

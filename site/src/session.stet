@@ -95,8 +95,10 @@ pub fn open_harvest() {
   open(:long(harvest.number, harvest.evening))
 }
 
-pub fn choose_harvest() {
-  open(:long(1 + Random.below(9999), 1))
+pub fn choose_harvest() { suggest_harvest(1 + Random.below(9999)) }
+
+pub fn suggest_harvest(number: HarvestNumber) {
+  open(:long(number, 1))
   @phase = :choosing
 }
 

@@ -1,0 +1,79 @@
+import test_tabs { BrowserTab, becomes_true, css, role }
+import ./helpers {
+  bales, daylight, finish, finished_week, open_with_record, reload, resume_harvest, standing, visit,
+  win_evening,
+}
+
+with test_tabs
+
+const harvest_key = "hay-past-the-cat.harvest"
+
+fn is_at_the_start(tab: BrowserTab, number: Int) -> Bool {
+  tab.is_visible("Harvest {number}, evening 1")
+    and standing(tab) == ["{number}", "1", "0", "0 of 12"]
+    and tab.is_focused("Set off")
+    and tab.count(css("input")) == 0
+}
+
+test "a link opens on its harvest's first briefing, whatever else is in the address" {
+  tab = open_with_record(finished_week)
+  for (address, number, carts, light) in [
+    ("/?harvest=7", 7, "4", "45 s"),
+    ("/?from=mail&harvest=4321", 4321, "3", "39 s"),
+    ("/?harvest=007&harvest=8&old_harvest=9#10", 7, "4", "45 s"),
+  ] {
+    visit(tab, address)
+    expect is_at_the_start(tab, number) and tab.texts(role(:alert)) == []
+    expect bales(tab) == ["15", "0", "0"] and daylight(tab) == light
+    expect tab.texts(css(".carts dd")) == [carts]
+  }
+}
+
+test "a link gives the valleys that its number does, and a reload carries on through them" {
+  set_time_limit(3m)
+  tab = helpers.begin_harvest(8)
+  visit(tab, "/?harvest=7")
+  win_evening(tab, 7, 1)
+  reload(tab)
+  win_evening(tab, 7, 2)
+  expect standing(tab) == ["7", "2", "33", "0 of 12"]
+}
+
+test "a link takes the place of a harvest that has ended, and leaves the best alone" {
+  set_time_limit(3m)
+  tab = open_with_record(finished_week)
+  tab.store(:local, harvest_key, `{"number":8,"evening":3,"score":33,"lost":21,"stage":"ended"}`)
+  tab.store(:local, "hay-past-the-cat.best", `{"score":33,"number":8}`)
+  visit(tab, "/?harvest=7")
+  expect is_at_the_start(tab, 7)
+  tab.click("Set off")
+  tab.key_down("space")
+  finish(tab)
+  expect tab.texts(css(".scores"))
+    == ["You scored 0, with 15 lost. Your best is 33, from harvest 8."]
+}
+
+test "a link asks before it drops a harvest that's past its first evening" {
+  tab = resume_harvest(8, evening: 3, score: 30, lost: 3)
+  number = each(7, 8)
+  visit(tab, "/?harvest={number}")
+  expect tab.value("Harvest number") == "{number}"
+  expect tab.is_visible("A new one drops harvest 8, with its score of 30.")
+  (button, figures) =
+    each(("Back", ["8", "3", "30", "3 of 12"]), ("Begin", ["{number}", "1", "0", "0 of 12"]))
+  tab.click(button)
+  for _ in 0..2 {
+    expect tab.is_visible("Harvest {figures[0]}, evening {figures[1]}") and standing(tab) == figures
+    reload(tab)
+  }
+}
+
+test "reloading a page that a link opened doesn't buy a second try" {
+  tab = open_with_record(finished_week)
+  visit(tab, "/?harvest=7")
+  expect tab.address() == "/"
+  tab.click("Set off")
+  reload(tab)
+  expect becomes_true(3s, () => tab.is_visible("Harvest 7 is over"))
+  expect standing(tab) == ["7", "1", "0", "15"]
+}

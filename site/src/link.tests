@@ -1,0 +1,21 @@
+import json
+
+const starred = Record { best: Map.of([21], bales => ("sunday", bales)) }
+
+fn harvest_at(evening: Int, score: Int, lost: Int, stage: Str) -> LongHarvest {
+  figures = "\"number\":8,\"evening\":{evening},\"score\":{score},\"lost\":{lost}"
+  json.decode<LongHarvest>(`{` + figures + `,"stage":` + stage + "}")
+}
+
+test "a link asks only about an unfinished harvest that's past evening 1" {
+  expect step_for(7, starred, none) == :begin(7)
+  expect step_for(7, starred, harvest_at(1, 0, 0, `"waiting"`)) == :begin(7)
+  expect step_for(7, starred, harvest_at(2, 6, 9, `"waiting"`)) == :ask(7)
+  expect step_for(7, starred, harvest_at(2, 15, 18, each(`"ended"`, `"given_up"`))) == :begin(7)
+}
+
+test "a bad number comes before a missing star, and that before the question" {
+  under_way = harvest_at(3, 30, 3, `"waiting"`)
+  expect step_for(none, each(starred, Record {}), under_way) == :no_good
+  expect step_for(7, Record {}, under_way) == :needs_star(7)
+}
