@@ -38,7 +38,7 @@ body { color: var(--paper); background: var(--night); }
 
 .game > header { grid-area: header; display: flex; align-items: center; gap: 1rem; padding: 0.5rem 0; }
 h1 { margin: 0; font-size: 1.6rem; font-style: italic; color: var(--hay); white-space: nowrap; }
-.unsaved { flex: 1; margin: 0; font-size: 0.85rem; line-height: 1.2; color: var(--loss); }
+.warning { flex: 1; margin: 0; font-size: 0.85rem; line-height: 1.2; color: var(--loss); }
 .switches { display: flex; }
 .switches button:not(:hover) { background: none; }
 .switches svg { width: 1.3rem; height: 1.3rem; }
@@ -220,7 +220,7 @@ canvas { display: block; width: 100%; aspect-ratio: 5 / 3; }
 
   .game > header { flex-wrap: wrap; justify-content: space-between; gap: 0; padding: 0 0 0.4rem; }
   h1 { font-size: 0.9rem; }
-  .unsaved { font-size: 0.7rem; line-height: 1.1; }
+  .warning { font-size: 0.7rem; line-height: 1.1; }
   .week { order: 1; flex-wrap: wrap; gap: 0; width: 100%; }
   .week button { flex: 1 1 14%; width: auto; font-size: 0.7rem; }
   .week svg { width: 0.55rem; height: 0.55rem; }

@@ -37,6 +37,8 @@ fn key_down(event: KeyEvent) {
 }
 
 view Page() {
+  live warning = saved.warning else invitation.complaint
+
   <main
     class="game dark"
     on.keydown={key_down(event)}
@@ -46,8 +48,8 @@ view Page() {
   >
     <header>
       // The title gives up its place to a warning, which then covers nothing that's needed in play.
-      <h1 class.sr-only={saved.warning is not none}>"Hay Past the Cat"</h1>
-      if saved.warning is some(words) { <p class="unsaved" role="alert">{words}</p> }
+      <h1 class.sr-only={@warning is not none}>"Hay Past the Cat"</h1>
+      if @warning is some(words) { <p class="warning" role="alert">{words}</p> }
       <Calendar/>
       <Switches/>
     </header>

@@ -1,12 +1,13 @@
-import test_tabs { BrowserTab, becomes_true, css, role }
+import test_tabs { BrowserTab, becomes_true, css, role, wait }
 import ./helpers {
-  bales, daylight, finish, finished_week, open_with_record, reload, resume_harvest, standing, visit,
-  win_evening,
+  bales, daylight, finish, finished_week, open_game, open_with_record, reload, resume_harvest,
+  standing, visit, win_evening,
 }
 
 with test_tabs
 
 const harvest_key = "hay-past-the-cat.harvest"
+const record_key = "hay-past-the-cat.record"
 
 fn is_at_the_start(tab: BrowserTab, number: Int) -> Bool {
   tab.is_visible("Harvest {number}, evening 1")
@@ -76,4 +77,53 @@ test "reloading a page that a link opened doesn't buy a second try" {
   reload(tab)
   expect becomes_true(3s, () => tab.is_visible("Harvest 7 is over"))
   expect standing(tab) == ["7", "1", "0", "15"]
+}
+
+test "in a new browser a link says that it needs a star, and Monday is played as usual" {
+  tab = open_game("/?harvest=7")
+  expect tab.is_visible("Monday: The first load") and tab.is_disabled("Long harvest, locked")
+  expect tab.texts(role(:alert)) == ["Harvest 7 needs a star on Sunday."]
+  expect tab.stored_keys(:local) == [] and tab.address() == "/"
+  tab.press("space")
+  wait(6s)
+  expect bales(tab) == ["12", "0", "3"] and tab.texts(role(:alert)) == []
+}
+
+test "a saved harvest is no way in without the star, and winning that only ends the message" {
+  tab = resume_harvest(8, evening: 3, score: 30, lost: 3)
+  before = tab.stored(:local, harvest_key)
+  tab.store(:local, record_key, finished_week.replace(`"sunday":21`, `"sunday":18`))
+  visit(tab, "/?harvest=7")
+  expect tab.texts(role(:alert)) == ["Harvest 7 needs a star on Sunday."]
+  expect tab.is_visible("Sunday: Harvest home") and tab.is_disabled("Long harvest, locked")
+  tab.store(:local, record_key, finished_week)
+  expect tab.texts(role(:alert)) == [] and tab.is_visible("Sunday: Harvest home")
+  expect tab.stored(:local, harvest_key) == before
+}
+
+fn all_that_is_saved(tab: BrowserTab) -> List<(Text, Text?)> {
+  tab.stored_keys(:local).sorted().map(key => (key, tab.stored(:local, key)))
+}
+
+test "a link whose number the box would refuse is no good, and changes nothing" {
+  set_time_limit(3m)
+  tab = resume_harvest(8, evening: 3, score: 30, lost: 3)
+  before = all_that_is_saved(tab)
+  for typed in ["0", "10000", "2.5", "pram", "", "-7", "%ff%", "9".repeat(5000)] {
+    visit(tab, "/?harvest={typed}")
+    expect tab.is_visible("Harvest 8, evening 3") and standing(tab) == ["8", "3", "30", "3 of 12"]
+    expect tab.texts(role(:alert)) == ["The link you opened is no good."]
+    expect all_that_is_saved(tab) == before
+  }
+
+  visit(tab, "/?from=mail")
+  expect tab.is_visible("Harvest 8, evening 3") and tab.texts(role(:alert)) == []
+}
+
+test "a bad link is no good without the star too, and gives way to the notice about saving" {
+  tab = open_game("/?harvest=pram")
+  expect tab.texts(role(:alert)) == ["The link you opened is no good."]
+  tab.set_storage_full(true)
+  tab.press("m")
+  expect tab.texts(role(:alert)) == ["Your sound setting couldn’t be saved."]
 }

@@ -1,6 +1,7 @@
 import test_tabs { BoundingBox, BrowserTab, css, role, wait }
 import ./helpers {
   bales, begin_harvest, daylight, finish, open_game, open_with_record, resume_harvest, start_game,
+  visit,
 }
 
 with test_tabs
@@ -151,7 +152,7 @@ fn boxes_if_any(tab: BrowserTab, selector: Str) -> List<BoundingBox> {
 // The long harvest's figures, and a card's buttons, that are cut off or lie under something else.
 fn long_harvest_faults(tab: BrowserTab, width: Int, height: Int) -> List<Text> {
   parts =
-    tab.bounding_boxes(css(".standing div, header button, .figures, .unsaved, .notice button"))
+    tab.bounding_boxes(css(".standing div, header button, .figures, .warning, .notice button"))
   cards = boxes_if_any(tab, ".notice")
   is_cut_off = parts.any(box => {
     box.x < 0.0 or box.y < 0.0 or box.x + box.width > F64(width) or box.y + box.height > F64(height)
@@ -217,4 +218,21 @@ test "each button in the header has room of its own, in any window" {
   })
 
   expect crowded == []
+}
+
+test "what's said about a link that can't be followed covers nothing, in any window" {
+  set_time_limit(3m)
+  tab = if each(true, false) {
+    open_game("/?harvest=9999")
+  } else {
+    under_way = resume_harvest(8, evening: 3, score: 30, lost: 3)
+    visit(under_way, "/?harvest=pram")
+    under_way
+  }
+
+  expect faults_in_any_window(tab, (width, height) => parts_covered(tab, width, height)) == []
+  for (width, height) in [(360, 667), (390, 800), (667, 375), (844, 390), (1280, 800)] {
+    tab.resize(width, height)
+    expect parts_covered(tab, width, height) + long_harvest_faults(tab, width, height) == []
+  }
 }
