@@ -1,15 +1,19 @@
 // Follows the link that the page was opened by, if it was.
 import browser
 import router
+import ./countryside { HarvestNumber }
 import ./link { Step }
 import ./long_harvest
 import ./saved
 import ./session
 
-var refusal: Step? = none
+var step: Step? = none
+
+// The link's harvest, while that waits for an evening to be counted.
+pub live waiting: HarvestNumber? = if @step is some(:wait(number)) { number } else { none }
 
 // Why the link wasn't followed, for as long as that's true and no evening has started.
-pub live complaint: Text? = match @refusal {
+pub live complaint: Text? = match @step {
   some(:no_good) => "The link you opened is no good."
   some(:needs_star(number)) if not saved.record.is_long_harvest_open() => {
     "Harvest {number} needs a star on Sunday."
@@ -17,19 +21,42 @@ pub live complaint: Text? = match @refusal {
   else => none
 }
 
-task follow_link {
+fn follow(number: HarvestNumber?, has_waited: Bool = false) {
+  claim before session.begin_harvest(begun) {
+    number == begun and old saved.record.stars_on(:sunday) >= 1
+  }
+
+  claim before session.suggest_harvest(offered) {
+    number == offered and old saved.record.stars_on(:sunday) >= 1
+  }
+
+  next = link.step_for(number, saved.record, saved.harvest, has_waited: has_waited)
+  match next {
+    :begin(named) => session.begin_harvest(named)
+    :ask(named) => session.suggest_harvest(named)
+    :no_good | :needs_star(_) | :wait(_) => {}
+  }
+
+  @step = next
+}
+
+task follow_at_load {
   typed = router.query("harvest") else return
 
   // If the link stayed in the address, a reload would give a second try at the first evening.
   router.replace(Href.on_this_site(window.location.pathname) else "/")
-  step = link.step_for(long_harvest.read_number(typed), saved.record, saved.harvest)
-  match step {
-    :begin(number) => session.begin_harvest(number)
-    :ask(number) => session.suggest_harvest(number)
-    :no_good | :needs_star(_) => {
-      @refusal = step
-      await until session.phase == :playing
-      @refusal = none
-    }
-  }
+  follow(long_harvest.read_number(typed))
+}
+
+// Session's tasks run first, so its news of the other tab doesn't replace the question.
+task follow_after_waiting {
+  run while @waiting is not none and saved.driver is none and session.outing is :long(_, _)
+
+  follow(@waiting, has_waited: true)
+}
+
+task stop_complaining {
+  run while @complaint is not none and session.phase == :playing
+
+  @step = none
 }

@@ -127,3 +127,70 @@ test "a bad link is no good without the star too, and gives way to the notice ab
   tab.press("m")
   expect tab.texts(role(:alert)) == ["Your sound setting couldn’t be saved."]
 }
+
+test "an evening whose page has gone is over, so a link takes its harvest's place unasked" {
+  var tab = resume_harvest(8, evening: 3, score: 30, lost: 3)
+  tab.click("Set off")
+  if each(true, false) {
+    visit(tab, "/?harvest=7")
+  } else {
+    tab.close()
+    tab = open_game("/?harvest=7")
+  }
+
+  expect becomes_true(3s, () => is_at_the_start(tab, 7))
+  expect tab.stored(:local, "hay-past-the-cat.best") == `{"score":30,"number":8}`
+}
+
+// The first tab is paused in evening 1 of harvest 8, and the second was opened by a link to 7.
+fn link_in_mid_evening() -> (BrowserTab, BrowserTab) {
+  first = helpers.begin_harvest(8)
+  first.click("Set off")
+  first.press("p")
+  second = open_game("/?harvest=7")
+  wait(1s)
+  expect second.is_visible("Evening 1 is being driven in another tab")
+  expect second.is_visible("The link to harvest 7 will wait until this evening is over.")
+  expect second.texts(css(".notice button")) == ["Give up"]
+  (first, second)
+}
+
+test "a link waits while another tab wins or loses its evening, and then asks" {
+  set_time_limit(3m)
+  (first, second) = link_in_mid_evening()
+
+  // A hidden tab draws nothing, which halves the time that this takes.
+  second.hide()
+  first.click("Carry on")
+  is_won = each(true, false)
+  if is_won { helpers.drive_until(first, 8, 1, () => false) } else { first.key_down("space") }
+  finish(first)
+  second.show()
+  expect standing(first) == if is_won { ["8", "1", "15", "0 of 12"] } else { ["8", "1", "0", "15"] }
+  expect second.value("Harvest number") == "7"
+  second.click("Back")
+  expect second.is_visible(if is_won { "Harvest 8, evening 2" } else { "Harvest 8 is over" })
+}
+
+test "it goes ahead if that evening is given up in either tab, or its tab is closed" {
+  set_time_limit(3m)
+  (first, second) = link_in_mid_evening()
+  match each(0..3) {
+    0 => first.click("Give up")
+    1 => second.click("Give up")
+    else => first.close()
+  }
+
+  expect becomes_true(3s, () => is_at_the_start(second, 7))
+}
+
+test "a link that's waiting doesn't interrupt the week" {
+  (first, second) = link_in_mid_evening()
+  second.click("Monday, 3 stars")
+  second.click("Set off")
+  first.click("Give up")
+  wait(1s)
+  expect second.is_enabled("Horn") and first.is_visible("Harvest 8 is over")
+  second.click("Long harvest")
+  expect is_at_the_start(second, 7)
+}

@@ -19,3 +19,14 @@ test "a bad number comes before a missing star, and that before the question" {
   expect step_for(none, each(starred, Record {}), under_way) == :no_good
   expect step_for(7, Record {}, under_way) == :needs_star(7)
 }
+
+test "a link waits for an evening that's being driven, and then asks unless that was given up" {
+  var driven = each(LongHarvest(8), harvest_at(3, 30, 3, `"waiting"`))
+  driven.set_off("page", 8, driven.evening)
+  expect step_for(7, starred, driven) == :wait(7)
+  expect step_for(7, starred, harvest_at(1, 0, 15, `"ended"`), has_waited: true) == :ask(7)
+  expect step_for(7, starred, harvest_at(1, 0, 15, `"given_up"`), has_waited: true) == :begin(7)
+
+  // A tab that can't save removes the saved harvest, and plays on.
+  expect step_for(7, starred, none, has_waited: true) == :ask(7)
+}

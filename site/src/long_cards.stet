@@ -1,6 +1,7 @@
 // What's said between the evenings of a long harvest.
 import ./cards { Notice, StudyButton, WatchButton }
 import ./countryside { HarvestNumber }
+import ./invitation
 import ./long_harvest { LongHarvest, losses_to_end }
 import ./saved
 import ./session
@@ -81,6 +82,9 @@ pub view GiveUpButton() {
 view Elsewhere(harvest: LongHarvest) {
   <Notice title="Evening {harvest.evening} is being driven in another tab">
     <p>"Finish it there. Giving up, or closing that tab, loses its bales and ends the harvest."</p>
+    if invitation.waiting is some(number) {
+      <p>"The link to harvest {number} will wait until this evening is over."</p>
+    }
     <footer><GiveUpButton/></footer>
   </Notice>
 }
