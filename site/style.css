@@ -140,6 +140,10 @@ canvas { display: block; width: 100%; aspect-ratio: 5 / 3; }
 .notice label { display: flex; align-items: center; gap: 0.5rem; margin: 0; font-size: 0.97rem; color: inherit; }
 .notice input { width: 5rem; min-height: 2.6rem; font-size: 1.1rem; text-align: center; color: inherit; background: #fff; border: 1px solid #b9a27a; }
 .refusal { font-weight: bold; color: #a8402f; }
+.notice .sharing button { padding-inline: 0.7rem; }
+.copying { overflow-wrap: anywhere; }
+.copying:empty { position: absolute; }
+.copying span { font-weight: bold; user-select: all; -webkit-user-select: all; }
 .scores strong { font: bold 1.4em/1 var(--font-heading); font-variant-numeric: lining-nums; }
 
 .demonstration { place-self: start; gap: 0.3rem; width: 8rem; margin: 0.6rem; padding: 0.5rem; }
@@ -181,7 +185,8 @@ canvas { display: block; width: 100%; aspect-ratio: 5 / 3; }
   .week { order: 1; gap: 0; width: 100%; }
   .week button { flex: 1; width: auto; }
   .week svg { width: min(0.75rem, 3vw); }
-  .stage { width: clamp(16rem, (100dvh - 21rem - var(--standing, 0rem)) * 5 / 3, 100% + 1.5rem); margin: 0 -0.75rem 0.6rem; border-radius: 0; }
+  .game:has(.copying:not(:empty)) { --below: 30rem; }
+  .stage { width: clamp(16rem, (100dvh - var(--below, 21rem) - var(--standing, 0rem)) * 5 / 3, 100% + 1.5rem); margin: 0 -0.75rem 0.6rem; border-radius: 0; }
   .standing { gap: 3vw; font-size: min(1rem, 3.5vw); }
   .figures { gap: 2.5vw; }
   .figures dt { font-size: min(0.8rem, 3.2vw); }

@@ -9,10 +9,11 @@ import ./invitation
 import ./saved
 import ./screen { Screen }
 import ./session
+import ./sharing { Copier, WebCopier }
 import ./sound/speaker { Speaker, WebSpeaker }
 import ./tally { Bales, Commentary, Standing, Supplies }
 
-with Speaker = WebSpeaker {}
+with Speaker = WebSpeaker {}, Copier = WebCopier {}
 
 // Only a result that can't change goes into the record, and only while the player is driving.
 claim before saved.note(day, delivered) {

@@ -1,6 +1,7 @@
 import test_tabs { BrowserTab, TestColor, css, open_tab, wait }
 import ./carter
 import ./countryside { HarvestNumber }
+import ./sharing { Copier }
 import ./week { Day }
 
 // Ten frames a second is the fewest at which the game keeps up with the clock.
@@ -118,4 +119,10 @@ pub fn win_evening(tab: BrowserTab, number: HarvestNumber, evening: Int) {
   tab.click("Set off")
   drive_until(tab, number, evening, () => false)
   finish(tab)
+}
+
+pub data RefusingCopier {}
+
+pub RefusingCopier is Copier {
+  fn write(self, _text: Str) -> Copier.write { :refused }
 }

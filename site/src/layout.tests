@@ -1,8 +1,9 @@
 import test_tabs { BoundingBox, BrowserTab, css, role, wait }
 import ./helpers {
-  bales, begin_harvest, daylight, finish, open_game, open_with_record, resume_harvest, start_game,
-  visit,
+  RefusingCopier, bales, begin_harvest, daylight, finish, open_game, open_with_record,
+  resume_harvest, start_game, visit,
 }
+import ./sharing { Copier }
 
 with test_tabs
 
@@ -235,4 +236,36 @@ test "what's said about a link that can't be followed covers nothing, in any win
     tab.resize(width, height)
     expect parts_covered(tab, width, height) + long_harvest_faults(tab, width, height) == []
   }
+}
+
+// Tries the briefing, and the last card at its longest, before and after their link is copied.
+fn expect_room_to_copy() {
+  tab = resume_harvest(9999, evening: 50, score: 1671, lost: 9)
+  for is_last_card in [false, true] {
+    if is_last_card {
+      tab.click("Set off")
+      tab.key_down("space")
+      finish(tab)
+    }
+
+    for is_copied in [false, true] {
+      if is_copied { tab.click("Copy link") }
+      for (width, height) in [(360, 667), (390, 800), (667, 375), (844, 390), (1280, 800)] {
+        tab.resize(width, height)
+        expect long_harvest_faults(tab, width, height) == []
+        expect is_on_screen(tab, css(".notice"), height)
+        expect not tab.overflows_horizontally(css(".notice"))
+      }
+    }
+  }
+}
+
+test "a card's buttons can all be reached, before and after its link is copied" {
+  set_time_limit(5m)
+  expect_room_to_copy()
+}
+
+test "so can they when it shows the link" with Copier = RefusingCopier {} {
+  set_time_limit(5m)
+  expect_room_to_copy()
 }

@@ -5,6 +5,7 @@ import ./invitation
 import ./long_harvest { LongHarvest, losses_to_end }
 import ./saved
 import ./session
+import ./sharing { SharingFooter, main_button }
 
 pub view Chooser(suggested: HarvestNumber) {
   var typed = "{suggested}"
@@ -63,11 +64,13 @@ view Briefing(harvest: LongHarvest) {
       if session.game.setting.perches.size > 1 { "The cat won’t lie still. " }
       "You have one try: once you set off, giving up, reloading or closing the page loses them all, even those at home, and ends the harvest."
     </p>
-    <footer>
-      <button class="primary" autofocus on.click={session.set_off()}>"Set off"</button>
+    <SharingFooter number={harvest.number} key={harvest.number}>
+      <button id={main_button} class="primary" autofocus on.click={session.set_off()}>
+        "Set off"
+      </button>
       <StudyButton/>
       <NewButton/>
-    </footer>
+    </SharingFooter>
   </Notice>
 }
 
@@ -129,12 +132,17 @@ view LastCard(harvest: LongHarvest) {
     } else if session.phase == :finished {
       <p>"This evening: {cards.account(session.game.tally())}"</p>
     }
-    <footer>
-      <button class="primary" autofocus on.click={session.begin_harvest(harvest.number)}>
+    <SharingFooter number={harvest.number} key={harvest.number}>
+      <button
+        id={main_button}
+        class="primary"
+        autofocus
+        on.click={session.begin_harvest(harvest.number)}
+      >
         "Harvest {harvest.number} again"
       </button>
       <NewButton/>
       <WatchButton/>
-    </footer>
+    </SharingFooter>
   </Notice>
 }

@@ -134,7 +134,8 @@ test "a harvest is only dropped once another has begun" {
 test "the carter drives only an evening that's been driven, wins it and changes no count" {
   set_time_limit(3m)
   tab = resume_harvest(7, evening: 4, score: 45, lost: 9)
-  expect tab.texts(css(".notice button")) == ["Set off", "Study the valley", "New harvest"]
+  expect tab.texts(css(".notice button"))
+    == ["Set off", "Study the valley", "New harvest", "Copy link"]
   tab.click("Set off")
   finish(tab)
   (card, tally, figures) = (tab.texts(css(".notice")), bales(tab), standing(tab))
