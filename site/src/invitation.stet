@@ -22,22 +22,21 @@ pub live complaint: Text? = match @step {
 }
 
 fn follow(number: HarvestNumber?, has_waited: Bool = false) {
-  claim before session.begin_harvest(begun) {
-    number == begun and old saved.record.stars_on(:sunday) >= 1
-  }
-
-  claim before session.suggest_harvest(offered) {
-    number == offered and old saved.record.stars_on(:sunday) >= 1
-  }
-
   next = link.step_for(number, saved.record, saved.harvest, has_waited: has_waited)
   match next {
-    :begin(named) => session.begin_harvest(named)
-    :ask(named) => session.suggest_harvest(named)
+    :begin(named) => enter(named, is_asking: false)
+    :ask(named) => enter(named, is_asking: true)
     :no_good | :needs_star(_) | :wait(_) => {}
   }
 
   @step = next
+}
+
+// This is a link's only way into the long harvest.
+fn enter(number: HarvestNumber, is_asking: Bool) {
+  proved require saved.record.stars_on(:sunday) >= 1
+
+  if is_asking { session.suggest_harvest(number) } else { session.begin_harvest(number) }
 }
 
 task follow_at_load {
