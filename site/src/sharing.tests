@@ -76,3 +76,10 @@ test "if the browser won't copy, the whole link is shown" with Copier = Refusing
   tab.click(css(".copying span"))
   expect tab.is_focused(main)
 }
+
+test "the link keeps the path that the page was opened at" {
+  tab = open_with_record(finished_week)
+  visit(tab, "/index.html?harvest=7")
+  tab.click("Copy link")
+  expect tab.copied() == "https://page.test/index.html?harvest=7" and tab.address() == "/index.html"
+}
