@@ -50,9 +50,10 @@ test "a held P pauses once, and the browser keeps its own shortcuts" {
   expect tab.is_visible("Paused") and daylight(tab) == "74 s"
 }
 
-test "the help explains the long harvest, and its one try" {
+test "the help explains the long harvest, its one try and its links" {
   tab = open_game()
   tab.click("How to play")
   expect tab.has_text(css(".help"), "the harvest ends after the evening that makes that 12")
   expect tab.has_text(css(".help"), "giving up, reloading or closing the page loses all")
+  expect tab.has_text(css(".help"), "To race a friend, press “Copy link”")
 }

@@ -31,7 +31,7 @@ pub view Help() {
         "When a ring is full the cat crouches, and a red circle shows where it will land. That never moves. A cat that catches a cart plays with it, and a green dial shows for how long."
       </Topic>
       <Topic title="The long harvest">
-        "A star on Sunday opens new valleys, one after another, and the same number always gives the same ones. You score each bale that’s delivered. The rest are lost, and the harvest ends after the evening that makes that 12. The browser keeps your place and your best score."
+        "A star on Sunday opens new valleys, one after another, and the same number always gives the same ones. You score each bale that’s delivered. The rest are lost, and the harvest ends after the evening that makes that 12. The browser keeps your place and your best score. To race a friend, press “Copy link” and send it, and they’ll begin the same harvest."
       </Topic>
       <Topic title="One try">
         "In the long harvest, R doesn’t start again. Once you set off, giving up, reloading or closing the page loses all of that evening’s bales, and ends the harvest. Between evenings you can leave, or watch the old carter drive the last one."
