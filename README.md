@@ -2,7 +2,7 @@
 
 A game with one button. The giant's cat lies across the valley at harvest time, and pounces on whatever moves most temptingly. You have a horn that halts every wagon at once. Hay rolls on and is slow to start, while empty carts stop short and dart off, so short blasts turn the cat toward the carts as the hay creeps home.
 
-Hold **Space**, the horn's button or the picture to blow. **P** pauses, **R** starts again, **M** switches the sound, and **?** explains the rest. There are seven evenings, each with 35 to 75 seconds of daylight. If one has you stuck, watch the old carter drive it. A star on Sunday opens the long harvest, which goes on through new valleys until 12 bales are lost.
+Hold **Space**, the horn's button or the picture to blow. **P** pauses, **R** starts again, **M** switches the sound, and **?** explains the rest. There are seven evenings, each with 35 to 75 seconds of daylight. If one has you stuck, watch the old carter drive it. A star on Sunday opens the long harvest, which goes on through new valleys until 12 bales are lost. To race a friend through one, send them its link.
 
     stet run --watch    # serves it at http://127.0.0.1:8080
     stet test           # runs the tests, for which it needs Node 22.15 or later, and Chromium
@@ -62,7 +62,7 @@ The rest of its rules:
 - No barn stands on a road or another barn, roads don't cross, wagons don't run into each other, and the whole tail shows.
 - The score is the bales delivered. Those that are scattered, or still traveling at nightfall, are lost. Both figures, and the best score, change when an evening is settled and not before. The harvest ends after the evening that brings the losses to 12 or more, whose deliveries count.
 - There's one try at each evening, so R does nothing. From setting off until the result is settled, the calendar can't be used, and the pause card offers "Give up". That, a reload or closing the page loses all of the evening's bales, and so ends the harvest.
-- Between evenings the player may play the week, or drop the harvest by beginning another. The page opens on the saved harvest if there is one, even if it has ended.
+- Between evenings the player may play the week, or drop the harvest by beginning another. Without a link, the page opens on the saved harvest if there is one, even if it has ended.
 - The carter can be watched from an evening's result, or from the last card. He changes no count.
 - All of a browser's tabs share one harvest. Opening a second tab costs nothing: it says that the evening is being driven elsewhere, and offers only "Give up". A page that's served without https, other than from localhost, can't tell whether another tab is still open, so there a new tab counts as a reload.
 - The best score is kept with its harvest's number, apart from the harvest and the stars. A tie keeps the older, and a score of 0 sets no best. A damaged saved harvest is dropped, and costs neither.
@@ -98,12 +98,15 @@ For the long harvest:
 - **The valleys.** These rules are checked on every call, by playing the evening, and it's proved that no valley that fails the check is given out: it has the right bales and at most 60 seconds of daylight, the carter's tune brings every bale home with five to spare, at most half get home without the horn, and Monday's pace from the first tick doesn't bring them all. That the search ends, and how soon, are only tested, and so are the perches, how a valley looks and how the late and uneven player does.
 - **The count.** A harvest's score and losses always add up to the bales of the evenings that are over, and it has ended just when 12 or more are lost. Neither figure ever falls. An evening is set off on once, and is then counted once, under the name of the page that set off. Settling it adds what was delivered to the score and the rest to the losses, and giving up loses it all. Wherever the page settles one, it's with the delivered bales of the evening on the screen, whose tally can no longer change, and the player is driving. That rests on Stet's model of a page too. All of this is about one copy of the harvest. Saving it, and keeping it the same through reloads and across tabs, are only tested.
 - **The best.** Comparing the best with a harvest gives the higher score, with that harvest's number, and a tie keeps the older. That the page does so after each evening, and saves it, is only tested.
+- **Links.** Given a link's number, the stars and the saved harvest, the choice between refusing, waiting, asking and beginning follows the rules above, and is for that number. It's never to begin while an evening is being driven, or unasked over an unfinished harvest that has a score. The step that takes a link into the long harvest is reached only with a star on Sunday, which rests on Stet's model of a page. Reading the number from the address, carrying out the choice, that the valleys are those of the typed number, using a link once and copying one are only tested.
 
 ## What's only tested
 
 Everything that the page shows is. Tests in Chromium play whole evenings, and try held keys, several fingers, a hidden tab, full storage, random presses, three frame rates and a hundred sizes of window. The notice about saving is tried in all those sizes, in play and beside every card. One checks the horn against what's held over 200 drawn moves, and all of them check that a settled result is in the record. A script wipes the canvases, as a restart of the graphics driver does. They read back the figures, and read pixels for the shade from each of two perches, the landing circle, the interest ring and the wagons. They also read the cat's warnings: its pupils, the beam of its gaze, the rise and lash of its tail, and its crouch, frame by frame until the paws land. The tail and the crouch are tried with the cat lying each way, and with less motion asked for. The whole tail is checked against the picture's edges at every perch, all through its lash. Other tests show that every evening can be won in full, and that none earns a star without the horn. They also play all 600 steady rhythms on every day, and the late and uneven player from Wednesday on. That player is a model, and no person has tried the later days as they're now tuned.
 
 For the long harvest, tests check every rule for a valley on the first ten evenings of harvests 1 to 20, on evening 50 of harvest 9999 and on drawn ones, and pin those 200 valleys so that they can't change unnoticed. The late and uneven player delivers about 92% of their bales. Tests in Chromium reload, close and give up in mid-evening, use up to three tabs, and try damaged saves and full storage. A script times the valley that takes the most sketches of any harvest's first ten evenings, and tries a reload in a browser that has no locks. A browser has no lock on its storage, so if two tabs set off within a few milliseconds, the later save wins and the other tab stops. That race isn't tested.
+
+For links, tests in Chromium open good and bad ones, reload after them, open them while another tab wins, loses, gives up or is closed, and copy them by mouse and by key. The two messages are tried in the hundred sizes of window, and the cards that copy in five. A script tries the built site with a clipboard that refuses, and with none.
 
 The tests check which sounds are asked for, but not how they sound. The page has only been tried in Chromium.
 
@@ -116,11 +119,11 @@ It's all in site/src, with each file's tests beside it. `Harvest` there is one e
 | loads, valley, wagon, cat, attention, harvest | The rules and their claims, in whole numbers, with no vars or views. Start at `Harvest.step`. |
 | promises, weight | What's proved about many ticks of play. Nothing imports them into the page, but `stet prove` checks them. |
 | week, carter, record, remarks | The seven evenings, a winning tune for each, the player's stars and the commentary |
-| sketch, countryside, long_harvest | The long harvest's valleys, which are drawn at random until one is fair, and its count |
-| session, saved, this_page | The page's state, what the browser keeps, and whether another tab is still open |
-| app, screen, horn, tally, cards, long_cards, calendar, commands, help | The views |
+| sketch, countryside, long_harvest, link | The long harvest's valleys, which are drawn at random until one is fair, its count, and what a link does |
+| session, saved, this_page, invitation | The page's state, what the browser keeps, whether another tab is still open, and following a link |
+| app, screen, horn, tally, cards, long_cards, sharing, calendar, commands, help | The views |
 | picture/, sound/ | What's drawn on the canvas, and what's heard |
 
 A change to the rules or to a map may spoil the carter's tunes, or change who can win a day. carter.tests says how to find new tunes, and difficulty.tests checks who wins. A change to the rules, to sketch or to how the carter improvises may change the long harvest's valleys, which countryside.tests pins. A change to a timing or a weight has to be made in promises or weight too, which write their numbers out.
 
-The page uses Stet's look, icons, dialog, shortcuts and tooltips. The cards before and after an evening aren't dialogs, since the week and the switches have to stay usable beside them. The commentary isn't made of toasts, since it's one line that follows the cat and mustn't cover the valley. Nor is the notice about saving, since a toast floats over the page, and a phone has no corner to spare. No other part fits.
+The page uses Stet's look, icons, dialog, shortcuts and tooltips. The cards before and after an evening aren't dialogs, since the week and the switches have to stay usable beside them. The commentary isn't made of toasts, since it's one line that follows the cat and mustn't cover the valley. Nor are the notice about saving and the messages about links, since a toast floats over the page, and a phone has no corner to spare. No other part fits.
