@@ -85,20 +85,28 @@ These hold for any valley and any blowing of the horn, in each tick that runs to
 - **Weight.** Under the horn, a heavier wagon that was as fast as a lighter one rolls at least as far. From half speed or more it rolls farther, and is still moving when the lighter one stops. When the horn ends, a cart gains speed at once, a hay wagon after 10 ticks and a wain after 18, and of two that were standing, the lighter has always gone farther once it moves. These are about one blast or one silence, and wagons that stay on the road through it. What a rhythm of blasts achieves is only tested.
 - **Sight.** A barn hides a point just when the straight line to it from the cat's eyes meets the barn's front wall. The cat takes its perches in turn, and a wagon's place is on its road, between the bends on either side. The curve from one bend to the next is only tested.
 - **The target.** While it's watching, the cat looks at the most tempting wagon that's moving, on the road, between the fields and the yard, and not hidden, if there is one. It crouches for no other. More speed, more hay and more surprise never make a wagon less tempting, and one that trots out of hiding is over twice as tempting as any whose surprise has worn off. How speed weighs against hay, how soon surprise and interest wear off, and who wins a tie are only tested.
-- **The cat does pounce.** Its interest grows in the wagon that it watches, by how tempting that is, and fades in the others. It crouches in the tick in which that interest is full. So no wagon can trot in view for 313 ticks, more tempting than any other, without a crouch. That it pounces while its gaze moves from wagon to wagon is only tested.
+- **The cat does pounce.** Its interest grows in the wagon that it watches, by how tempting that is, and fades in the others. It crouches in the tick in which that interest is full. So if one wagon trots in view and stays the most tempting, a watching cat crouches within 313 ticks. That it pounces while its gaze moves from wagon to wagon is only tested.
 - **The pounce.** A crouch lasts just 66 ticks and a leap 24, and then the paws land. No wagon is lost without those 90 ticks of warning, and the landing spot never changes from the crouch until the cat is back on the ridge. That's 140 ticks after it lands, or 270 if it caught an empty cart.
-- **The aim.** If the horn stays quiet after a crouch, the paws come down right on the wagon that the cat chose. That leaves out one that's by then home, or too near the fields or the yard for the whole circle to fit. For those it's proved that the spot is in the valley, and where is only tested.
-- **The commentary.** When the cat crouches, the line that's chosen is one for the kind of wagon that it picked, and it stays the same until the paws land. If it's the line that says to blow, holding the horn from the crouch saves that cart. While the cat is watching and the evening isn't over, the line warns of the hay just when a load in the valley has a ring two fifths full, so it's never cheerful then. Otherwise it's about a cart just when one in the valley has such a ring. The words and colors, that it does say to blow away from the fields, and when the other lines show are only tested.
+- **The aim.** If the horn stays quiet after a crouch, the paws come down right on the wagon that the cat chose. That leaves out a wagon that's home by then, or too near the fields or the yard for the whole circle to fit. For such a wagon, all that's proved is that the spot is in the valley.
+- **The commentary in a pounce.** From the crouch until the paws land, the line stays the same, and is about the kind of wagon that the cat picked. If it says to blow, a horn that's held from the very tick of the crouch saves that cart. Nothing is proved about a later blast, though the line stays up. That it does say to blow for a cart that's away from the fields is only tested.
+- **The commentary before one.** While the cat is watching and the evening isn't over, the line warns of the hay just when a load in the valley has a ring at least two fifths full. Otherwise it's about a cart just when one in the valley has such a ring. Every line's words and color, and when the other lines show, are only tested.
 - **The bales.** Traveling, delivered and scattered always add up to the bales that set out, and each bale is under the heading for what became of its wagon. A wagon is batted just when it's within the paws' reach as they land. Hay is delivered in the tick in which it reaches the fence, and nowhere else. Neither is ever undone. That the reach is 52 paces is only tested.
 - **The evening.** It's over just when night has fallen or no hay is left on the road, and the cat isn't crouching or leaping. That's at most 90 ticks after nightfall, and then the tally can't change.
-- **The record.** Noting a result never lowers that day's best or changes another day's, and merging two records keeps the better of each. Wherever the page notes one, it's the delivered bales of the evening on the screen, whose tally can no longer change, and the player is driving at that moment. That last proof rests on Stet's experimental model of a page. That the player drove it from the start, that a result is noted at all, saving it, the stars and which days are open are only tested.
+- **The record.** Noting a result never lowers that day's best or changes another day's, and merging two records keeps the better of each. How many stars a result earns, and which days they open, are only tested.
 
 For the long harvest:
 
 - **The valleys.** These rules are checked on every call, by playing the evening, and it's proved that no valley that fails the check is given out: it has the right bales and at most 60 seconds of daylight, the carter's tune brings every bale home with five to spare, at most half get home without the horn, and Monday's pace from the first tick doesn't bring them all. That the search ends, and how soon, are only tested, and so are the perches, how a valley looks and how the late and uneven player does.
-- **The count.** A harvest's score and losses always add up to the bales of the evenings that are over, and it has ended just when 12 or more are lost. Neither figure ever falls. An evening is set off on once, and is then counted once, under the name of the page that set off. Settling it adds what was delivered to the score and the rest to the losses, and giving up loses it all. Wherever the page settles one, it's with the delivered bales of the evening on the screen, whose tally can no longer change, and the player is driving. That rests on Stet's model of a page too. All of this is about one copy of the harvest. Saving it, and keeping it the same through reloads and across tabs, are only tested.
-- **The best.** Comparing the best with a harvest gives the higher score, with that harvest's number, and a tie keeps the older. That the page does so after each evening, and saves it, is only tested.
-- **Links.** Given a link's number, the stars and the saved harvest, the choice between refusing, waiting, asking and beginning follows the rules above, and is for that number. It's never to begin while an evening is being driven, or unasked over an unfinished harvest that has a score. The step that takes a link into the long harvest is reached only with a star on Sunday, which rests on Stet's model of a page. Reading the number from the address, carrying out the choice, that the valleys are those of the typed number, using a link once and copying one are only tested.
+- **The count.** A harvest's score and losses always add up to the bales of the evenings that are over, and it has ended just when 12 or more are lost. Neither figure ever falls. Within one copy of the harvest, no evening is set off on twice or counted twice. Settling an evening adds what was delivered to the score and the rest to the losses, and giving up loses it all.
+- **The best.** Comparing the best with a harvest gives the higher score, with that harvest's number, and a tie keeps the older.
+- **Links.** The choice between refusing, waiting, asking and beginning follows the rules above, and is for the link's number. It's never to begin while the saved harvest has an evening being driven, or to begin unasked if that harvest is unfinished and has a score. The choice sees only what's saved, so it doesn't protect a harvest that another tab couldn't save. Reading the number from the address, carrying out the choice, that the valleys are those of the typed number, using a link once and copying one are only tested.
+
+Two things are proved about the page itself, and they rest on Stet's experimental model of a page:
+
+- **Results.** Whenever the page hands in a result, for the record or for the count, it's the delivered bales of the evening on the screen. That tally can no longer change, and the player is driving, not the carter.
+- **Sunday's star.** The step that takes a link into the long harvest is reached only with a star on Sunday. That a link has no other way in is only tested.
+
+The rest of keeping score is only tested, for the record, the count and the best alike: that every result is handed in and added, that it goes to the right evening of the long harvest, that the player drove it from the start, and that it's saved and stays the same through reloads and across tabs.
 
 ## What's only tested
 
