@@ -121,6 +121,19 @@ pub fn win_evening(tab: BrowserTab, number: HarvestNumber, evening: Int) {
   finish(tab)
 }
 
+// Gives up the evening that's paused in this tab, or being driven in another.
+pub fn give_up(tab: BrowserTab) { tab.click("Give up") }
+
+// Fills the storage to Chromium's real limit. Unlike after `set_storage_full`, a value can still be
+// replaced by one that's no longer, and removing one makes room.
+pub fn fill_storage(tab: BrowserTab) {
+  others = tab.stored_keys(:local).filter(key => key != "filler")
+  used = others.sum(key => key.size + (tab.stored(:local, key)?.size else 0))
+  tab.store(:local, "filler", "x".repeat(5 * 1024 * 1024 - used - "filler".size))
+}
+
+pub fn make_room(tab: BrowserTab) { tab.store(:local, "filler", none) }
+
 pub data RefusingCopier {}
 
 pub RefusingCopier is Copier {
