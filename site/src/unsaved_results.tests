@@ -1,13 +1,18 @@
 // Stars and best scores that couldn't be saved at first.
+import json
+import random
 import test_tabs { BrowserTab, css, role }
 import ./helpers {
   bales, fill_storage, finish, give_up, make_room, open_game, open_with_record,
   play_like_the_carter, reload, resume_harvest,
 }
+import ./long_harvest { Best }
+import ./record { Record }
 import ./week { Day }
 
 with test_tabs
 
+const record_key = "hay-past-the-cat.record"
 const best_key = "hay-past-the-cat.best"
 
 fn win(tab: BrowserTab, day: Day) {
@@ -73,4 +78,77 @@ test "a best score that couldn't be saved goes with the next result, even one of
   reload(tab)
   expect tab.texts(css(".scores"))
     == ["You scored 0, with 15 lost. Your best is 30, from harvest 8."]
+}
+
+// What may become of a saved value between two of a tab's results.
+type Meddling = left_alone | saved_elsewhere | removed | damaged
+
+// `theirs` is what another tab would save. The tab may or may not hear of it.
+fn meddle(tab: BrowserTab, key: Str, theirs: Str, edit rng: random.Rng) {
+  is_heard = rng.chance(0.5)
+  match Meddling.all[rng.below(Meddling.all.size)] {
+    :left_alone => {}
+    :saved_elsewhere => tab.store(:local, key, theirs, is_heard: is_heard)
+    :removed => tab.store(:local, key, none, is_heard: is_heard)
+    :damaged => tab.store(:local, key, "pram", is_heard: is_heard)
+  }
+}
+
+fn saved_record(tab: BrowserTab) -> Record {
+  json.try_decode<Record>(tab.stored(:local, record_key) else "") else Record {}
+}
+
+fn stars_shown(tab: BrowserTab, day: Day) -> Int {
+  tab.count(css(".week button:nth-child({Int(day) + 1}) .earned"))
+}
+
+test "a result for which there's room saves each day's most stars, shown or saved, whatever came before" {
+  set_time_limit(5m)
+  tab = open_game()
+  var rng = random.new(each(1, 2))
+  for played in Day.all {
+    has_room = Int(played) % 3 != 0 or played == :sunday
+    tab.set_storage_full(not has_room)
+    tab.click(css(".week button:nth-child({Int(played) + 1})"))
+    var theirs = saved_record(tab)
+    theirs.note(played.next() else :monday, 15)
+    meddle(tab, record_key, json.encode(theirs), edit rng)
+    before = Day.all.map(day => max(stars_shown(tab, day), saved_record(tab).stars_on(day)))
+    tab.click("Set off")
+    play_like_the_carter(tab, played)
+    expect tab.texts(role(:alert)) == if has_room { [] } else { ["Your stars couldn’t be saved."] }
+    for day in Day.all {
+      stars = if day == played { 3 } else { before[Int(day)] }
+      expect not has_room or saved_record(tab).stars_on(day) == stars
+    }
+  }
+}
+
+fn saved_best(tab: BrowserTab) -> Int {
+  json.try_decode<Best>(tab.stored(:local, best_key) else "")?.score else 0
+}
+
+fn best_shown(tab: BrowserTab) -> Int { tab.texts(css(".scores strong")).get(1)?.to_int() else 0 }
+
+test "and the highest score, shown or saved" {
+  set_time_limit(3m)
+  tab = resume_harvest(8, evening: 3, score: 30, lost: 3)
+  tab.set_storage_full(true)
+  set_off_and_give_up(tab)
+  var rng = random.new(1)
+  for round in 0..30 {
+    has_room = rng.chance(0.6)
+    tab.set_storage_full(not has_room)
+    meddle(
+      tab,
+      best_key,
+      json.encode(Best { score: 3 * (round + rng.below(9)), number: 7 }),
+      edit rng,
+    )
+    highest = max(best_shown(tab), saved_best(tab))
+    tab.click("Harvest 8 again")
+    set_off_and_give_up(tab)
+    expect best_shown(tab) == highest
+    expect not has_room or (saved_best(tab) == highest and tab.texts(role(:alert)) == [])
+  }
 }
