@@ -118,6 +118,13 @@ pub data Best { score: Size, number: HarvestNumber }
 
 pub Best is Json
 
+pub fn higher(older: Best?, newer: Best?) -> Best? {
+  claim (result?.score else 0) == max(older?.score else 0, newer?.score else 0)
+  claim result == older or (result == newer and (newer?.score else 0) > (older?.score else 0))
+
+  if (newer?.score else 0) > (older?.score else 0) { newer } else { older }
+}
+
 pub fn best_after(best: Best?, harvest: LongHarvest) -> Best? {
   claim (result?.score else 0) == max(best?.score else 0, harvest.score)
   claim if harvest.score > (best?.score else 0) {

@@ -1,4 +1,5 @@
 // What's kept in the browser between visits.
+import json { Json }
 import storage
 import ./countryside { HarvestNumber }
 import ./long_harvest { Best, LongHarvest, OutOfTurn }
@@ -6,7 +7,16 @@ import ./record { Record }
 import ./this_page
 import ./week { Day }
 
-live record_slot = storage.slot("hay-past-the-cat.record", Record {}, shows_notice: false)
+const record_key = "hay-past-the-cat.record"
+const harvest_key = "hay-past-the-cat.harvest"
+const best_key = "hay-past-the-cat.best"
+
+// After a failed save a slot stops hearing other tabs, and its `change` won't save over their work.
+// So each change here is made to what this reads, and is saved with `set`. That leaves
+// damaged text alone unless the slot's value changes, so a slot that has some is emptied first.
+fn newest<T: Json + Owned>(key: Str) -> T? { json.try_decode<T>(try Storage.get(:local, key)) }
+
+live record_slot = storage.slot(record_key, Record {}, shows_notice: false)
 
 // If the browser won't save, this still lets the week go on until the page is closed.
 var this_visit = Record {}
@@ -14,11 +24,12 @@ var this_visit = Record {}
 pub live record = @record_slot.value.merged(@this_visit)
 
 pub fn note(day: Day, delivered: Int) {
+  @this_visit = (newest<Record>(record_key) else Record {}).merged(@record)
   @this_visit.note(day, delivered)
-  @record_slot.change(it => it.note(day, delivered))
+  @record_slot.read_again()
+  if @record_slot.is_unreadable { @record_slot.set(Record {}) }
+  @record_slot.set(@this_visit)
 }
-
-const harvest_key = "hay-past-the-cat.harvest"
 
 // Each of these has its own slot, so that damage to one costs nothing else.
 live harvest_slot = storage.slot<LongHarvest?>(
@@ -28,7 +39,7 @@ live harvest_slot = storage.slot<LongHarvest?>(
   on.outside_change: @outside_changes += 1,
 )
 
-live best_slot = storage.slot<Best?>("hay-past-the-cat.best", none, shows_notice: false)
+live best_slot = storage.slot<Best?>(best_key, none, shows_notice: false)
 
 // This goes up whenever another tab changes the harvest.
 pub var outside_changes = 0
@@ -101,11 +112,17 @@ fn change_harvest(change: pure fn(edit LongHarvest?) fails OutOfTurn) -> Bool {
     }
   }
 
-  if @harvest is some(counted) and counted.score > 0 {
-    @best_slot.change(it => it = long_harvest.best_after(it, counted))
-  }
-
+  save_best()
   true
+}
+
+fn save_best() {
+  counted = @harvest else return
+  highest = long_harvest.best_after(long_harvest.higher(@best, newest<Best>(best_key)), counted)
+  if highest is none { return }
+  @best_slot.read_again()
+  if @best_slot.is_unreadable { @best_slot.set(none) }
+  @best_slot.set(highest)
 }
 
 live sound_slot = storage.slot("hay-past-the-cat.sound", true, shows_notice: false)

@@ -60,6 +60,16 @@ test "so do they after the site's data has been cleared, with those that had bee
   }
 }
 
+test "a result that betters nothing still saves the stars that are shown" {
+  set_time_limit(3m)
+  tab = open_with_record(`{"best":{"monday":15}}`)
+  tab.click("Monday, 3 stars")
+  tab.click("Set off")
+  tab.store(:local, record_key, if each(true, false) { "pram" } else { none }, is_heard: false)
+  finish(tab)
+  expect tab.stored(:local, record_key) == `{"best":{"monday":15}}`
+}
+
 fn set_off_and_give_up(tab: BrowserTab) {
   tab.click("Set off")
   tab.press("p")
