@@ -1,4 +1,5 @@
 // A harvest that couldn't be saved, in several tabs.
+import random
 import test_tabs { BrowserTab, becomes_true, css, role, wait }
 import ./helpers {
   drive_until, fill_storage, finish, make_room, open_game, reload, resume_harvest, standing,
@@ -72,4 +73,105 @@ test "between evenings it gives way to one that's begun in another tab, and both
   expect [first, second].all(tab => comes_to_show(tab, "Harvest 7, evening 1"))
   first.click("Set off")
   expect comes_to_show(second, "Evening 1 is being driven in another tab")
+}
+
+type Move = fill | make_room | reload | follow_link | begin | set_off | give_up
+
+// What a player would say is going on in three tabs. Every harvest has a number of its own, and
+// none gets past evening 1.
+data Tabs {
+  all: List<BrowserTab>,
+  number: Int = 1,
+  driver: BrowserTab? = none,
+  is_over: Bool = false,
+  link: (BrowserTab, Int)? = none,
+  has_room: Bool = true,
+  // The tabs that were loaded between evenings, since the last change for which there was no room.
+  unaware: List<BrowserTab> = [],
+  is_saved: Bool = true,
+}
+
+fn Tabs.note_change(edit self) {
+  @unaware = []
+  @is_saved = @has_room
+}
+
+fn Tabs.begin(edit self, number: Int) {
+  @number = number
+  @is_over = false
+  @note_change()
+}
+
+fn Tabs.end_evening(edit self) {
+  @driver = none
+  @is_over = true
+  @note_change()
+  if @link.take() is some((_, number)) { @begin(number) }
+}
+
+fn Tabs.make(edit self, move: Move, tab: BrowserTab, new_number: Int) {
+  match move {
+    :fill | :make_room => {
+      @has_room = move == :make_room
+      tab.set_storage_full(not @has_room)
+    }
+    :reload => {
+      reload(tab)
+      if @link?.0 == tab { @link = none }
+      if @driver == tab { @end_evening() }
+      if @driver is none and not @is_saved { @unaware.push(tab) }
+      if @driver is none { tab.click("Long harvest") }
+    }
+    :follow_link if @link is none and @driver != tab => {
+      helpers.visit(tab, "/?harvest={new_number}")
+      if @driver is none { @begin(new_number) } else { @link = (tab, new_number) }
+    }
+    :begin if @driver is none => {
+      if tab.is_visible("New harvest") { tab.click("New harvest") }
+      tab.type("Harvest number", "{new_number}")
+      tab.click("Begin")
+      @begin(new_number)
+    }
+    :set_off if @driver is none and not @is_over and not @unaware.has(tab) => {
+      tab.click("Set off")
+      tab.press("p")
+      @driver = tab
+      @note_change()
+    }
+    :give_up if @driver is not none => {
+      helpers.give_up(tab)
+      @end_evening()
+    }
+    else => {}
+  }
+}
+
+fn Tabs.title_in(self, tab: BrowserTab) -> Text {
+  match @driver {
+    some(driver) => if driver == tab {
+      "Paused"
+    } else {
+      "Evening 1 is being driven in another tab"
+    }
+    none => if @is_over { "Harvest {@number} is over" } else { "Harvest {@number}, evening 1" }
+  }
+}
+
+test "whether there's room or not, tabs share one harvest, and only giving up or leaving ends its evening" {
+  set_time_limit(5m)
+  var tabs = Tabs { all: [helpers.begin_harvest(1), open_game(), open_game()] }
+  var rng = random.new(each(1, 2))
+  for round in 0..60 {
+    tabs.make(Move.all[rng.below(Move.all.size)], tabs.all[rng.below(3)], round + 2)
+    figures = ["{tabs.number}", "1", "0", if tabs.is_over { "15" } else { "0 of 12" }]
+    for tab in tabs.all {
+      if tabs.unaware.has(tab) and standing(tab) == [] { continue }
+      expect comes_to_show(tab, tabs.title_in(tab)) and standing(tab) == figures
+      expect tab.texts(role(:alert)).is_empty() == tabs.is_saved
+    }
+
+    // What's saved is never out of date, since a reload would then give a second try.
+    saved = tabs.all[0].stored(:local, "hay-past-the-cat.harvest")
+    expect (saved is not none) == tabs.is_saved
+  }
 }
