@@ -65,9 +65,14 @@ The rest of its rules:
 - There's one try at each evening, so R does nothing. From setting off until the result is settled, the calendar can't be used, and the pause card offers "Give up". That, a reload or closing the page loses all of the evening's bales, and so ends the harvest.
 - Between evenings the player may play the week, or drop the harvest by beginning another. Without a link, the page opens on the saved harvest if there is one, even if it has ended.
 - The carter can be watched from an evening's result, or from the last card. He changes no count.
-- All of a browser's tabs share one harvest. Opening a second tab costs nothing: it says that the evening is being driven elsewhere, and offers only "Give up". A page that's served without https, other than from localhost, can't tell whether another tab is still open, so there a new tab counts as a reload.
+- All of a browser's tabs share one harvest. While one is driving an evening, saved or not, no other can begin a harvest. Opening a second tab costs nothing: it says that the evening is being driven elsewhere, and offers only "Give up".
 - The best score is kept with its harvest's number, apart from the harvest and the stars. A tie keeps the older, and a score of 0 sets no best. A damaged saved harvest is dropped, and costs neither.
-- If the harvest can't be saved, play goes on in that tab. The copy that was saved earlier is removed, since a reload would otherwise give a second try at an evening.
+- If the harvest can't be saved, play goes on, the open tabs go on sharing it, and it's saved at its next change for which there's room. The copy that was saved earlier is removed, since a reload would otherwise give a second try at an evening.
+
+There are two limits to that sharing:
+
+- **Between evenings, a harvest that couldn't be saved can give way.** A page that's opened or reloaded then doesn't know of it until its next change. A link or a number there begins a new harvest without asking, and every tab then shows the new one.
+- **A page that's served without https,** other than from localhost, can't tell whether another tab is still open. So there a new tab counts as a reload, and gives up an evening that's being driven. If that evening couldn't be saved, the new tab doesn't learn of it, and a harvest that's begun there takes its place in every tab. Tabs that were open at setting off do know of it, but not when its page closes, so they go on offering "Give up".
 
 ### Links to a harvest
 
@@ -76,7 +81,7 @@ The rest of its rules:
 - If the browser has an unfinished harvest that's past evening 1, even one with the same number, the page asks first, on the card that "New harvest" shows.
 - If the box would refuse the number, the page says that the link is no good. Otherwise, without a star on Sunday, it says that the harvest needs one. Either way it opens as it does without a link. The message is in the title's place until an evening starts, and gives way to the notice about saving.
 - A link is used once, and is taken out of the address as the page opens. So a reload never begins the harvest again, or buys a second try at an evening.
-- A link never drops an evening that has been set off on, even evening 1, since its bales have to be counted. It waits, and the card about the other tab says so. If that evening is given up, or its page has been closed, the link goes ahead. If it's played out, the page asks first, so that its result isn't swept from the other tab. A link that's waiting doesn't interrupt the week.
+- A link never drops an evening that has been set off on, even evening 1 or one that couldn't be saved, since its bales have to be counted. It waits, and the card about the other tab says so. If that evening is given up, or its page has been closed, the link goes ahead. If it's played out, the page asks first, so that its result isn't swept from the other tab. A link that's waiting doesn't interrupt the week.
 
 ## What's proved
 
@@ -100,7 +105,7 @@ For the long harvest:
 - **The valleys.** These rules are checked on every call, by playing the evening, and it's proved that no valley that fails the check is given out: it has the right bales and at most 60 seconds of daylight, the carter's tune brings every bale home with five to spare, at most half get home without the horn, and Monday's pace from the first tick doesn't bring them all. That the search ends, and how soon, are only tested, and so are the perches, how a valley looks and how the late and uneven player does.
 - **The count.** A harvest's score and losses always add up to the bales of the evenings that are over, and it has ended just when 12 or more are lost. Neither figure ever falls. Within one copy of the harvest, no evening is set off on twice or counted twice. Settling an evening adds what was delivered to the score and the rest to the losses, and giving up loses it all.
 - **The best.** Comparing the best with a harvest gives the higher score, with that harvest's number, and a tie keeps the older.
-- **Links.** The choice between refusing, waiting, asking and beginning follows the rules above, and is for the link's number. It's never to begin while the saved harvest has an evening being driven, or to begin unasked if that harvest is unfinished and has a score. The choice sees only what's saved, so it doesn't protect a harvest that another tab couldn't save. Reading the number from the address, carrying out the choice, that the valleys are those of the typed number, using a link once and copying one are only tested.
+- **Links.** The choice between refusing, waiting, asking and beginning follows the rules above, and is for the link's number. It's never to begin while the harvest that the tab knows of has an evening being driven, or to begin unasked if that harvest is unfinished and has a score. That the tab knows of another's harvest, saved or not, reading the number from the address, carrying out the choice, that the valleys are those of the typed number, using a link once and copying one are only tested.
 
 Two things are proved about the page itself, and they rest on Stet's experimental model of a page:
 
@@ -129,7 +134,7 @@ It's all in site/src, with each file's tests beside it. `Harvest` there is one e
 | promises, weight | What's proved about many ticks of play. Nothing imports them into the page, but `stet prove` checks them. |
 | week, carter, record, remarks | The seven evenings, a winning tune for each, the player's stars and the commentary |
 | sketch, countryside, long_harvest, link | The long harvest's valleys, which are drawn at random until one is fair, its count, and what a link does |
-| session, saved, this_page, invitation | The page's state, what the browser keeps, whether another tab is still open, and following a link |
+| session, saved, unsaved, this_page, invitation | The page's state, what the browser keeps, how tabs share a harvest that it won't, whether another tab is still open, and following a link |
 | app, screen, horn, tally, cards, long_cards, sharing, calendar, commands, help | The views |
 | picture/, sound/ | What's drawn on the canvas, and what's heard |
 

@@ -44,6 +44,7 @@ task follow_at_load {
 
   // If the link stayed in the address, a reload would give a second try at the first evening.
   router.replace(Href.on_this_site(window.location.pathname) else "/")
+  await until saved.has_looked_round
   follow(long_harvest.read_number(typed))
 }
 
@@ -51,6 +52,8 @@ task follow_at_load {
 task follow_after_waiting {
   run while @waiting is not none and saved.driver is none and session.outing is :long(_, _)
 
+  // A tab that can't save removes the saved harvest, and its news may come just after that.
+  if saved.harvest is none { await sleep(500ms) }
   follow(@waiting, has_waited: true)
 }
 

@@ -27,6 +27,6 @@ test "a link waits for an evening that's being driven, and then asks unless that
   expect step_for(7, starred, harvest_at(1, 0, 15, `"ended"`), has_waited: true) == :ask(7)
   expect step_for(7, starred, harvest_at(1, 0, 15, `"given_up"`), has_waited: true) == :begin(7)
 
-  // A tab that can't save removes the saved harvest, and plays on.
+  // The site's data was cleared while the link waited.
   expect step_for(7, starred, none, has_waited: true) == :ask(7)
 }

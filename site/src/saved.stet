@@ -1,10 +1,12 @@
 // What's kept in the browser between visits.
+import browser
 import json { Json }
 import storage
 import ./countryside { HarvestNumber }
 import ./long_harvest { Best, LongHarvest, OutOfTurn }
 import ./record { Record }
 import ./this_page
+import ./unsaved { Unsaved }
 import ./week { Day }
 
 const record_key = "hay-past-the-cat.record"
@@ -32,19 +34,18 @@ pub fn note(day: Day, delivered: Int) {
 }
 
 // Each of these has its own slot, so that damage to one costs nothing else.
-live harvest_slot = storage.slot<LongHarvest?>(
-  harvest_key,
-  none,
-  shows_notice: false,
-  on.outside_change: @outside_changes += 1,
-)
-
+live harvest_slot = storage.slot<LongHarvest?>(harvest_key, none, shows_notice: false)
 live best_slot = storage.slot<Best?>(best_key, none, shows_notice: false)
 
 // This goes up whenever another tab changes the harvest.
 pub var outside_changes = 0
 
-pub live harvest = @harvest_slot.value
+// A tab that can't save the harvest removes the saved copy. So if there is one, it's the newer.
+var saved_copy = newest<LongHarvest>(harvest_key)
+var unsaved_copy: Unsaved? = none
+live is_harvest_unsaved = @saved_copy is none and @unsaved_copy is not none
+
+pub live harvest = @saved_copy else @unsaved_copy?.harvest
 pub live best = @best_slot.value
 
 // Drops whatever harvest there was, unless one of its evenings is being driven.
@@ -70,7 +71,7 @@ pub fn give_up() {
   _ = make_move(it => it.give_up(quitter))
 }
 
-// The page that's driving an evening, which was saved before its first tick.
+// The page that's driving an evening, which other tabs were told before its first tick.
 pub live driver = @harvest?.driver()
 
 var driver_at_load = @driver
@@ -81,8 +82,18 @@ task give_up_for_a_closed_page {
 
   other = @driver else return
   if other == this_page.name { return }
-  is_closed = await this_page.outlive(other)
-  if is_closed or other == @driver_at_load { _ = make_move(it => it.give_up(other)) }
+  if await this_page.outlive(other) {
+    give_up_in_turn(copy other)
+  } else if other == @driver_at_load {
+    _ = make_move(it => it.give_up(other))
+  }
+}
+
+// Every tab finds it at once, and a late one would undo a link that the first had let go ahead.
+action give_up_in_turn(closed: Text) {
+  overlap if running
+
+  await this_page.take_turn("after-{closed}", () => _ = make_move(it => it.give_up(closed)))
 }
 
 fn make_move(move: pure fn(edit LongHarvest) fails OutOfTurn) -> Bool {
@@ -93,27 +104,72 @@ fn make_move(move: pure fn(edit LongHarvest) fails OutOfTurn) -> Bool {
   })
 }
 
-// The change is tried on the newest saved harvest, which this tab may not have heard of. If it's
-// refused, that's what `harvest` then holds.
+// The change is tried on the newest harvest, which this tab may not have heard of. If it's refused,
+// that's what `harvest` then holds.
 fn change_harvest(change: pure fn(edit LongHarvest?) fails OutOfTurn) -> Bool {
-  was_saved = not @harvest_slot.has_failed
-  @harvest_slot.change(it => change(edit it)) catch _ {
-    @harvest_slot.read_again()
-    return false
-  }
+  catch_up()
+  var changed = copy @harvest
+  change(edit changed) catch _ { return false }
+  @harvest_slot.set(changed)
+  if @harvest_slot.has_failed and changed is some(harvest) {
+    news = Unsaved { changes: (@unsaved_copy?.changes else 0) + 1, harvest }
+    unsaved.tell_open_tabs(news)
+    @unsaved_copy = news
 
-  if @harvest_slot.has_failed {
-    if was_saved {
-      // What's saved is now out of date, and after a reload would offer an evening a second time.
-      _ = Storage.set(:local, harvest_key, none)
-    } else if Storage.get(:local, harvest_key) is none {
-      // `change` takes that removal for another tab's work, and won't save over it.
-      @harvest_slot.set(copy @harvest)
-    }
+    // What's saved is now out of date, and after a reload would offer an evening a second time.
+    _ = Storage.set(:local, harvest_key, none)
+    @saved_copy = none
+  } else {
+    @unsaved_copy = none
+    @saved_copy = changed
   }
 
   save_best()
   true
+}
+
+live other_tabs = storage.watch(harvest_key, on.outside_change: catch_up())
+
+fn catch_up() {
+  found = newest<LongHarvest>(harvest_key)
+  if found == @saved_copy { return }
+  if found is not none { @unsaved_copy = none }
+  @saved_copy = found
+  @outside_changes += 1
+  if @best_slot.has_failed { save_best() }
+}
+
+fn hear(news: Unsaved) {
+  if not news.replaces(@unsaved_copy) { return }
+  @unsaved_copy = news
+  @outside_changes += 1
+  save_best()
+}
+
+task hear_open_tabs {
+  channel = unsaved.channel else return
+  channel.on_message(message => if unsaved.read(message) is some(news) { hear(news) })
+  await until false
+}
+
+// Only the driver does this. Another tab's copy could be stale, and offer an evening again.
+task show_an_unsaved_evening {
+  run while @driver == this_page.name
+
+  if @unsaved_copy is some(driven) { await unsaved.show_new_tabs(driven) }
+}
+
+// Until this is true, another tab may be driving an evening that this one doesn't know of.
+pub var has_looked_round = false
+
+task look_for_an_unsaved_evening {
+  if @harvest is none {
+    for driven in await unsaved.shown() {
+      if @harvest is none { hear(driven) }
+    }
+  }
+
+  @has_looked_round = true
 }
 
 fn save_best() {
@@ -135,8 +191,8 @@ pub fn switch_sound() { @sound_slot.set(not @is_sound_on) }
 // is only named by itself, since it's otherwise part of the harvest that couldn't be saved.
 pub live warning = warning_for([
   ("stars", @record_slot.has_failed),
-  ("harvest", @harvest_slot.has_failed),
-  ("best score", @best_slot.has_failed and not @harvest_slot.has_failed),
+  ("harvest", @is_harvest_unsaved),
+  ("best score", @best_slot.has_failed and not @is_harvest_unsaved),
   ("sound setting", @sound_slot.has_failed),
 ])
 

@@ -207,6 +207,12 @@ task follow_other_tabs {
   if @outing is :long(_, _) and not @is_committed { open_harvest() }
 }
 
+// The page couldn't know of this as it chose its first outing.
+task open_on_an_unsaved_evening {
+  await until saved.has_looked_round
+  if first_outing() is :long(_, _) and @outing is :day(_) { open_harvest() }
+}
+
 task sound_the_horn {
   restart on @is_blowing, saved.is_sound_on
 

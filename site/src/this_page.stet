@@ -4,10 +4,19 @@ import page
 
 pub var name = page.uuid()
 
-// The browser lets go of a page's lock however that ends, even in a crash.
-task hold_lock {
+task hold_own_lock { await hold(lock_of(@name)) }
+
+// The browser lets go when the caller is stopped, and however the page ends, even in a crash.
+pub fn hold(lock: Str) {
   if not has_locks() { return }
-  _ = await navigator.locks.request(lock_of(@name), _ => await until false) catch _ { return }
+  _ = await navigator.locks.request(lock, _ => await until false) catch _ { return }
+}
+
+// The names of the locks that any of the site's pages holds.
+pub fn locks_held() -> List<Text> {
+  if not has_locks() { return [] }
+  locks = await navigator.locks.query() catch _ { return [] }
+  (locks.held else []).filter_map(lock => lock.name)
 }
 
 fn lock_of(owner: Str) -> Text { "hay-past-the-cat.{owner}" }
@@ -17,6 +26,14 @@ pub fn outlive(other: Str) -> Bool {
   if not has_locks() { return false }
   _ = await navigator.locks.request(lock_of(other), _ => {}) catch _ { return false }
   true
+}
+
+// Pages that do the same job take turns, with time between for one's work to reach the others.
+pub fn take_turn(job: Str, work: fn()) {
+  _ = await navigator.locks.request(lock_of(job), _ => {
+    work()
+    await sleep(1s)
+  }) catch _ { return }
 }
 
 // Only a page that's served securely has them.

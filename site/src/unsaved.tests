@@ -45,7 +45,14 @@ test "a link waits for an evening that couldn't be saved, and then asks, with ro
   expect second.is_visible("A new one drops harvest 8, with its score of 51.")
   second.click("Back")
   expect standing(second) == ["8", "4", "51", "3 of 12"]
-  if not has_room { return }
+  if not has_room {
+    // A page that opens now isn't told that the evening is still being driven.
+    reload(second)
+    second.click("Long harvest")
+    expect second.is_visible("The long harvest")
+    return
+  }
+
   for tab in [first, second] {
     reload(tab)
     expect tab.is_visible("Harvest 8, evening 4") and standing(tab) == ["8", "4", "51", "3 of 12"]
@@ -73,6 +80,27 @@ test "between evenings it gives way to one that's begun in another tab, and both
   expect [first, second].all(tab => comes_to_show(tab, "Harvest 7, evening 1"))
   first.click("Set off")
   expect comes_to_show(second, "Evening 1 is being driven in another tab")
+}
+
+test "a link isn't lost when several tabs find that the evening's page has gone" {
+  set_time_limit(3m)
+  tabs = [helpers.begin_harvest(8), open_game(), open_game()]
+  tabs[0].set_storage_full(each(false, true))
+  tabs[0].click("Set off")
+  helpers.visit(tabs[1], "/?harvest=7")
+  expect comes_to_show(tabs[1], "The link to harvest 7 will wait until this evening is over.")
+  tabs[0].set_storage_full(each(false, true))
+  reload(tabs[0])
+  wait(3s)
+  expect tabs[1..].all(tab => tab.is_visible("Harvest 7, evening 1"))
+}
+
+test "of two changes that cross, both tabs keep the same one" {
+  left = Unsaved { changes: each(2, 3, 10), harvest: LongHarvest(each(7, 8, 4321)) }
+  right = Unsaved { changes: each(2, 3, 10), harvest: LongHarvest(each(7, 8, 4321)) }
+  expect left == right or left.replaces(right) != right.replaces(left)
+  expect left.changes <= right.changes or left.replaces(right)
+  expect Unsaved { ..left, changes: 1 }.replaces(right) and left.replaces(none)
 }
 
 type Move = fill | make_room | reload | follow_link | begin | set_off | give_up
