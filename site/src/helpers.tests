@@ -1,4 +1,4 @@
-import test_tabs { BrowserTab, TestColor, css, open_tab, wait }
+import test_tabs { BrowserTab, TestColor, css, open_blank_tab, open_tab, wait }
 import ./carter
 import ./countryside { HarvestNumber }
 import ./sharing { Copier }
@@ -89,6 +89,17 @@ pub fn resume_harvest(number: Int, evening: Int, score: Int, lost: Int) -> Brows
   tab.store(:local, "hay-past-the-cat.record", finished_week)
   tab.store(:local, "hay-past-the-cat.harvest", `{` + figures + `,"stage":"waiting"}`)
   reload(tab)
+  tab
+}
+
+// A phone, whose saved harvest 8 waits at evening 3 with a score of 30 and 3 lost.
+pub fn harvest_8_by_touch() -> BrowserTab {
+  tab = open_blank_tab()
+  tab.add_touch_screen()
+  harvest = `{"number":8,"evening":3,"score":30,"lost":3,"stage":"waiting"}`
+  tab.store(:local, "hay-past-the-cat.record", finished_week)
+  tab.store(:local, "hay-past-the-cat.harvest", harvest)
+  visit(tab, "/")
   tab
 }
 
