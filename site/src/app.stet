@@ -31,6 +31,9 @@ claim before saved.settle(delivered) {
     and delivered == session.game.tally().delivered
 }
 
+// No one press gives up an evening, whatever button or key is given the job.
+claim before saved.give_up() { session.is_asking_to_give_up }
+
 fn key_down(event: KeyEvent) {
   if help.is_open or event.ctrl or event.meta or event.alt { return }
   horn.key_down(event)

@@ -269,3 +269,39 @@ test "so can they when it shows the link" with Copier = RefusingCopier {} {
   set_time_limit(5m)
   expect_room_to_copy()
 }
+
+// A browser gives a touch to a button that it narrowly misses, and a thumb wanders a little.
+fn within_a_finger(box: BoundingBox) -> BoundingBox {
+  BoundingBox {
+    x: box.x - 24.0,
+    y: box.y - 24.0,
+    width: box.width + 48.0,
+    height: box.height + 48.0,
+  }
+}
+
+test "the button that ends an evening is never near the one that asked, in any window or either tab" {
+  set_time_limit(5m)
+  driving = resume_harvest(9999, evening: 50, score: 1671, lost: 9)
+  driving.click("Set off")
+  driving.press("p")
+  tab = if each(true, false) { driving } else { open_game() }
+  var asked_at = Map<(Int, Int), BoundingBox>()
+  _ = faults_in_any_window(tab, (width, height) => {
+    asked_at[(width, height)] = tab.bounding_box("Give up")
+    []
+  })
+
+  tab.click("Give up")
+  expect helpers.standing(tab) == ["9999", "50", "1671", "9 of 12"]
+  faults = faults_in_any_window(tab, (width, height) => {
+    asked = asked_at.get((width, height)) else panic("it was measured in every window")
+
+    // Either card may be scrolled, so they have to be apart from side to side.
+    strip = within_a_finger(BoundingBox { ..asked, y: -5000.0, height: 10_000.0 })
+    ends_it = tab.bounding_box(css(".notice button:not(.primary)"))
+    if ends_it.overlaps(strip) { ["{width} by {height}"] } else { [] }
+  })
+
+  expect faults == []
+}

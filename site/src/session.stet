@@ -30,6 +30,9 @@ pub var outing = first_outing()
 pub var valley = valley_of(@outing)
 pub var game = @valley.evening.begin()
 
+// Whether the card is asking if the player means to give up.
+pub var is_asking_to_give_up = false
+
 // This changes whenever `game` is replaced by a new one.
 pub var attempt = 0
 
