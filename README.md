@@ -50,6 +50,7 @@ Monday and Tuesday are for learning. From Wednesday on, three stars almost alway
 These must always hold:
 
 - Every bale of an evening that the player set off on is counted exactly once, as delivered or lost, whatever they reload or watch, and in however many tabs.
+- Tapping one spot, however often, never gives up an evening.
 - The same number always gives the same valleys, and each can be won in full. So a change to how valleys are drawn, or to the rules of an evening, changes every harvest that people have raced on.
 - The week plays as before, and nobody loses a star or a best score.
 - A link gives the same valleys as typing its number.
@@ -63,6 +64,7 @@ The rest of its rules:
 - No barn stands on a road or another barn, roads don't cross, wagons don't run into each other, and the whole tail shows.
 - The score is the bales delivered. Those that are scattered, or still traveling at nightfall, are lost. Both figures, and the best score, change when an evening is settled and not before. The harvest ends after the evening that brings the losses to 12 or more, whose deliveries count.
 - There's one try at each evening, so R does nothing. From setting off until the result is settled, the calendar can't be used, and the pause card offers "Give up". That, a reload or closing the page loses all of the evening's bales, and so ends the harvest.
+- "Give up" asks first, wherever it's offered, and says what it costs. The main button, which Space works, is the one that doesn't give up, and P and Escape do the same. Asking changes no count, and a paused evening stays paused.
 - Between evenings the player may play the week, or drop the harvest by beginning another. Without a link, the page opens on the saved harvest if there is one, even if it has ended.
 - The carter can be watched from an evening's result, or from the last card. He changes no count.
 - All of a browser's tabs share one harvest. While one is driving an evening, saved or not, no other can begin a harvest. Opening a second tab costs nothing: it says that the evening is being driven elsewhere, and offers only "Give up".
@@ -140,4 +142,4 @@ It's all in site/src, with each file's tests beside it. `Harvest` there is one e
 
 A change to the rules or to a map may spoil the carter's tunes, or change who can win a day. carter.tests says how to find new tunes, and difficulty.tests checks who wins. A change to the rules, to sketch or to how the carter improvises may change the long harvest's valleys, which countryside.tests pins. A change to a timing or a weight has to be made in promises or weight too, which write their numbers out.
 
-The page uses Stet's look, icons, dialog, shortcuts and tooltips. The cards before and after an evening aren't dialogs, since the week and the switches have to stay usable beside them. The commentary isn't made of toasts, since it's one line that follows the cat and mustn't cover the valley. Nor are the notice about saving and the messages about links, since a toast floats over the page, and a phone has no corner to spare. No other part fits.
+The page uses Stet's look, icons, dialog, shortcuts and tooltips. The cards before and after an evening aren't dialogs, since the week and the switches have to stay usable beside them. Nor is the question about giving up, since a dialog's buttons fall where the window puts them, which could be under the thumb that asked. The commentary isn't made of toasts, since it's one line that follows the cat and mustn't cover the valley. Nor are the notice about saving and the messages about links, since a toast floats over the page, and a phone has no corner to spare. No other part fits.

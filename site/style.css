@@ -136,6 +136,14 @@ canvas { display: block; width: 100%; aspect-ratio: 5 / 3; }
 :is(.notice, .help) button.primary { color: #fff; background: #a8402f; border-color: transparent; }
 :is(.notice, .help) button.primary:hover { background: #8f3324; }
 
+/* "Give up" is always in a card's right half, and the yes to its question is well inside the left, so
+   that no one spot presses both. */
+.notice footer.halves { display: grid; grid-template-columns: repeat(2, minmax(0, 1fr)); justify-items: end; }
+.halves > :last-child { grid-column: 2; justify-self: start; }
+.halves > :only-child, .answers > :last-child { justify-self: end; }
+.answers > :first-child { justify-self: start; max-width: calc(100% - 1.5rem); }
+.notice .answers button { padding-inline: 0.6rem; line-height: 1.15; white-space: normal; }
+
 .notice form { display: flex; flex-flow: row wrap; justify-content: center; align-items: center; gap: 0.6rem; max-width: none; }
 .notice label { display: flex; align-items: center; gap: 0.5rem; margin: 0; font-size: 0.97rem; color: inherit; }
 .notice input { width: 5rem; min-height: 2.6rem; font-size: 1.1rem; text-align: center; color: inherit; background: #fff; border: 1px solid #b9a27a; }

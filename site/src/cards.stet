@@ -1,7 +1,7 @@
 // What's said before an evening, during a pause and afterward.
 import icons { Icon }
 import ./harvest { Tally }
-import ./long_cards { Chooser, GiveUpButton, LongCard }
+import ./long_cards { Chooser, GiveUpButton, GiveUpQuestion, LongCard }
 import ./saved
 import ./session
 import ./week { Day }
@@ -10,7 +10,7 @@ pub view Card() {
   match (session.phase, session.outing) {
     (:playing, _) => if session.driver == :carter { <Demonstration/> }
     (:studying, _) => <Study/>
-    (:paused, _) => <Pause/>
+    (:paused, _) => if session.is_asking_to_give_up { <GiveUpQuestion/> } else { <Pause/> }
     (:finished, :day(day)) => <Outcome day={day} tally={session.game.tally()}/>
     (_, :day(day)) => <Briefing day={day} key={day.name}/>
     (:choosing, :long(suggested, _)) => <Chooser suggested={suggested} key={suggested}/>
@@ -72,7 +72,7 @@ view Pause() {
         "Giving up loses all {session.game.bales} of this evening’s bales, even those at home, and ends the harvest."
       </p>
     }
-    <footer>
+    <footer class.halves={session.is_committed}>
       <button class="primary" autofocus on.click={session.resume()}>"Carry on"</button>
       if session.outing is :day(_) {
         <button on.click={session.start_again()}>"Start again"</button>

@@ -25,6 +25,7 @@ pub fn key_down(event: KeyEvent) {
 
 fn run(chosen: Action) {
   match chosen {
+    :pause if session.is_asking_to_give_up => session.stop_asking()
     :pause => if session.phase == :paused { session.resume() } else { session.pause() }
     :restart => session.start_again()
     :switch_sound => saved.switch_sound()

@@ -1,4 +1,4 @@
-import test_tabs { BoundingBox, BrowserTab, becomes_true, css, open_blank_tab, wait }
+import test_tabs { BrowserTab, becomes_true, css, wait }
 import ./helpers { daylight, harvest_8_by_touch, open_game, resume_harvest, standing }
 
 with test_tabs
@@ -21,14 +21,18 @@ test "tapping one spot of “Give up” again and again doesn't end the harvest"
   for (across, down) in [(0.5, 0.5), (0.03, 0.07), (0.97, 0.07), (0.03, 0.93), (0.97, 0.93)] {
     tab.hide()
     tab.show()
-    wait(300ms)
+    wait(700ms)
     box = tab.bounding_box("Give up")
-    for _ in 0..6 {
+    for taps in 1..=6 {
       tap_at(tab, box.x + across * box.width, box.y + down * box.height)
-      expect standing(tab) == counts_so_far and not tab.is_visible("Paused")
+      expect taps > 1 or tab.is_visible("Give up evening 3?")
+      expect standing(tab) == counts_so_far and tab.count(css(".notice")) == 1
+
+      // Stet would ignore a quicker tap on a button that had just appeared.
+      wait(700ms)
     }
 
-    tab.click("Don’t give up")
+    if tab.is_visible("Don’t give up") { tab.click("Don’t give up") }
   }
 }
 

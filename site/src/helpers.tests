@@ -133,7 +133,10 @@ pub fn win_evening(tab: BrowserTab, number: HarvestNumber, evening: Int) {
 }
 
 // Gives up the evening that's paused in this tab, or being driven in another.
-pub fn give_up(tab: BrowserTab) { tab.click("Give up") }
+pub fn give_up(tab: BrowserTab) {
+  tab.click("Give up")
+  tab.click("Yes, give up")
+}
 
 // Fills the storage to Chromium's real limit. Unlike after `set_storage_full`, a value can still be
 // replaced by one that's no longer, and removing one makes room.

@@ -1,7 +1,7 @@
 import test_tabs { BrowserTab, becomes_true, css, role, wait }
 import ./helpers {
-  bales, daylight, finish, finished_week, open_game, open_with_record, reload, resume_harvest,
-  standing, visit, win_evening,
+  bales, daylight, finish, finished_week, give_up, open_game, open_with_record, reload,
+  resume_harvest, standing, visit, win_evening,
 }
 
 with test_tabs
@@ -176,8 +176,8 @@ test "it goes ahead if that evening is given up in either tab, or its tab is clo
   set_time_limit(3m)
   (first, second) = link_in_mid_evening()
   match each(0..3) {
-    0 => first.click("Give up")
-    1 => second.click("Give up")
+    0 => give_up(first)
+    1 => give_up(second)
     else => first.close()
   }
 
@@ -188,7 +188,7 @@ test "a link that's waiting doesn't interrupt the week" {
   (first, second) = link_in_mid_evening()
   second.click("Monday, 3 stars")
   second.click("Set off")
-  first.click("Give up")
+  give_up(first)
   wait(1s)
   expect second.is_enabled("Horn") and first.is_visible("Harvest 8 is over")
   second.click("Long harvest")

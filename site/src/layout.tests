@@ -196,7 +196,9 @@ test "the long harvest's figures and the notice about saving fit in any window, 
 test "they fit beside each of its cards too, on a phone or a laptop" {
   set_time_limit(5m)
   tab = crowded_harvest()
-  for button in ["Study the valley", "Set off", "Pause", "Give up", "New harvest", "Back"] {
+  for button in [
+    "Study the valley", "Set off", "Pause", "Give up", "Yes, give up", "New harvest", "Back",
+  ] {
     for (width, height) in [(360, 667), (390, 800), (667, 375), (844, 390), (1280, 800)] {
       tab.resize(width, height)
       expect long_harvest_faults(tab, width, height) == []

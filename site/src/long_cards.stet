@@ -49,7 +49,7 @@ pub view LongCard(harvest: LongHarvest) {
   if harvest.is_over() {
     <LastCard harvest={harvest}/>
   } else if harvest.stage is :driven(_) {
-    <Elsewhere harvest={harvest}/>
+    if session.is_asking_to_give_up { <GiveUpQuestion/> } else { <Elsewhere harvest={harvest}/> }
   } else if session.phase == :finished {
     <Outcome harvest={harvest}/>
   } else {
@@ -78,8 +78,23 @@ view NewButton() {
   <button on.click={session.choose_harvest()}>"New harvest"</button>
 }
 
+// This goes in a footer of class "halves", which keeps it clear of the question's yes.
 pub view GiveUpButton() {
-  <button on.click={session.give_up()}>"Give up"</button>
+  <button on.click={session.ask_to_give_up()}>"Give up"</button>
+}
+
+pub view GiveUpQuestion() {
+  harvest = saved.harvest else return
+
+  <Notice title="Give up evening {harvest.evening}?">
+    <p>
+      "That loses all {session.game.bales} of this evening’s bales, even those at home, and ends harvest {harvest.number} with a score of {harvest.score}."
+    </p>
+    <footer class="halves answers">
+      <button on.click={session.give_up()}>"Yes, give up"</button>
+      <button class="primary" autofocus on.click={session.stop_asking()}>"Don’t give up"</button>
+    </footer>
+  </Notice>
 }
 
 view Elsewhere(harvest: LongHarvest) {
@@ -88,7 +103,7 @@ view Elsewhere(harvest: LongHarvest) {
     if invitation.waiting is some(number) {
       <p>"The link to harvest {number} will wait until this evening is over."</p>
     }
-    <footer><GiveUpButton/></footer>
+    <footer class="halves"><GiveUpButton/></footer>
   </Notice>
 }
 

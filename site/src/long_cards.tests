@@ -1,6 +1,6 @@
 import test_tabs { becomes_true, css, role, wait }
 import ./helpers {
-  bales, begin_harvest, daylight, drive_until, finish, finished_week, open_with_record,
+  bales, begin_harvest, daylight, drive_until, finish, finished_week, give_up, open_with_record,
   play_like_the_carter, reload, resume_harvest, standing, win_evening,
 }
 import ./week { Day }
@@ -152,7 +152,7 @@ test "the carter can be watched on an evening that was given up, and left at any
   tab = begin_harvest(7)
   tab.click("Set off")
   tab.press("p")
-  tab.click("Give up")
+  give_up(tab)
   tab.click("Watch the old carter")
   wait(1s)
   tab.press("p")

@@ -31,7 +31,7 @@ test "R changes nothing, and leaving with one load home loses the whole evening"
     }
     :give_up => {
       tab.press("p")
-      tab.click("Give up")
+      helpers.give_up(tab)
     }
   }
 
@@ -122,7 +122,7 @@ test "giving up in another tab stops the evening" {
   second = open_game()
   first.click("Set off")
   wait(1s)
-  second.click("Give up")
+  helpers.give_up(second)
   expect [first, second].all(tab => is_over(tab, 7) and standing(tab) == ["7", "2", "15", "18"])
   expect first.is_disabled("Horn")
 }
@@ -201,7 +201,7 @@ test "a harvest whose saved copy was removed is saved again once there's room" {
   tab.click("Set off")
   tab.set_storage_full(false)
   tab.press("p")
-  tab.click("Give up")
+  helpers.give_up(tab)
   expect tab.texts(role(:alert)) == []
   reload(tab)
   expect standing(tab) == ["7", "2", "15", "18"]

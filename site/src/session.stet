@@ -68,6 +68,9 @@ tested claim if @is_committed {
     and not @game.is_settled()
 }
 
+// An evening stands still while the player is asked about giving it up.
+tested claim if @is_asking_to_give_up { @phase != :playing }
+
 fn first_outing() -> Outing {
   if saved.record.is_long_harvest_open() and saved.harvest is some(harvest) {
     return :long(harvest.number, harvest.evening)
@@ -89,6 +92,7 @@ pub fn open(chosen: Outing) {
   @game = @valley.evening.begin()
   @attempt += 1
   @ticks_since_end = 0
+  @is_asking_to_give_up = false
   @phase = :briefing
 }
 
@@ -118,7 +122,12 @@ pub fn set_off() {
   start(:player)
 }
 
+pub fn ask_to_give_up() { @is_asking_to_give_up = true }
+
+pub fn stop_asking() { @is_asking_to_give_up = false }
+
 pub fn give_up() {
+  if not @is_asking_to_give_up { return }
   saved.give_up()
   open_harvest()
 }

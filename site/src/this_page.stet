@@ -33,7 +33,9 @@ pub fn take_turn(job: Str, work: fn()) {
   _ = await navigator.locks.request(lock_of(job), _ => {
     work()
     await sleep(1s)
-  }) catch _ { return }
+  }) catch _ {
+    return
+  }
 }
 
 // Only a page that's served securely has them.
