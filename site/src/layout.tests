@@ -1,4 +1,4 @@
-import test_tabs { BoundingBox, BrowserTab, css, role, wait }
+import test_tabs { BoundingBox, BrowserTab, becomes_true, css, role, wait }
 import ./helpers {
   RefusingCopier, bales, begin_harvest, daylight, finish, open_game, open_with_record,
   resume_harvest, start_game, visit,
@@ -306,4 +306,31 @@ test "the button that ends an evening is never near the one that asked, in any w
   })
 
   expect faults == []
+}
+
+// Whether all that a player needs in an evening is wholly in the window.
+fn fits_for_play(tab: BrowserTab, width: Int, height: Int) -> Bool {
+  tab.resize(width, height)
+  parts = "canvas, .remark, .horn, .figures div, .standing div, .switches button"
+  tab.bounding_boxes(css(parts)).all(box => {
+    box.x >= 0.0
+      and box.y >= 0.0
+      and box.x + box.width <= F64(width)
+      and box.y + box.height <= F64(height)
+  })
+}
+
+test "an evening of the long harvest fits a small phone on its side, until its card shows" {
+  set_time_limit(3m)
+  tab = helpers.harvest_8_by_touch()
+  tab.resize(667, 320)
+  tab.click("Set off")
+  for (width, height) in [(667, 320), (800, 280), (568, 320), (667, 331), (780, 304)] {
+    expect fits_for_play(tab, width, height) and tab.count(css(".standing div")) == 4
+  }
+
+  expect becomes_true(60s, () => tab.is_visible("That’s the last of the hay."))
+  expect fits_for_play(tab, 780, 304)
+  finish(tab)
+  expect tab.is_visible("Monday, 3 stars") and tab.is_enabled("Long harvest")
 }
