@@ -334,3 +334,24 @@ test "an evening of the long harvest fits a small phone on its side, until its c
   finish(tab)
   expect tab.is_visible("Monday, 3 stars") and tab.is_enabled("Long harvest")
 }
+
+test "it fits any window that Wednesday does, by touch or mouse, and even if it can't be saved" {
+  set_time_limit(10m)
+  tab = if each(true, false) { helpers.harvest_8_by_touch() } else { begin_harvest(8) }
+  tab.click("Wednesday, 3 stars")
+  tab.click("Set off")
+  heights = [240, 260, 280, 300, 320, 340, 400, 440, 470, 500, 530, 601]
+  windows = [280, 320, 390, 568, 667, 800, 932]
+    .flat_map(width => heights.map(height => (width, height)))
+    .filter(((width, height)) => fits_for_play(tab, width, height))
+  expect windows.size > 50
+  for is_full in [false, true] {
+    tab.resize(900, 640)
+    widest = `{"number":9999,"evening":50,"score":1671,"lost":9,"stage":"waiting"}`
+    tab.store(:local, "hay-past-the-cat.harvest", widest)
+    tab.click("Long harvest")
+    tab.set_storage_full(is_full)
+    tab.click("Set off")
+    expect windows.filter(((width, height)) => not fits_for_play(tab, width, height)) == []
+  }
+}
