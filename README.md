@@ -64,6 +64,7 @@ The rest of its rules:
 - No barn stands on a road or another barn, roads don't cross, wagons don't run into each other, and the whole tail shows.
 - The score is the bales delivered. Those that are scattered, or still traveling at nightfall, are lost. Both figures, and the best score, change when an evening is settled and not before. The harvest ends after the evening that brings the losses to 12 or more, whose deliveries count.
 - There's one try at each evening, so R does nothing. From setting off until the result is settled, the calendar can't be used, and the pause card offers "Give up". That, a reload or closing the page loses all of the evening's bales, and so ends the harvest.
+- While the player drives an evening, the valley, the commentary, the horn, the figures and the three switches are wholly on the screen in any window where Wednesday's are. For that, a short window has no calendar from setting off until the result's card.
 - "Give up" asks first, wherever it's offered, and says what it costs. The main button, which Space works, is the one that doesn't give up, and P and Escape do the same. Asking changes no count, and a paused evening stays paused.
 - Between evenings the player may play the week, or drop the harvest by beginning another. Without a link, the page opens on the saved harvest if there is one, even if it has ended.
 - The carter can be watched from an evening's result, or from the last card. He changes no count.

@@ -250,6 +250,12 @@ canvas { display: block; width: 100%; aspect-ratio: 5 / 3; }
   .notice p { font-size: 0.85rem; }
 }
 
+/* A short window has no room for both the calendar and the long harvest's figures. */
+
+@media (max-height: 34rem) {
+  .week.can-give-way { display: none; }
+}
+
 @media (hover: none) {
   .horn small, .keys { display: none; }
   .horn span { min-width: 7.5rem; }

@@ -5,7 +5,10 @@ import ./session
 import ./week { Day }
 
 pub view Calendar() {
-  <nav class="week" aria-label="Harvest week">
+  // This lasts until the result's card, so that nothing moves while the last line is being read.
+  live can_give_way = session.outing is :long(_, _) and session.driver == :player and session.phase is :playing | :paused
+
+  <nav class="week" class.can-give-way={@can_give_way} aria-label="Harvest week">
     for day in Day.all { <DayButton day={day}/> }
     <LongHarvestButton/>
   </nav>
