@@ -1,0 +1,31 @@
+import test_tabs { BrowserTab, css, role }
+import ./helpers { bales, daylight, resume_harvest, standing }
+
+with test_tabs
+
+fn type_and_read_the_help(typed: Str) -> BrowserTab {
+  tab = resume_harvest(8, evening: 3, score: 30, lost: 3)
+  tab.click("New harvest")
+  tab.type("Harvest number", typed)
+  tab.click("How to play")
+  tab.click("Close")
+  expect tab.value("Harvest number") == typed
+  tab
+}
+
+test "the help leaves a typed number in the box, and Space then begins that harvest" {
+  tab = type_and_read_the_help("4321")
+  tab.press("space")
+  expect standing(tab) == ["4321", "1", "0", "0 of 12"] and bales(tab) == ["15", "0", "0"]
+  expect tab.texts(css(".carts dd")) == ["3"] and daylight(tab) == "39 s"
+}
+
+test "it leaves anything else too, which is refused, and “Back” forgets it" {
+  tab = type_and_read_the_help("pram")
+  tab.press("space")
+  expect tab.texts(role(:alert)) == ["That isn’t a whole number from 1 to 9999."]
+  tab.click("Back")
+  expect standing(tab) == ["8", "3", "30", "3 of 12"]
+  tab.click("New harvest")
+  expect 1 <= (tab.value("Harvest number").to_int() else 0) <= 9999
+}
