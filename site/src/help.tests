@@ -1,4 +1,4 @@
-import test_tabs { BrowserTab, css, role }
+import test_tabs { BrowserTab, css, role, wait }
 import ./helpers { bales, daylight, resume_harvest, standing }
 
 with test_tabs
@@ -28,4 +28,34 @@ test "it leaves anything else too, which is refused, and “Back” forgets it" 
   expect standing(tab) == ["8", "3", "30", "3 of 12"]
   tab.click("New harvest")
   expect 1 <= (tab.value("Harvest number").to_int() else 0) <= 9999
+}
+
+// Reads the help, which has to leave all that the page shows, and give Space to the main button.
+fn expect_help_to_change_nothing(tab: BrowserTab) {
+  // Stet would take a press just after another in the same place for a double one.
+  wait(700ms)
+  before = tab.screen()
+  for is_by_key in [false, true] {
+    if is_by_key { tab.press("?") } else { tab.click("How to play") }
+    expect tab.is_visible("One horn") and not tab.is_visible(css(".notice"))
+    if is_by_key { tab.press("escape") } else { tab.click("Close") }
+    expect tab.screen() == before and tab.is_focused(css(".notice .primary"))
+  }
+}
+
+test "the help leaves every card as it was" {
+  set_time_limit(3m)
+  tab = resume_harvest(8, evening: 3, score: 30, lost: 3)
+  expect_help_to_change_nothing(tab)
+  for button in [
+    "Copy link", "Study the valley", "Set off", "Pause", "Give up", "Yes, give up", "Copy link",
+    "New harvest", "Begin", "Monday, 3 stars", "Set off", "Pause", "Carry on",
+  ] {
+    if button == "Begin" { tab.type("Harvest number", "pram") }
+    tab.click(button)
+    if tab.is_visible(css(".notice")) { expect_help_to_change_nothing(tab) }
+  }
+
+  helpers.finish(tab)
+  expect_help_to_change_nothing(tab)
 }
