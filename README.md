@@ -36,6 +36,7 @@ Where SPEC.md is silent, this was decided:
 - If the browser won't save the stars, the harvest, the best score or the sound setting, the page says which, in the title's place, until a later save of it works. That never covers the horn, the valley, the commentary, the tally or a card's buttons.
 - Every star and best score that a tab shows is saved by its next result of that kind for which there's room. That keeps each day's best, and the highest score, from all tabs, even if the site's data has been cleared meanwhile.
 - Before any evening, "Study the valley" moves the briefing to the horn's place, where it covers nothing, and the line under the valley names the hay that's still in the fields, out of the picture. No daylight passes. An upright phone has no such button, since its cards are under the picture already.
+- The help leaves a card as it was, with whatever has been typed in it. Space then works the card's main button.
 - Nothing in an evening's rules is random, so the same blasts always bring the same result.
 
 Monday and Tuesday are for learning. From Wednesday on, three stars almost always take watching the cat:

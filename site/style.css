@@ -107,6 +107,7 @@ canvas { display: block; width: 100%; aspect-ratio: 5 / 3; }
 
 /* The cards */
 
+.card-place:not([hidden]) { display: contents; }
 .notice {
   grid-area: stage;
   place-self: end center;

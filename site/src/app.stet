@@ -40,6 +40,13 @@ fn key_down(event: KeyEvent) {
   commands.key_down(event)
 }
 
+// So that Space carries on.
+task focus_the_card_after_the_help {
+  run while not help.is_open
+
+  Window.focus_match(".notice .primary", 0)
+}
+
 view Page() {
   live warning = saved.warning else invitation.complaint
 
@@ -60,8 +67,9 @@ view Page() {
     <Standing/>
     <Pad class="stage"><Screen/></Pad>
 
-    // A card that appears as the help closes takes the focus, so that Space carries on.
-    if help.is_open { <Help/> } else { <Card/> }
+    // The card is only hidden by the help, so that it keeps whatever it has been told.
+    <div class="card-place" hidden={help.is_open}><Card/></div>
+    if help.is_open { <Help/> }
     <Commentary/>
     <Bales/>
     <Horn/>
