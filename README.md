@@ -108,13 +108,14 @@ For the long harvest:
 
 - **The valleys.** These rules are checked on every call, by playing the evening, and it's proved that no valley that fails the check is given out: it has the right bales and at most 60 seconds of daylight, the carter's tune brings every bale home with five to spare, at most half get home without the horn, and Monday's pace from the first tick doesn't bring them all. That the search ends, and how soon, are only tested, and so are the perches, how a valley looks and how the late and uneven player does.
 - **The count.** A harvest's score and losses always add up to the bales of the evenings that are over, and it has ended just when 12 or more are lost. Neither figure ever falls. Within one copy of the harvest, no evening is set off on twice or counted twice. Settling an evening adds what was delivered to the score and the rest to the losses, and giving up loses it all.
-- **The best.** Comparing the best with a harvest gives the higher score, with that harvest's number, and a tie keeps the older.
+- **The best.** Comparing the best with a harvest, or with another tab's best, gives the higher score, with its harvest's number, and a tie keeps the older.
 - **Links.** The choice between refusing, waiting, asking and beginning follows the rules above, and is for the link's number. It's never to begin while the harvest that the tab knows of has an evening being driven, or to begin unasked if that harvest is unfinished and has a score. That the tab knows of another's harvest, saved or not, reading the number from the address, carrying out the choice, that the valleys are those of the typed number, using a link once and copying one are only tested.
 
-Two things are proved about the page itself, and they rest on Stet's experimental model of a page:
+Three things are proved about the page itself, and they rest on Stet's experimental model of a page:
 
 - **Results.** Whenever the page hands in a result, for the record or for the count, it's the delivered bales of the evening on the screen. That tally can no longer change, and the player is driving, not the carter.
 - **Sunday's star.** The step that takes a link into the long harvest is reached only with a star on Sunday. That a link has no other way in is only tested.
+- **Giving up.** The step by which the player gives up an evening is taken only while the page is set to ask about it. That's checked on every call. That the question then shows, what it says, and that no one spot both asks and answers are only tested.
 
 The rest of keeping score is only tested, for the record, the count and the best alike: that every result is handed in and added, that it goes to the right evening of the long harvest, that the player drove it from the start, and that it's saved and stays the same through reloads and across tabs.
 
@@ -122,7 +123,11 @@ The rest of keeping score is only tested, for the record, the count and the best
 
 Everything that the page shows is. Tests in Chromium play whole evenings, and try held keys, several fingers, a hidden tab, full storage, random presses, three frame rates and a hundred sizes of window. The notice about saving is tried in all those sizes, in play and beside every card. One checks the horn against what's held over 200 drawn moves, and all of them check that a settled result is in the record. A script wipes the canvases, as a restart of the graphics driver does. They read back the figures, and read pixels for the shade from each of two perches, the landing circle, the interest ring and the wagons. They also read the cat's warnings: its pupils, the beam of its gaze, the rise and lash of its tail, and its crouch, frame by frame until the paws land. The tail and the crouch are tried with the cat lying each way, and with less motion asked for. The whole tail is checked against the picture's edges at every perch, all through its lash. Other tests show that every evening can be won in full, and that none earns a star without the horn. They also play all 600 steady rhythms on every day, and the late and uneven player from Wednesday on. That player is a model, and no person has tried the later days as they're now tuned.
 
-For the long harvest, tests check every rule for a valley on the first ten evenings of harvests 1 to 20, on evening 50 of harvest 9999 and on drawn ones, and pin those 200 valleys so that they can't change unnoticed. The late and uneven player delivers about 92% of their bales. Tests in Chromium reload, close and give up in mid-evening, use up to three tabs, and try damaged saves and full storage. A script times the valley that takes the most sketches of any harvest's first ten evenings, and tries a reload in a browser that has no locks. A browser has no lock on its storage, so if two tabs set off within a few milliseconds, the later save wins and the other tab stops. That race isn't tested.
+For the long harvest, tests check every rule for a valley on the first ten evenings of harvests 1 to 20, on evening 50 of harvest 9999 and on drawn ones, and pin those 200 valleys so that they can't change unnoticed. The late and uneven player delivers about 92% of their bales. Tests in Chromium reload, close and give up in mid-evening, use up to three tabs, and try damaged saves and full storage. A script times the valley that takes the most sketches of any harvest's first ten evenings, and tries a reload in a browser that has no locks. A browser has no lock on its storage, so if two tabs set off within a few milliseconds, the later save wins and the other tab stops. If neither can save, they may disagree until the harvest's next change. Those races aren't tested.
+
+For saving, tests fill Chromium's storage to its real limit, clear it, and have other tabs write to it. Drawn ones check that a result saves every star and the best score whatever came before, and that three tabs follow a plain model of one harvest, with room and without. The limits for a page without https are only tested with one tab.
+
+"Give up" is tapped over and over at its middle and corners in four touch windows, and measured against its question's yes in the hundred sizes. An evening of the long harvest is compared with Wednesday in 84 more windows, most of them small, by touch and by mouse. The help is opened over the cards of the week and of the long harvest.
 
 For links, tests in Chromium open good and bad ones, reload after them, open them while another tab wins, loses, gives up or is closed, and copy them by mouse and by key. The two messages are tried in the hundred sizes of window, and the cards that copy in five. A script tries the built site with a clipboard that refuses, and with none.
 

@@ -6,7 +6,9 @@ import ./week { Day }
 
 pub view Calendar() {
   // This lasts until the result's card, so that nothing moves while the last line is being read.
-  live can_give_way = session.outing is :long(_, _) and session.driver == :player and session.phase is :playing | :paused
+  live can_give_way = session.outing is :long(_, _)
+    and session.driver == :player
+    and session.phase is :playing | :paused
 
   <nav class="week" class.can-give-way={@can_give_way} aria-label="Harvest week">
     for day in Day.all { <DayButton day={day}/> }

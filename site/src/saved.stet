@@ -14,8 +14,8 @@ const harvest_key = "hay-past-the-cat.harvest"
 const best_key = "hay-past-the-cat.best"
 
 // After a failed save a slot stops hearing other tabs, and its `change` won't save over their work.
-// So each change here is made to what this reads, and is saved with `set`. That leaves
-// damaged text alone unless the slot's value changes, so a slot that has some is emptied first.
+// So each change here is made to what this reads, and is saved with `set`. That leaves damaged text
+// alone unless the value changes, so the record's slot and the best's are then emptied first.
 fn newest<T: Json + Owned>(key: Str) -> T? { json.try_decode<T>(try Storage.get(:local, key)) }
 
 live record_slot = storage.slot(record_key, Record {}, shows_notice: false)
@@ -139,6 +139,7 @@ fn catch_up() {
   if @best_slot.has_failed { save_best() }
 }
 
+// The best is saved here too, so that this tab never shows one that's below the harvest's score.
 fn hear(news: Unsaved) {
   if not news.replaces(@unsaved_copy) { return }
   @unsaved_copy = news

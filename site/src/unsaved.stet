@@ -9,9 +9,9 @@ pub data Unsaved { changes: Int, harvest: LongHarvest }
 
 Unsaved is Json
 
-// Tabs can change it at the same moment, as two that have links waiting do. The copy that
-// has gone furthest then wins in each. A first change starts the count again, since its tab
-// may be too new to have heard of the others.
+// Tabs can change it at the same moment, as two that have links waiting do. The copy that has gone
+// furthest then wins in each. A first change starts the count again, since its tab may be too new
+// to have heard of the others.
 pub fn Unsaved.replaces(self, held: Unsaved?) -> Bool {
   other = held else return true
   @changes == 1 or (@changes, json.encode(self)) > (other.changes, json.encode(other))
