@@ -10,7 +10,7 @@ fn report(tab: BrowserTab) -> Text { tab.texts(css(".copying")).join("") }
 fn give_up_at_once(tab: BrowserTab) {
   tab.click("Set off")
   tab.press("p")
-  tab.click("Give up")
+  helpers.give_up(tab)
 }
 
 test "the briefing's link is copied, however that's pressed, and Space then sets off" {
