@@ -81,7 +81,9 @@ test "a best score that couldn't be saved goes with the next result, even one of
   tab.set_storage_full(true)
   set_off_and_give_up(tab)
   tab.set_storage_full(false)
-  tab.store(:local, best_key, `{"score":15,"number":7}`)
+
+  // Another tab saves a lower score, or a tie that's newer.
+  tab.store(:local, best_key, json.encode(Best { score: each(15, 30), number: 7 }))
   tab.click("Harvest 8 again")
   set_off_and_give_up(tab)
   expect tab.texts(role(:alert)) == []
