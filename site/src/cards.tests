@@ -1,7 +1,7 @@
 import test_tabs { becomes_true, css, role, wait }
 import ./helpers {
   bales, daylight, finish, is_blowing, open_game, open_with_record, play_like_the_carter,
-  start_game,
+  start_game, stored,
 }
 import ./week { Day }
 
@@ -24,7 +24,7 @@ test "a result is kept even if the player starts again before its card shows" {
   tab = start_game()
   expect becomes_true(40s, () => tab.is_visible("That’s the last of the hay."))
   tab.press("r")
-  expect tab.stored(:local, "hay-past-the-cat.record") == `{"best":{"monday":6}}`
+  expect stored(tab, :record) == `{"best":{"monday":6}}`
 }
 
 test "a result is kept once the last hay is home, though the cat is still in the air" {
@@ -36,7 +36,7 @@ test "a result is kept once the last hay is home, though the cat is still in the
   wait(23_700ms)
   expect bales(tab) == ["0", "6", "12"]
   tab.press("r")
-  expect tab.stored(:local, "hay-past-the-cat.record") == `{"best":{"monday":9,"tuesday":6}}`
+  expect stored(tab, :record) == `{"best":{"monday":9,"tuesday":6}}`
 }
 
 test "a won evening earns its stars and opens the next, even after a reload" {
@@ -77,7 +77,7 @@ test "the page says just what couldn't be saved, until it has been" {
   tab.click("Set off")
   finish(tab)
   expect tab.texts(role(:alert)) == []
-  expect tab.stored(:local, "hay-past-the-cat.record") == `{"best":{"monday":15,"tuesday":6}}`
+  expect stored(tab, :record) == `{"best":{"monday":15,"tuesday":6}}`
 }
 
 test "night strands the hay, a held Space doesn't skip the result, and the best is kept" {

@@ -1,5 +1,7 @@
 import test_tabs { BrowserTab, becomes_true, css, wait }
-import ./helpers { daylight, harvest_8_by_touch, open_game, resume_harvest, standing }
+import ./helpers {
+  comes_to_show, daylight, harvest_8_by_touch, open_game, resume_harvest, standing,
+}
 
 with test_tabs
 
@@ -70,7 +72,7 @@ test "it asks in a second tab too, and a yes in either gives the last card in bo
 
   each(first, second).click("Yes, give up")
   for tab in [first, second] {
-    expect becomes_true(3s, () => tab.is_visible("Harvest 8 is over"))
+    expect comes_to_show(tab, "Harvest 8 is over")
     expect tab.texts(css(".scores"))
       == ["You scored 30, with 24 lost. Your best is 30, from harvest 8."]
   }
@@ -80,5 +82,5 @@ test "it asks in a second tab too, and a yes in either gives the last card in bo
   first.click("Set off")
   first.press("p")
   expect first.is_visible("Paused")
-  expect becomes_true(3s, () => second.is_visible("Evening 1 is being driven in another tab"))
+  expect comes_to_show(second, "Evening 1 is being driven in another tab")
 }

@@ -1,4 +1,4 @@
-import test_tabs { BrowserTab, TestColor, css, open_blank_tab, open_tab, wait }
+import test_tabs { BrowserTab, TestColor, becomes_true, css, open_blank_tab, open_tab, wait }
 import ./carter
 import ./countryside { HarvestNumber }
 import ./sharing { Copier }
@@ -25,9 +25,39 @@ pub fn daylight(tab: BrowserTab) -> Text { tab.texts(css(".daylight dd")).join("
 
 pub fn is_blowing(tab: BrowserTab) -> Bool { tab.attribute("Horn", "aria-pressed") == "true" }
 
+pub fn comes_to_show(tab: BrowserTab, text: Str) -> Bool {
+  becomes_true(3s, () => tab.is_visible(text))
+}
+
+// People's browsers hold these keys and this text. They're written out here, and not taken from the
+// page's code, so that a slip there fails the tests.
+pub table Kept | key: Str {
+  record       | "hay-past-the-cat.record"
+  harvest      | "hay-past-the-cat.harvest"
+  best         | "hay-past-the-cat.best"
+}
+
+pub fn harvest_text(
+  number: Int,
+  evening: Int,
+  score: Int,
+  lost: Int,
+  stage: Str = "waiting",
+) -> Text {
+  figures = "\"number\":{number},\"evening\":{evening},\"score\":{score},\"lost\":{lost}"
+  "\{{figures},\"stage\":\"{stage}\"}"
+}
+
+pub fn stored(tab: BrowserTab, kept: Kept) -> Text? { tab.stored(:local, kept.key) }
+
+// The page takes this for another tab's save.
+pub fn store(tab: BrowserTab, kept: Kept, text: Str?, is_heard: Bool = true) {
+  tab.store(:local, kept.key, text, is_heard: is_heard)
+}
+
 pub fn open_with_record(json: Str) -> BrowserTab {
   tab = open_game()
-  tab.store(:local, "hay-past-the-cat.record", json)
+  store(tab, :record, json)
   tab.reload()
   tab.set_frame_rate(10)
   tab
@@ -85,9 +115,8 @@ pub fn begin_harvest(number: HarvestNumber) -> BrowserTab {
 // Opens the page on a saved harvest, which is waiting at this evening.
 pub fn resume_harvest(number: Int, evening: Int, score: Int, lost: Int) -> BrowserTab {
   tab = open_game()
-  figures = "\"number\":{number},\"evening\":{evening},\"score\":{score},\"lost\":{lost}"
-  tab.store(:local, "hay-past-the-cat.record", finished_week)
-  tab.store(:local, "hay-past-the-cat.harvest", `{` + figures + `,"stage":"waiting"}`)
+  store(tab, :record, finished_week)
+  store(tab, :harvest, harvest_text(number, evening, score, lost))
   reload(tab)
   tab
 }
@@ -96,9 +125,8 @@ pub fn resume_harvest(number: Int, evening: Int, score: Int, lost: Int) -> Brows
 pub fn harvest_8_by_touch() -> BrowserTab {
   tab = open_blank_tab()
   tab.add_touch_screen()
-  harvest = `{"number":8,"evening":3,"score":30,"lost":3,"stage":"waiting"}`
-  tab.store(:local, "hay-past-the-cat.record", finished_week)
-  tab.store(:local, "hay-past-the-cat.harvest", harvest)
+  store(tab, :record, finished_week)
+  store(tab, :harvest, harvest_text(8, evening: 3, score: 30, lost: 3))
   visit(tab, "/")
   tab
 }
@@ -136,6 +164,12 @@ pub fn win_evening(tab: BrowserTab, number: HarvestNumber, evening: Int) {
 pub fn give_up(tab: BrowserTab) {
   tab.click("Give up")
   tab.click("Yes, give up")
+}
+
+pub fn set_off_and_give_up(tab: BrowserTab) {
+  tab.click("Set off")
+  tab.press("p")
+  give_up(tab)
 }
 
 // Fills the storage to Chromium's real limit. Unlike after `set_storage_full`, a value can still be

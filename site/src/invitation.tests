@@ -1,13 +1,10 @@
 import test_tabs { BrowserTab, becomes_true, css, role, wait }
 import ./helpers {
-  bales, daylight, finish, finished_week, give_up, open_game, open_with_record, reload,
-  resume_harvest, standing, visit, win_evening,
+  bales, comes_to_show, daylight, finish, finished_week, give_up, harvest_text, open_game,
+  open_with_record, reload, resume_harvest, standing, store, stored, visit, win_evening,
 }
 
 with test_tabs
-
-const harvest_key = "hay-past-the-cat.harvest"
-const record_key = "hay-past-the-cat.record"
 
 fn is_at_the_start(tab: BrowserTab, number: Int) -> Bool {
   tab.is_visible("Harvest {number}, evening 1")
@@ -43,8 +40,8 @@ test "a link gives the valleys that its number does, and a reload carries on thr
 test "a link takes the place of a harvest that has ended, and leaves the best alone" {
   set_time_limit(3m)
   tab = open_with_record(finished_week)
-  tab.store(:local, harvest_key, `{"number":8,"evening":3,"score":33,"lost":21,"stage":"ended"}`)
-  tab.store(:local, "hay-past-the-cat.best", `{"score":33,"number":8}`)
+  store(tab, :harvest, harvest_text(8, evening: 3, score: 33, lost: 21, stage: "ended"))
+  store(tab, :best, `{"score":33,"number":8}`)
   visit(tab, "/?harvest=7")
   expect is_at_the_start(tab, 7)
   tab.click("Set off")
@@ -75,7 +72,7 @@ test "reloading a page that a link opened doesn't buy a second try" {
   expect tab.address() == "/"
   tab.click("Set off")
   reload(tab)
-  expect becomes_true(3s, () => tab.is_visible("Harvest 7 is over"))
+  expect comes_to_show(tab, "Harvest 7 is over")
   expect standing(tab) == ["7", "1", "0", "15"]
 }
 
@@ -91,14 +88,14 @@ test "in a new browser a link says that it needs a star, and Monday is played as
 
 test "a saved harvest is no way in without the star, and winning that only ends the message" {
   tab = resume_harvest(8, evening: 3, score: 30, lost: 3)
-  before = tab.stored(:local, harvest_key)
-  tab.store(:local, record_key, finished_week.replace(`"sunday":21`, `"sunday":18`))
+  before = stored(tab, :harvest)
+  store(tab, :record, finished_week.replace(`"sunday":21`, `"sunday":18`))
   visit(tab, "/?harvest=7")
   expect tab.texts(role(:alert)) == ["Harvest 7 needs a star on Sunday."]
   expect tab.is_visible("Sunday: Harvest home") and tab.is_disabled("Long harvest, locked")
-  tab.store(:local, record_key, finished_week)
+  store(tab, :record, finished_week)
   expect tab.texts(role(:alert)) == [] and tab.is_visible("Sunday: Harvest home")
-  expect tab.stored(:local, harvest_key) == before
+  expect stored(tab, :harvest) == before
 }
 
 fn all_that_is_saved(tab: BrowserTab) -> List<(Text, Text?)> {
@@ -139,7 +136,7 @@ test "an evening whose page has gone is over, so a link takes its harvest's plac
   }
 
   expect becomes_true(3s, () => is_at_the_start(tab, 7))
-  expect tab.stored(:local, "hay-past-the-cat.best") == `{"score":30,"number":8}`
+  expect stored(tab, :best) == `{"score":30,"number":8}`
 }
 
 // The first tab is paused in evening 1 of harvest 8, and the second was opened by a link to 7.

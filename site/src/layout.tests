@@ -1,7 +1,7 @@
 import test_tabs { BoundingBox, BrowserTab, becomes_true, css, role, wait }
 import ./helpers {
-  RefusingCopier, bales, begin_harvest, daylight, finish, open_game, open_with_record,
-  resume_harvest, start_game, visit,
+  RefusingCopier, bales, begin_harvest, daylight, finish, harvest_text, open_game, open_with_record,
+  resume_harvest, start_game, store, visit,
 }
 import ./sharing { Copier }
 
@@ -169,7 +169,7 @@ fn long_harvest_faults(tab: BrowserTab, width: Int, height: Int) -> List<Text> {
 // Its figures are as wide as they're likely to get, and the notice about saving is at its longest.
 fn crowded_harvest() -> BrowserTab {
   tab = resume_harvest(9999, evening: 50, score: 1671, lost: 9)
-  tab.store(:local, "hay-past-the-cat.record", `{"best":{"sunday":21}}`)
+  store(tab, :record, `{"best":{"sunday":21}}`)
   tab.set_storage_full(true)
   tab.press("m")
   tab.click("Monday, 0 stars")
@@ -347,8 +347,8 @@ test "it fits any window that Wednesday does, by touch or mouse, and even if it 
   expect windows.size > 50
   for is_full in [false, true] {
     tab.resize(900, 640)
-    widest = `{"number":9999,"evening":50,"score":1671,"lost":9,"stage":"waiting"}`
-    tab.store(:local, "hay-past-the-cat.harvest", widest)
+    widest = harvest_text(9999, evening: 50, score: 1671, lost: 9)
+    store(tab, :harvest, widest)
     tab.click("Long harvest")
     tab.set_storage_full(is_full)
     tab.click("Set off")

@@ -1,7 +1,8 @@
 import test_tabs { becomes_true, css, role, wait }
 import ./helpers {
-  bales, begin_harvest, daylight, drive_until, finish, finished_week, give_up, open_with_record,
-  play_like_the_carter, reload, resume_harvest, standing, win_evening,
+  bales, begin_harvest, daylight, drive_until, finish, finished_week, open_with_record,
+  play_like_the_carter, reload, resume_harvest, set_off_and_give_up, standing, store, stored,
+  win_evening,
 }
 import ./week { Day }
 
@@ -11,7 +12,7 @@ test "one star on Sunday opens the long harvest, in a record from before it was 
   tab = open_with_record(finished_week)
   expect tab.is_enabled("Long harvest") and tab.is_enabled("Sunday, 1 star")
   for day in Day.all[..6] { expect tab.is_enabled("{day.title}, 3 stars") }
-  tab.store(:local, "hay-past-the-cat.record", finished_week.replace(`"sunday":21`, `"sunday":18`))
+  store(tab, :record, finished_week.replace(`"sunday":21`, `"sunday":18`))
   reload(tab)
   expect tab.is_disabled("Long harvest, locked")
 }
@@ -68,7 +69,7 @@ test "anything else is refused in words, and typing it presses none of the game'
 
     tab.click("Begin")
     expect tab.texts(role(:alert)) == ["That isn’t a whole number from 1 to 9999."]
-    expect standing(tab) == [] and tab.stored(:local, "hay-past-the-cat.harvest") is none
+    expect standing(tab) == [] and stored(tab, :harvest) is none
     expect tab.attribute("Sound", "aria-pressed") == "true"
   }
 }
@@ -93,7 +94,7 @@ test "a harvest waits through the week and a reload, and the best rises with eac
   tab = begin_harvest(7)
   win_evening(tab, 7, 1)
   expect tab.is_visible("Every bale is home!") and standing(tab) == ["7", "1", "15", "0 of 12"]
-  expect tab.stored(:local, "hay-past-the-cat.best") == `{"score":15,"number":7}`
+  expect stored(tab, :best) == `{"score":15,"number":7}`
   tab.click("On to evening 2")
   win_evening(tab, 7, 2)
   tab.click("Monday, 3 stars")
@@ -102,8 +103,8 @@ test "a harvest waits through the week and a reload, and the best rises with eac
   expect bales(tab) == ["0", "6", "9"] and standing(tab) == []
   reload(tab)
   expect tab.is_visible("Harvest 7, evening 3") and standing(tab) == ["7", "3", "33", "0 of 12"]
-  expect tab.stored(:local, "hay-past-the-cat.best") == `{"score":33,"number":7}`
-  expect tab.stored(:local, "hay-past-the-cat.record") == finished_week
+  expect stored(tab, :best) == `{"score":33,"number":7}`
+  expect stored(tab, :record) == finished_week
 }
 
 test "an evening that brings the losses to 12 ends the harvest, and its deliveries count" {
@@ -145,14 +146,12 @@ test "the carter drives only an evening that's been driven, wins it and changes 
   expect becomes_true(55s, () => bales(tab) == ["0", "24", "0"])
   wait(4s)
   expect (tab.texts(css(".notice")), bales(tab), standing(tab)) == (card, tally, figures)
-  expect tab.stored(:local, "hay-past-the-cat.best") == `{"score":48,"number":7}`
+  expect stored(tab, :best) == `{"score":48,"number":7}`
 }
 
 test "the carter can be watched on an evening that was given up, and left at any time" {
   tab = begin_harvest(7)
-  tab.click("Set off")
-  tab.press("p")
-  give_up(tab)
+  set_off_and_give_up(tab)
   tab.click("Watch the old carter")
   wait(1s)
   tab.press("p")

@@ -1,15 +1,11 @@
 // The long harvest's count, through reloads and in several tabs.
 import test_tabs { BrowserTab, becomes_true, css, role, wait }
 import ./helpers {
-  bales, daylight, drive_until, finish, finished_week, open_game, open_with_record, reload,
-  resume_harvest, standing, win_evening,
+  bales, comes_to_show, daylight, drive_until, finish, finished_week, harvest_text, open_game,
+  open_with_record, reload, resume_harvest, standing, store, stored, win_evening,
 }
 
 with test_tabs
-
-fn is_over(tab: BrowserTab, number: Int) -> Bool {
-  becomes_true(3s, () => tab.is_visible("Harvest {number} is over"))
-}
 
 fn scores(tab: BrowserTab) -> Text { tab.texts(css(".scores")).join("") }
 
@@ -36,7 +32,7 @@ test "R changes nothing, and leaving with one load home loses the whole evening"
   }
 
   for _ in 0..2 {
-    expect is_over(tab, 7) and standing(tab) == ["7", "3", "33", "21"]
+    expect comes_to_show(tab, "Harvest 7 is over") and standing(tab) == ["7", "3", "33", "21"]
     expect scores(tab) == "You scored 33, with 21 lost. Your best is 33, from harvest 7."
     expect tab.is_visible("Evening 3 wasn’t finished, so all 21 of its bales were lost.")
     reload(tab)
@@ -46,12 +42,12 @@ test "R changes nothing, and leaving with one load home loses the whole evening"
 test "a later 33 in harvest 8 leaves the best with harvest 7" {
   set_time_limit(3m)
   tab = resume_harvest(8, evening: 2, score: 15, lost: 0)
-  tab.store(:local, "hay-past-the-cat.best", `{"score":33,"number":7}`)
+  store(tab, :best, `{"score":33,"number":7}`)
   win_evening(tab, 8, 2)
   tab.click("On to evening 3")
   tab.click("Set off")
   reload(tab)
-  expect is_over(tab, 8)
+  expect comes_to_show(tab, "Harvest 8 is over")
   expect scores(tab) == "You scored 33, with 21 lost. Your best is 33, from harvest 7."
 }
 
@@ -114,7 +110,9 @@ test "every other tab counts a closed tab's evening, and it's lost only once" {
   wait(1s)
   expect others.all(tab => tab.is_visible("Evening 2 is being driven in another tab"))
   first.close()
-  expect others.all(tab => is_over(tab, 7) and standing(tab) == ["7", "2", "15", "18"])
+  expect others.all(
+    tab => comes_to_show(tab, "Harvest 7 is over") and standing(tab) == ["7", "2", "15", "18"]
+  )
 }
 
 test "giving up in another tab stops the evening" {
@@ -123,35 +121,37 @@ test "giving up in another tab stops the evening" {
   first.click("Set off")
   wait(1s)
   helpers.give_up(second)
-  expect [first, second].all(tab => is_over(tab, 7) and standing(tab) == ["7", "2", "15", "18"])
+  expect [first, second].all(
+    tab => comes_to_show(tab, "Harvest 7 is over") and standing(tab) == ["7", "2", "15", "18"]
+  )
   expect first.is_disabled("Horn")
 }
 
 test "a tab that has missed the news can't drive an evening again" {
   tab = resume_harvest(7, evening: 2, score: 15, lost: 0)
-  later = `{"number":7,"evening":3,"score":33,"lost":0,"stage":"waiting"}`
-  tab.store(:local, "hay-past-the-cat.harvest", later, is_heard: false)
+  later = harvest_text(7, evening: 3, score: 33, lost: 0)
+  store(tab, :harvest, later, is_heard: false)
   tab.click("Set off")
   expect tab.is_visible("Harvest 7, evening 3") and standing(tab) == ["7", "3", "33", "0 of 12"]
-  expect tab.stored(:local, "hay-past-the-cat.harvest") == later
+  expect stored(tab, :harvest) == later
 }
 
 test "nor can it count an evening that has been counted already" {
   set_time_limit(3m)
   tab = resume_harvest(7, evening: 2, score: 15, lost: 0)
   tab.click("Set off")
-  later = `{"number":7,"evening":2,"score":15,"lost":18,"stage":"given_up"}`
-  tab.store(:local, "hay-past-the-cat.harvest", later, is_heard: false)
+  later = harvest_text(7, evening: 2, score: 15, lost: 18, stage: "given_up")
+  store(tab, :harvest, later, is_heard: false)
   finish(tab)
   expect standing(tab) == ["7", "2", "15", "18"]
-  expect tab.stored(:local, "hay-past-the-cat.harvest") == later
+  expect stored(tab, :harvest) == later
 }
 
 test "a damaged harvest is dropped, and costs neither a star nor the best" {
   tab = resume_harvest(7, evening: 3, score: 33, lost: 0)
-  tab.store(:local, "hay-past-the-cat.best", `{"score":48,"number":5}`)
-  damaged = each("pram", `{"number":7,"evening":3,"score":900,"lost":0,"stage":"waiting"}`)
-  tab.store(:local, "hay-past-the-cat.harvest", damaged)
+  store(tab, :best, `{"score":48,"number":5}`)
+  damaged = each("pram", harvest_text(7, evening: 3, score: 900, lost: 0))
+  store(tab, :harvest, damaged)
   reload(tab)
   expect tab.is_visible("Sunday: Harvest home") and tab.count(css(".week .earned")) == 19
   tab.click("Long harvest")
@@ -159,9 +159,9 @@ test "a damaged harvest is dropped, and costs neither a star nor the best" {
   tab.click("Begin")
   tab.click("Set off")
   reload(tab)
-  expect is_over(tab, 8)
+  expect comes_to_show(tab, "Harvest 8 is over")
   expect scores(tab) == "You scored 0, with 15 lost. Your best is 48, from harvest 5."
-  expect tab.stored(:local, "hay-past-the-cat.record") == finished_week
+  expect stored(tab, :record) == finished_week
 }
 
 test "with storage full the harvest goes on, and the page says so until it has been saved" {
@@ -179,20 +179,20 @@ test "with storage full the harvest goes on, and the page says so until it has b
   tab.click("Set off")
   expect tab.texts(role(:alert)) == []
   reload(tab)
-  expect is_over(tab, 7)
+  expect comes_to_show(tab, "Harvest 7 is over")
   expect scores(tab) == "You scored 15, with 18 lost. Your best is 15, from harvest 7."
 }
 
 test "a save that fails doesn't buy a second try at an evening" {
   tab = resume_harvest(7, evening: 2, score: 15, lost: 0)
-  tab.store(:local, "hay-past-the-cat.best", `{"score":15,"number":7}`)
+  store(tab, :best, `{"score":15,"number":7}`)
   tab.set_storage_full(true)
   tab.click("Set off")
   expect tab.is_enabled("Horn") and tab.texts(role(:alert)) == ["Your harvest couldn’t be saved."]
   reload(tab)
   tab.click("Long harvest")
   expect tab.is_visible("The long harvest") and standing(tab) == []
-  expect tab.stored(:local, "hay-past-the-cat.best") == `{"score":15,"number":7}`
+  expect stored(tab, :best) == `{"score":15,"number":7}`
 }
 
 test "a harvest whose saved copy was removed is saved again once there's room" {
@@ -229,7 +229,7 @@ test "the notice names everything that couldn't be saved" {
 test "whatever is pressed in two tabs, they agree on the harvest and keep the best" {
   set_time_limit(5m)
   tabs = [resume_harvest(7, evening: 3, score: 30, lost: 3), open_game()]
-  tabs[0].store(:local, "hay-past-the-cat.best", `{"score":3000,"number":5}`)
+  store(tabs[0], :best, `{"score":3000,"number":5}`)
   for round in 0..10 {
     tabs[round % 2].run_random_steps(4)
     wait(500ms)
@@ -237,6 +237,6 @@ test "whatever is pressed in two tabs, they agree on the harvest and keep the be
     // A tab that's showing the week has no figures.
     shown = tabs.map(tab => standing(tab)).filter(figures => not figures.is_empty())
     expect shown.all(figures => figures == shown[0])
-    expect tabs[0].stored(:local, "hay-past-the-cat.best") == `{"score":3000,"number":5}`
+    expect stored(tabs[0], :best) == `{"score":3000,"number":5}`
   }
 }

@@ -1,17 +1,12 @@
 import test_tabs { BrowserTab, css, open_blank_tab, wait }
 import ./helpers {
-  RefusingCopier, begin_harvest, finished_week, open_game, open_with_record, standing, visit,
+  RefusingCopier, begin_harvest, finished_week, open_game, open_with_record, set_off_and_give_up,
+  standing, store, visit,
 }
 
 with test_tabs
 
 fn report(tab: BrowserTab) -> Text { tab.texts(css(".copying")).join("") }
-
-fn give_up_at_once(tab: BrowserTab) {
-  tab.click("Set off")
-  tab.press("p")
-  helpers.give_up(tab)
-}
 
 test "the briefing's link is copied, however that's pressed, and Space then sets off" {
   set_time_limit(3m)
@@ -42,7 +37,7 @@ test "the last card's link has only its own number, and Space then begins that h
   tab.click(if standing(tab).is_empty() { "Long harvest" } else { "New harvest" })
   tab.type("Harvest number", "4321")
   tab.click("Begin")
-  give_up_at_once(tab)
+  set_off_and_give_up(tab)
   tab.click("Copy link")
   expect tab.copied() == "https://page.test/?harvest=4321" and report(tab) == "Link copied."
   tab.press("space")
@@ -54,7 +49,7 @@ test "a friend who opens the copied link starts level, in the same harvest" {
   tab.click("Copy link")
   friend = open_blank_tab(browser: "friend")
   visit(friend, "/")
-  friend.store(:local, "hay-past-the-cat.record", finished_week)
+  store(friend, :record, finished_week)
   visit(friend, tab.copied()?.strip_prefix("https://page.test") else panic("nothing was copied"))
   expect standing(friend) == ["8", "1", "0", "0 of 12"]
 }
@@ -70,7 +65,7 @@ test "the card stops saying that it copied once another tab has changed the harv
 test "if the browser won't copy, the whole link is shown" with Copier = RefusingCopier {} {
   tab = begin_harvest(7)
   main = each("Set off", "Harvest 7 again")
-  if main != "Set off" { give_up_at_once(tab) }
+  if main != "Set off" { set_off_and_give_up(tab) }
   tab.click("Copy link")
   expect report(tab) == "Copy this by hand: https://page.test/?harvest=7" and tab.is_focused(main)
   tab.click(css(".copying span"))

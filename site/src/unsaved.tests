@@ -2,19 +2,16 @@
 import random
 import test_tabs { BrowserTab, becomes_true, css, role, wait }
 import ./helpers {
-  drive_until, fill_storage, finish, make_room, open_game, reload, resume_harvest, standing,
+  comes_to_show, drive_until, fill_storage, finish, make_room, open_game, reload, resume_harvest,
+  standing, store, stored,
 }
 
 with test_tabs
 
-fn comes_to_show(tab: BrowserTab, text: Str) -> Bool {
-  becomes_true(3s, () => tab.is_visible(text))
-}
-
 // The first tab is paused in evening 3 of harvest 8, and the second was opened by a link to 7.
 fn link_in_an_unsaved_evening() -> (BrowserTab, BrowserTab) {
   first = resume_harvest(8, evening: 3, score: 30, lost: 3)
-  first.store(:local, "hay-past-the-cat.best", `{"score":30,"number":8}`)
+  store(first, :best, `{"score":30,"number":8}`)
   fill_storage(first)
   first.click("Set off")
   first.press("p")
@@ -199,7 +196,7 @@ test "whether there's room or not, tabs share one harvest, and only giving up or
     }
 
     // What's saved is never out of date, since a reload would then give a second try.
-    saved = tabs.all[0].stored(:local, "hay-past-the-cat.harvest")
+    saved = stored(tabs.all[0], :harvest)
     expect (saved is not none) == tabs.is_saved
   }
 }

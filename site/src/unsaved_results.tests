@@ -3,17 +3,14 @@ import json
 import random
 import test_tabs { BrowserTab, css, role }
 import ./helpers {
-  bales, fill_storage, finish, give_up, make_room, open_game, open_with_record,
-  play_like_the_carter, reload, resume_harvest,
+  Kept, bales, fill_storage, finish, make_room, open_game, open_with_record, play_like_the_carter,
+  reload, resume_harvest, set_off_and_give_up, store, stored,
 }
 import ./long_harvest { Best }
 import ./record { Record }
 import ./week { Day }
 
 with test_tabs
-
-const record_key = "hay-past-the-cat.record"
-const best_key = "hay-past-the-cat.best"
 
 fn win(tab: BrowserTab, day: Day) {
   tab.click("{day.title}, 0 stars")
@@ -65,15 +62,9 @@ test "a result that betters nothing still saves the stars that are shown" {
   tab = open_with_record(`{"best":{"monday":15}}`)
   tab.click("Monday, 3 stars")
   tab.click("Set off")
-  tab.store(:local, record_key, if each(true, false) { "pram" } else { none }, is_heard: false)
+  store(tab, :record, if each(true, false) { "pram" } else { none }, is_heard: false)
   finish(tab)
-  expect tab.stored(:local, record_key) == `{"best":{"monday":15}}`
-}
-
-fn set_off_and_give_up(tab: BrowserTab) {
-  tab.click("Set off")
-  tab.press("p")
-  give_up(tab)
+  expect stored(tab, :record) == `{"best":{"monday":15}}`
 }
 
 test "a best score that couldn't be saved goes with the next result, even one of 0" {
@@ -83,7 +74,7 @@ test "a best score that couldn't be saved goes with the next result, even one of
   tab.set_storage_full(false)
 
   // Another tab saves a lower score, or a tie that's newer.
-  tab.store(:local, best_key, json.encode(Best { score: each(15, 30), number: 7 }))
+  store(tab, :best, json.encode(Best { score: each(15, 30), number: 7 }))
   tab.click("Harvest 8 again")
   set_off_and_give_up(tab)
   expect tab.texts(role(:alert)) == []
@@ -96,18 +87,18 @@ test "a best score that couldn't be saved goes with the next result, even one of
 type Meddling = left_alone | saved_elsewhere | removed | damaged
 
 // `theirs` is what another tab would save. The tab may or may not hear of it.
-fn meddle(tab: BrowserTab, key: Str, theirs: Str, edit rng: random.Rng) {
+fn meddle(tab: BrowserTab, kept: Kept, theirs: Str, edit rng: random.Rng) {
   is_heard = rng.chance(0.5)
   match Meddling.all[rng.below(Meddling.all.size)] {
     :left_alone => {}
-    :saved_elsewhere => tab.store(:local, key, theirs, is_heard: is_heard)
-    :removed => tab.store(:local, key, none, is_heard: is_heard)
-    :damaged => tab.store(:local, key, "pram", is_heard: is_heard)
+    :saved_elsewhere => store(tab, kept, theirs, is_heard: is_heard)
+    :removed => store(tab, kept, none, is_heard: is_heard)
+    :damaged => store(tab, kept, "pram", is_heard: is_heard)
   }
 }
 
 fn saved_record(tab: BrowserTab) -> Record {
-  json.try_decode<Record>(tab.stored(:local, record_key) else "") else Record {}
+  json.try_decode<Record>(stored(tab, :record) else "") else Record {}
 }
 
 fn stars_shown(tab: BrowserTab, day: Day) -> Int {
@@ -124,7 +115,7 @@ test "a result for which there's room saves each day's most stars, shown or save
     tab.click(css(".week button:nth-child({Int(played) + 1})"))
     var theirs = saved_record(tab)
     theirs.note(played.next() else :monday, 15)
-    meddle(tab, record_key, json.encode(theirs), edit rng)
+    meddle(tab, :record, json.encode(theirs), edit rng)
     before = Day.all.map(day => max(stars_shown(tab, day), saved_record(tab).stars_on(day)))
     tab.click("Set off")
     play_like_the_carter(tab, played)
@@ -137,7 +128,7 @@ test "a result for which there's room saves each day's most stars, shown or save
 }
 
 fn saved_best(tab: BrowserTab) -> Int {
-  json.try_decode<Best>(tab.stored(:local, best_key) else "")?.score else 0
+  json.try_decode<Best>(stored(tab, :best) else "")?.score else 0
 }
 
 fn best_shown(tab: BrowserTab) -> Int { tab.texts(css(".scores strong")).get(1)?.to_int() else 0 }
@@ -151,12 +142,7 @@ test "and the highest score, shown or saved" {
   for round in 0..30 {
     has_room = rng.chance(0.6)
     tab.set_storage_full(not has_room)
-    meddle(
-      tab,
-      best_key,
-      json.encode(Best { score: 3 * (round + rng.below(9)), number: 7 }),
-      edit rng,
-    )
+    meddle(tab, :best, json.encode(Best { score: 3 * (round + rng.below(9)), number: 7 }), edit rng)
     highest = max(best_shown(tab), saved_best(tab))
     tab.click("Harvest 8 again")
     set_off_and_give_up(tab)
