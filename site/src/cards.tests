@@ -51,35 +51,6 @@ test "a won evening earns its stars and opens the next, even after a reload" {
   expect tab.is_disabled("Wednesday, locked")
 }
 
-test "the week goes on when the browser won't save" {
-  set_time_limit(3m)
-  tab = start_game()
-  tab.set_storage_full(true)
-  play_like_the_carter(tab, :monday)
-  expect tab.is_enabled("Monday, 3 stars") and tab.is_enabled("Tuesday, 0 stars")
-}
-
-test "the page says just what couldn't be saved, until it has been" {
-  set_time_limit(3m)
-  tab = start_game()
-  tab.set_storage_full(true)
-  expect tab.texts(role(:alert)) == []
-  tab.press("m")
-  expect tab.texts(role(:alert)) == ["Your sound setting couldn’t be saved."]
-  play_like_the_carter(tab, :monday)
-  expect tab.texts(role(:alert)) == ["Your stars and sound setting couldn’t be saved."]
-  tab.set_storage_full(false)
-  tab.press("m")
-  expect tab.texts(role(:alert)) == ["Your stars couldn’t be saved."]
-
-  // The next result that's saved takes Monday's with it.
-  tab.click("On to Tuesday")
-  tab.click("Set off")
-  finish(tab)
-  expect tab.texts(role(:alert)) == []
-  expect stored(tab, :record) == `{"best":{"monday":15,"tuesday":6}}`
-}
-
 test "night strands the hay, a held Space doesn't skip the result, and the best is kept" {
   set_time_limit(3m)
   tab = open_with_record(`{"best":{"monday":15,"tuesday":15}}`)

@@ -35,14 +35,19 @@ test "the first ten evenings of harvests 1 to 20 all differ, and each keeps ever
   }
 }
 
-test "so does evening 50 of harvest 9999" { expect_every_rule(valley_for(9999, 50), 50, 36) }
+test "evening 50 of harvest 9999 keeps every rule for a valley" {
+  expect_every_rule(valley_for(9999, 50), 50, 36)
+}
 
-test "so does any evening of any harvest" (number: HarvestNumber, evening: EveningNumber) {
+test "any evening of any harvest keeps every rule for a valley" (
+  number: HarvestNumber,
+  evening: EveningNumber,
+) {
   set_time_limit(2m)
   expect_every_rule(valley_for(number, evening), evening, min(12 + 3 * evening, 36))
 }
 
-test "with one try at each of the 200, the late and uneven player delivers four fifths" {
+test "with one try at each of 200 valleys, the late and uneven player delivers four fifths" {
   set_time_limit(2m)
   valleys = two_hundred_valleys()
   for seed in 1..=3 {

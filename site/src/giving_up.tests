@@ -1,6 +1,6 @@
 import test_tabs { BrowserTab, becomes_true, css, wait }
 import ./helpers {
-  comes_to_show, daylight, harvest_8_by_touch, open_game, resume_harvest, standing,
+  comes_to_show, daylight, harvest_8_by_touch, open_game, resume_harvest, scores, standing,
 }
 
 with test_tabs
@@ -60,7 +60,7 @@ test "“Give up” says what it costs, and Space, Escape or P leaves the evenin
   expect tab.is_enabled("Horn") and daylight(tab) != light
 }
 
-test "it asks in a second tab too, and a yes in either gives the last card in both" {
+test "“Give up” asks in a second tab too, and a yes in either gives the last card in both" {
   first = resume_harvest(8, evening: 3, score: 30, lost: 3)
   first.click("Set off")
   first.press("p")
@@ -73,8 +73,7 @@ test "it asks in a second tab too, and a yes in either gives the last card in bo
   each(first, second).click("Yes, give up")
   for tab in [first, second] {
     expect comes_to_show(tab, "Harvest 8 is over")
-    expect tab.texts(css(".scores"))
-      == ["You scored 30, with 24 lost. Your best is 30, from harvest 8."]
+    expect scores(tab) == "You scored 30, with 24 lost. Your best is 30, from harvest 8."
   }
 
   // The question was about that evening alone.

@@ -20,7 +20,7 @@ test "the help leaves a typed number in the box, and Space then begins that harv
   expect tab.texts(css(".carts dd")) == ["3"] and daylight(tab) == "39 s"
 }
 
-test "it leaves anything else too, which is refused, and “Back” forgets it" {
+test "the help leaves typed text that's no number, which is then refused, and “Back” forgets it" {
   tab = type_and_read_the_help("pram")
   tab.press("space")
   expect tab.texts(role(:alert)) == ["That isn’t a whole number from 1 to 9999."]

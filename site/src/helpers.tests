@@ -144,6 +144,9 @@ pub fn visit(tab: BrowserTab, address: Str) {
 // The long harvest's number, evening, score and losses.
 pub fn standing(tab: BrowserTab) -> List<Text> { tab.texts(css(".standing dd")) }
 
+// What the last card says about the score and the best.
+pub fn scores(tab: BrowserTab) -> Text { tab.texts(css(".scores")).join("") }
+
 // Plays the carter's tune for an evening of a long harvest on the Space bar, until `is_done`.
 pub fn drive_until(tab: BrowserTab, number: HarvestNumber, evening: Int, is_done: fn() -> Bool) {
   for note in countryside.valley_for(number, evening).tune.notes.bytes {

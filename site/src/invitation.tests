@@ -1,7 +1,7 @@
 import test_tabs { BrowserTab, becomes_true, css, role, wait }
 import ./helpers {
   bales, comes_to_show, daylight, finish, finished_week, give_up, harvest_text, open_game,
-  open_with_record, reload, resume_harvest, standing, store, stored, visit, win_evening,
+  open_with_record, reload, resume_harvest, scores, standing, store, stored, visit, win_evening,
 }
 
 with test_tabs
@@ -47,8 +47,7 @@ test "a link takes the place of a harvest that has ended, and leaves the best al
   tab.click("Set off")
   tab.key_down("space")
   finish(tab)
-  expect tab.texts(css(".scores"))
-    == ["You scored 0, with 15 lost. Your best is 33, from harvest 8."]
+  expect scores(tab) == "You scored 0, with 15 lost. Your best is 33, from harvest 8."
 }
 
 test "a link asks before it drops a harvest that's past its first evening" {
@@ -169,7 +168,7 @@ test "a link waits while another tab wins or loses its evening, and then asks" {
   expect second.is_visible(if is_won { "Harvest 8, evening 2" } else { "Harvest 8 is over" })
 }
 
-test "it goes ahead if that evening is given up in either tab, or its tab is closed" {
+test "a waiting link goes ahead if the evening is given up in either tab, or its tab is closed" {
   set_time_limit(3m)
   (first, second) = link_in_mid_evening()
   match each(0..3) {

@@ -144,7 +144,9 @@ test "a valley that's being studied is clear in any window" {
   expect covered == []
 }
 
-test "so can the first valley of a long harvest" { expect_room_to_study(begin_harvest(7)) }
+test "a long harvest's first valley can be studied with nothing over it, while no daylight passes" {
+  expect_room_to_study(begin_harvest(7))
+}
 
 fn boxes_if_any(tab: BrowserTab, selector: Str) -> List<BoundingBox> {
   if tab.count(css(selector)) > 0 { tab.bounding_boxes(css(selector)) } else { [] }
@@ -193,7 +195,7 @@ test "the long harvest's figures and the notice about saving fit in any window, 
   expect faults == []
 }
 
-test "they fit beside each of its cards too, on a phone or a laptop" {
+test "the long harvest's figures and the notice about saving fit beside each card, on a phone or a laptop" {
   set_time_limit(5m)
   tab = crowded_harvest()
   for button in [
@@ -267,7 +269,8 @@ test "a card's buttons can all be reached, before and after its link is copied" 
   expect_room_to_copy()
 }
 
-test "so can they when it shows the link" with Copier = RefusingCopier {} {
+test "a card's buttons can all be reached when it shows a link that the browser wouldn't copy"
+    with Copier = RefusingCopier {} {
   set_time_limit(5m)
   expect_room_to_copy()
 }
@@ -335,7 +338,7 @@ test "an evening of the long harvest fits a small phone on its side, until its c
   expect tab.is_visible("Monday, 3 stars") and tab.is_enabled("Long harvest")
 }
 
-test "it fits any window that Wednesday does, by touch or mouse, and even if it can't be saved" {
+test "an evening of the long harvest fits any window that Wednesday does, by touch or mouse, and even if it can't be saved" {
   set_time_limit(10m)
   tab = if each(true, false) { helpers.harvest_8_by_touch() } else { begin_harvest(8) }
   tab.click("Wednesday, 3 stars")

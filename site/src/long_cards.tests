@@ -1,8 +1,8 @@
 import test_tabs { becomes_true, css, role, wait }
 import ./helpers {
   bales, begin_harvest, daylight, drive_until, finish, finished_week, open_with_record,
-  play_like_the_carter, reload, resume_harvest, set_off_and_give_up, standing, store, stored,
-  win_evening,
+  play_like_the_carter, reload, resume_harvest, scores, set_off_and_give_up, standing, store,
+  stored, win_evening,
 }
 import ./week { Day }
 
@@ -30,7 +30,7 @@ test "Sunday's result offers the long harvest, once Sunday has a star" {
   expect tab.is_visible("The long harvest")
 }
 
-test "a Sunday that's lost after that offers it too, but Space still tries again" {
+test "a lost Sunday offers the long harvest if Sunday has a star already, but Space still tries again" {
   set_time_limit(3m)
   tab = open_with_record(finished_week)
   tab.click("Set off")
@@ -57,7 +57,7 @@ test "the page suggests a number at random, and takes 1 or 9999 in its place" {
   }
 }
 
-test "anything else is refused in words, and typing it presses none of the game's keys" {
+test "what isn't a harvest's number is refused in words, and typing it presses none of the game's keys" {
   tab = open_with_record(finished_week)
   for typed in ["0", "10000", "-3", "2.5", "pram", ""] {
     tab.click("Long harvest")
@@ -84,7 +84,7 @@ test "holding the horn all through the first evening ends the harvest with 15 lo
   tab.key_up("space")
   expect bales(tab) == ["15", "0", "0"] and daylight(tab) == "0 s"
   expect tab.is_visible("Harvest 7 is over") and standing(tab) == ["7", "1", "0", "15"]
-  expect tab.texts(css(".scores")) == ["You scored 0, with 15 lost. Your best is still 0."]
+  expect scores(tab) == "You scored 0, with 15 lost. Your best is still 0."
   tab.click("Harvest 7 again")
   expect tab.is_visible("Harvest 7, evening 1") and standing(tab) == ["7", "1", "0", "0 of 12"]
 }
@@ -116,8 +116,7 @@ test "an evening that brings the losses to 12 ends the harvest, and its deliveri
   expect standing(tab) == ["6", "4", "45", "9 of 12"]
   finish(tab)
   expect bales(tab) == ["3", "21", "0"] and standing(tab) == ["6", "4", "66", "12"]
-  expect tab.texts(css(".scores"))
-    == ["You scored 66, with 12 lost. Your best is 66, from harvest 6."]
+  expect scores(tab) == "You scored 66, with 12 lost. Your best is 66, from harvest 6."
 }
 
 test "a harvest is only dropped once another has begun" {

@@ -2,12 +2,10 @@
 import test_tabs { BrowserTab, becomes_true, css, role, wait }
 import ./helpers {
   bales, comes_to_show, daylight, drive_until, finish, finished_week, harvest_text, open_game,
-  open_with_record, reload, resume_harvest, standing, store, stored, win_evening,
+  reload, resume_harvest, scores, standing, store, stored, win_evening,
 }
 
 with test_tabs
-
-fn scores(tab: BrowserTab) -> Text { tab.texts(css(".scores")).join("") }
 
 type Exit = reload | close | give_up
 
@@ -39,7 +37,7 @@ test "R changes nothing, and leaving with one load home loses the whole evening"
   }
 }
 
-test "a later 33 in harvest 8 leaves the best with harvest 7" {
+test "a later harvest that ties the best score leaves it with the older one" {
   set_time_limit(3m)
   tab = resume_harvest(8, evening: 2, score: 15, lost: 0)
   store(tab, :best, `{"score":33,"number":7}`)
@@ -136,7 +134,7 @@ test "a tab that has missed the news can't drive an evening again" {
   expect stored(tab, :harvest) == later
 }
 
-test "nor can it count an evening that has been counted already" {
+test "a tab that has missed the news can't count an evening that has been counted already" {
   set_time_limit(3m)
   tab = resume_harvest(7, evening: 2, score: 15, lost: 0)
   tab.click("Set off")
@@ -162,60 +160,6 @@ test "a damaged harvest is dropped, and costs neither a star nor the best" {
   expect comes_to_show(tab, "Harvest 8 is over")
   expect scores(tab) == "You scored 0, with 15 lost. Your best is 48, from harvest 5."
   expect stored(tab, :record) == finished_week
-}
-
-test "with storage full the harvest goes on, and the page says so until it has been saved" {
-  set_time_limit(3m)
-  tab = open_with_record(finished_week)
-  tab.set_storage_full(true)
-  tab.click("Long harvest")
-  tab.type("Harvest number", "7")
-  tab.click("Begin")
-  win_evening(tab, 7, 1)
-  tab.click("On to evening 2")
-  expect standing(tab) == ["7", "2", "15", "0 of 12"]
-  expect tab.texts(role(:alert)) == ["Your harvest couldn’t be saved."]
-  tab.set_storage_full(false)
-  tab.click("Set off")
-  expect tab.texts(role(:alert)) == []
-  reload(tab)
-  expect comes_to_show(tab, "Harvest 7 is over")
-  expect scores(tab) == "You scored 15, with 18 lost. Your best is 15, from harvest 7."
-}
-
-test "a save that fails doesn't buy a second try at an evening" {
-  tab = resume_harvest(7, evening: 2, score: 15, lost: 0)
-  store(tab, :best, `{"score":15,"number":7}`)
-  tab.set_storage_full(true)
-  tab.click("Set off")
-  expect tab.is_enabled("Horn") and tab.texts(role(:alert)) == ["Your harvest couldn’t be saved."]
-  reload(tab)
-  tab.click("Long harvest")
-  expect tab.is_visible("The long harvest") and standing(tab) == []
-  expect stored(tab, :best) == `{"score":15,"number":7}`
-}
-
-test "a harvest whose saved copy was removed is saved again once there's room" {
-  tab = resume_harvest(7, evening: 2, score: 15, lost: 0)
-  tab.set_storage_full(true)
-  tab.click("Set off")
-  tab.set_storage_full(false)
-  tab.press("p")
-  helpers.give_up(tab)
-  expect tab.texts(role(:alert)) == []
-  reload(tab)
-  expect standing(tab) == ["7", "2", "15", "18"]
-}
-
-test "an evening's result shows even if storage fills up while it's being driven" {
-  set_time_limit(3m)
-  tab = helpers.begin_harvest(7)
-  tab.click("Set off")
-  tab.set_storage_full(true)
-  drive_until(tab, 7, 1, () => false)
-  finish(tab)
-  expect tab.is_visible("Every bale is home!") and standing(tab) == ["7", "1", "15", "0 of 12"]
-  expect tab.texts(role(:alert)) == ["Your harvest couldn’t be saved."]
 }
 
 test "the notice names everything that couldn't be saved" {

@@ -1,14 +1,14 @@
-// Stars and best scores that couldn't be saved at first.
+// Stars, best scores and sound settings that couldn't be saved at first.
 import json
 import random
 import test_tabs { BrowserTab, css, role }
-import ./helpers {
+import ../helpers {
   Kept, bales, fill_storage, finish, make_room, open_game, open_with_record, play_like_the_carter,
-  reload, resume_harvest, set_off_and_give_up, store, stored,
+  reload, resume_harvest, scores, set_off_and_give_up, start_game, store, stored,
 }
-import ./long_harvest { Best }
-import ./record { Record }
-import ./week { Day }
+import ../long_harvest { Best }
+import ../record { Record }
+import ../week { Day }
 
 with test_tabs
 
@@ -20,6 +20,35 @@ fn win(tab: BrowserTab, day: Day) {
 
 fn clear_site_data(tab: BrowserTab, is_heard: Bool) {
   for key in tab.stored_keys(:local) { tab.store(:local, key, none, is_heard: is_heard) }
+}
+
+test "the week goes on when the browser won't save" {
+  set_time_limit(3m)
+  tab = start_game()
+  tab.set_storage_full(true)
+  play_like_the_carter(tab, :monday)
+  expect tab.is_enabled("Monday, 3 stars") and tab.is_enabled("Tuesday, 0 stars")
+}
+
+test "the page says just what couldn't be saved, until it has been" {
+  set_time_limit(3m)
+  tab = start_game()
+  tab.set_storage_full(true)
+  expect tab.texts(role(:alert)) == []
+  tab.press("m")
+  expect tab.texts(role(:alert)) == ["Your sound setting couldn’t be saved."]
+  play_like_the_carter(tab, :monday)
+  expect tab.texts(role(:alert)) == ["Your stars and sound setting couldn’t be saved."]
+  tab.set_storage_full(false)
+  tab.press("m")
+  expect tab.texts(role(:alert)) == ["Your stars couldn’t be saved."]
+
+  // The next result that's saved takes Monday's with it.
+  tab.click("On to Tuesday")
+  tab.click("Set off")
+  finish(tab)
+  expect tab.texts(role(:alert)) == []
+  expect stored(tab, :record) == `{"best":{"monday":15,"tuesday":6}}`
 }
 
 test "stars that couldn't be saved go with the next result, though another tab has saved since" {
@@ -42,7 +71,7 @@ test "stars that couldn't be saved go with the next result, though another tab h
   )
 }
 
-test "so do they after the site's data has been cleared, with those that had been saved" {
+test "after the site's data is cleared, the next result saves every star that's shown" {
   set_time_limit(3m)
   tab = open_with_record(`{"best":{"monday":15}}`)
   fill_storage(tab)
@@ -79,8 +108,7 @@ test "a best score that couldn't be saved goes with the next result, even one of
   set_off_and_give_up(tab)
   expect tab.texts(role(:alert)) == []
   reload(tab)
-  expect tab.texts(css(".scores"))
-    == ["You scored 0, with 15 lost. Your best is 30, from harvest 8."]
+  expect scores(tab) == "You scored 0, with 15 lost. Your best is 30, from harvest 8."
 }
 
 // What may become of a saved value between two of a tab's results.
@@ -133,7 +161,7 @@ fn saved_best(tab: BrowserTab) -> Int {
 
 fn best_shown(tab: BrowserTab) -> Int { tab.texts(css(".scores strong")).get(1)?.to_int() else 0 }
 
-test "and the highest score, shown or saved" {
+test "a result for which there's room saves the highest score, shown or saved, whatever came before" {
   set_time_limit(3m)
   tab = resume_harvest(8, evening: 3, score: 30, lost: 3)
   tab.set_storage_full(true)
