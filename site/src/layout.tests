@@ -7,20 +7,83 @@ import ./sharing { Copier }
 
 with test_tabs
 
-fn is_on_screen(tab: BrowserTab, target: Str, height: Int) -> Bool {
-  box = tab.bounding_box(target)
-  box.y >= 0.0 and box.y + box.height <= F64(height)
+// The size of a window, in pixels.
+data Viewport { width: Int, height: Int }
+
+fn Viewport.holds(self, box: BoundingBox) -> Bool {
+  box.x >= 0.0
+    and box.y >= 0.0
+    and box.x + box.width <= F64(@width)
+    and box.y + box.height <= F64(@height)
+}
+
+fn resize(tab: BrowserTab, width: Int, height: Int) -> Viewport {
+  tab.resize(width, height)
+  Viewport { width, height }
+}
+
+const phones_and_a_laptop: List<(Int, Int)> = [
+  (360, 667), (390, 800), (667, 375), (844, 390), (1280, 800),
+]
+
+fn every_pair(widths: [Int], heights: [Int]) -> List<(Int, Int)> {
+  widths.flat_map(width => heights.map(height => (width, height)))
+}
+
+// From a small phone's to a large monitor's. No device is under 500 pixels both ways.
+const any_window: List<(Int, Int)> = every_pair(
+  [320, 420, 500, 568, 640, 700, 736, 737, 832, 833, 1280, 1920],
+  [320, 420, 512, 560, 600, 601, 700, 840, 1200],
+).filter(((width, height)) => width >= 500 or height >= 500)
+
+expect any_window.size == 104
+
+// Gathers what `check` finds at each of these sizes, and says at which.
+fn faults_in(
+  tab: BrowserTab,
+  sizes: [(Int, Int)],
+  check: fn(Viewport) -> List<Text>,
+) -> List<Text> {
+  var faults = List<Text>()
+  for (width, height) in sizes {
+    faults += check(resize(tab, width, height)).map(fault => "{fault} at {width} by {height}")
+  }
+
+  faults
+}
+
+// Those of the selectors that match something that isn't wholly in the window.
+fn cut_off(tab: BrowserTab, viewport: Viewport, selectors: [Str]) -> List<Text> {
+  selectors
+    .filter(selector => not tab.bounding_boxes(css(selector)).all(box => viewport.holds(box)))
+    .map(selector => "{selector} is cut off")
+}
+
+fn parts_cut_off(tab: BrowserTab, viewport: Viewport) -> List<Text> {
+  cut_off(tab, viewport, [
+    "header", ".switches", "canvas", ".remark", ".bales", ".supplies", ".horn",
+  ])
+}
+
+// The parts of the page that lie under an alert, whoever drew it. There has to be one.
+fn parts_covered(tab: BrowserTab) -> List<Text> {
+  alerts = tab.bounding_boxes(role(:alert))
+  tab.bounding_boxes(
+    css(".horn, canvas, .remark, .figures, .standing, .notice button, header button")
+  )
+    .filter(part => alerts.any(alert => alert.overlaps(part)))
+    .map(part => "the part at {part.x.to_fixed(0)}, {part.y.to_fixed(0)} is covered")
 }
 
 test "the valley, the tally and the horn all fit, on a phone, a tablet or a laptop" {
   (width, height) = each((360, 667), (667, 375), (844, 390), (768, 1024), (1366, 650))
   tab = open_game()
-  tab.resize(width, height)
-  expect is_on_screen(tab, "Set off", height) and not tab.overflows_horizontally(css("html"))
+  viewport = resize(tab, width, height)
+  expect viewport.holds(tab.bounding_box("Set off")) and not tab.overflows_horizontally(css("html"))
   tab.click("Set off")
   parts = [css("header"), css("canvas"), css(".bales"), css(".supplies"), css(".horn")]
   for index, part in parts {
-    expect is_on_screen(tab, part, height)
+    expect viewport.holds(tab.bounding_box(part))
     expect not parts[0..index].any(
       other => tab.bounding_box(other).overlaps(tab.bounding_box(part))
     )
@@ -29,54 +92,19 @@ test "the valley, the tally and the horn all fit, on a phone, a tablet or a lapt
   expect not tab.overflows_horizontally(css("html"))
 }
 
-// In play, the parts that aren't wholly in the window.
-fn parts_cut_off(tab: BrowserTab, width: Int, height: Int) -> List<Text> {
-  ["header", ".switches", "canvas", ".remark", ".bales", ".supplies", ".horn"]
-    .filter(part => {
-      box = tab.bounding_box(css(part))
-      not is_on_screen(tab, css(part), height) or box.x < 0.0 or box.x + box.width > F64(width)
-    })
-    .map(part => "{part} at {width} by {height}")
-}
-
 test "nothing is cut off in a window that's short, narrow or square" {
   (width, height) = each((600, 550), (1280, 551), (500, 520))
   tab = open_game()
-  tab.resize(width, height)
+  viewport = resize(tab, width, height)
   tab.click("Set off")
-  expect parts_cut_off(tab, width, height) == []
-}
-
-// Gathers what `check` finds in each window, from a small phone's to a large monitor's.
-fn faults_in_any_window(tab: BrowserTab, check: fn(Int, Int) -> List<Text>) -> List<Text> {
-  var faults = List<Text>()
-  for width in [320, 420, 500, 568, 640, 700, 736, 737, 832, 833, 1280, 1920] {
-    for height in [320, 420, 512, 560, 600, 601, 700, 840, 1200] {
-      // No device is this small both ways.
-      if width < 500 and height < 500 { continue }
-      tab.resize(width, height)
-      faults += check(width, height)
-    }
-  }
-
-  faults
+  expect parts_cut_off(tab, viewport) == []
 }
 
 test "nothing is cut off in any window, from a small phone's to a large monitor's" {
   set_time_limit(3m)
   tab = open_game()
   tab.click("Set off")
-  expect faults_in_any_window(tab, (width, height) => parts_cut_off(tab, width, height)) == []
-}
-
-// The parts of the page that lie under an alert, whoever drew it. There has to be one.
-fn parts_covered(tab: BrowserTab, width: Int, height: Int) -> List<Text> {
-  alerts = tab.bounding_boxes(role(:alert))
-  tab.bounding_boxes(
-    css(".horn, canvas, .remark, .figures, .standing, .notice button, header button")
-  )
-    .filter(part => alerts.any(alert => alert.overlaps(part)))
-    .map(part => "the part at {part.x.to_fixed(0)}, {part.y.to_fixed(0)} in {width} by {height}")
+  expect faults_in(tab, any_window, viewport => parts_cut_off(tab, viewport)) == []
 }
 
 test "the notice that the stars couldn't be saved is out of the way in the next evening" {
@@ -88,7 +116,7 @@ test "the notice that the stars couldn't be saved is out of the way in the next 
   tab.click("Try again")
   for (width, height) in [(1280, 800), (390, 800), (844, 390)] {
     tab.resize(width, height)
-    expect parts_covered(tab, width, height) == []
+    expect parts_covered(tab) == []
     expect tab.texts(role(:alert)) == ["Your stars couldn’t be saved."]
   }
 }
@@ -100,30 +128,30 @@ test "the longest notice covers nothing and pushes nothing out, in any window or
   tab.press("m")
   finish(tab)
   for button in ["Watch the old carter", "My turn", "Pause", "Monday, 0 stars", "Set off"] {
-    expect faults_in_any_window(tab, (width, height) => parts_covered(tab, width, height)) == []
+    expect faults_in(tab, any_window, _ => parts_covered(tab)) == []
     tab.click(button)
   }
 
-  expect faults_in_any_window(tab, (width, height) => parts_cut_off(tab, width, height)) == []
+  expect faults_in(tab, any_window, viewport => parts_cut_off(tab, viewport)) == []
 }
 
 // Whether all of the picture is in the window, with no card over it.
-fn is_valley_clear(tab: BrowserTab, height: Int) -> Bool {
+fn is_valley_clear(tab: BrowserTab, viewport: Viewport) -> Bool {
   valley = tab.bounding_box(css("canvas"))
-  is_on_screen(tab, css("canvas"), height)
-    and is_on_screen(tab, "Set off", height)
+  viewport.holds(valley)
+    and viewport.holds(tab.bounding_box("Set off"))
     and not tab.bounding_box(css(".notice")).overlaps(valley)
 }
 
 fn expect_room_to_study(tab: BrowserTab) {
   (width, height) = each((1280, 800), (390, 800), (844, 390))
-  tab.resize(width, height)
+  viewport = resize(tab, width, height)
   light = daylight(tab)
 
   // An upright phone's cards are under the picture from the start.
   if width > height { tab.click("Study the valley") }
   wait(3s)
-  expect is_valley_clear(tab, height) and daylight(tab) == light
+  expect is_valley_clear(tab, viewport) and daylight(tab) == light
   tab.click("Set off")
   wait(1500ms)
   expect daylight(tab) != light and tab.is_focused("Horn")
@@ -137,8 +165,8 @@ test "a valley that's being studied is clear in any window" {
   set_time_limit(3m)
   tab = open_game()
   tab.click("Study the valley")
-  covered = faults_in_any_window(tab, (width, height) => {
-    if is_valley_clear(tab, height) { [] } else { ["{width} by {height}"] }
+  covered = faults_in(tab, any_window, viewport => {
+    if is_valley_clear(tab, viewport) { [] } else { ["the valley isn't clear"] }
   })
 
   expect covered == []
@@ -153,19 +181,15 @@ fn boxes_if_any(tab: BrowserTab, selector: Str) -> List<BoundingBox> {
 }
 
 // The long harvest's figures, and a card's buttons, that are cut off or lie under something else.
-fn long_harvest_faults(tab: BrowserTab, width: Int, height: Int) -> List<Text> {
-  parts =
-    tab.bounding_boxes(css(".standing div, header button, .figures, .warning, .notice button"))
+fn long_harvest_faults(tab: BrowserTab, viewport: Viewport) -> List<Text> {
+  selector = ".standing div, header button, .figures, .warning, .notice button"
+  parts = tab.bounding_boxes(css(selector))
   cards = boxes_if_any(tab, ".notice")
-  is_cut_off = parts.any(box => {
-    box.x < 0.0 or box.y < 0.0 or box.x + box.width > F64(width) or box.y + box.height > F64(height)
-  })
-
   is_covered = boxes_if_any(tab, ".standing div").any(figure => {
     parts.count(part => part.overlaps(figure)) > 1 or cards.any(card => card.overlaps(figure))
   })
 
-  if is_cut_off or is_covered { ["{width} by {height}"] } else { [] }
+  cut_off(tab, viewport, [selector]) + if is_covered { ["a figure is covered"] } else { [] }
 }
 
 // Its figures are as wide as they're likely to get, and the notice about saving is at its longest.
@@ -186,10 +210,8 @@ test "the long harvest's figures and the notice about saving fit in any window, 
   tab = crowded_harvest()
   tab.click("Set off")
   expect tab.texts(role(:alert)) == ["Your stars, harvest and sound setting couldn’t be saved."]
-  faults = faults_in_any_window(tab, (width, height) => {
-    parts_cut_off(tab, width, height)
-      + parts_covered(tab, width, height)
-      + long_harvest_faults(tab, width, height)
+  faults = faults_in(tab, any_window, viewport => {
+    parts_cut_off(tab, viewport) + parts_covered(tab) + long_harvest_faults(tab, viewport)
   })
 
   expect faults == []
@@ -201,11 +223,7 @@ test "the long harvest's figures and the notice about saving fit beside each car
   for button in [
     "Study the valley", "Set off", "Pause", "Give up", "Yes, give up", "New harvest", "Back",
   ] {
-    for (width, height) in [(360, 667), (390, 800), (667, 375), (844, 390), (1280, 800)] {
-      tab.resize(width, height)
-      expect long_harvest_faults(tab, width, height) == []
-    }
-
+    expect faults_in(tab, phones_and_a_laptop, viewport => long_harvest_faults(tab, viewport)) == []
     tab.click(button)
   }
 }
@@ -213,13 +231,13 @@ test "the long harvest's figures and the notice about saving fit beside each car
 test "each button in the header has room of its own, in any window" {
   set_time_limit(3m)
   tab = open_game()
-  crowded = faults_in_any_window(tab, (width, height) => {
+  crowded = faults_in(tab, any_window, _ => {
     buttons = tab.bounding_boxes(css("header button"))
     has_room = buttons.all(box => {
       box.width >= 28.0 and box.height >= 24.0 and buttons.count(it => it.overlaps(box)) == 1
     })
 
-    if has_room { [] } else { ["{width} by {height}"] }
+    if has_room { [] } else { ["a button is crowded"] }
   })
 
   expect crowded == []
@@ -235,10 +253,10 @@ test "what's said about a link that can't be followed covers nothing, in any win
     under_way
   }
 
-  expect faults_in_any_window(tab, (width, height) => parts_covered(tab, width, height)) == []
-  for (width, height) in [(360, 667), (390, 800), (667, 375), (844, 390), (1280, 800)] {
-    tab.resize(width, height)
-    expect parts_covered(tab, width, height) + long_harvest_faults(tab, width, height) == []
+  expect faults_in(tab, any_window, _ => parts_covered(tab)) == []
+  for (width, height) in phones_and_a_laptop {
+    viewport = resize(tab, width, height)
+    expect parts_covered(tab) + long_harvest_faults(tab, viewport) == []
   }
 }
 
@@ -254,10 +272,10 @@ fn expect_room_to_copy() {
 
     for is_copied in [false, true] {
       if is_copied { tab.click("Copy link") }
-      for (width, height) in [(360, 667), (390, 800), (667, 375), (844, 390), (1280, 800)] {
-        tab.resize(width, height)
-        expect long_harvest_faults(tab, width, height) == []
-        expect is_on_screen(tab, css(".notice"), height)
+      for (width, height) in phones_and_a_laptop {
+        viewport = resize(tab, width, height)
+        expect long_harvest_faults(tab, viewport) == []
+        expect viewport.holds(tab.bounding_box(css(".notice")))
         expect not tab.overflows_horizontally(css(".notice"))
       }
     }
@@ -291,36 +309,30 @@ test "the button that ends an evening is never near the one that asked, in any w
   driving.click("Set off")
   driving.press("p")
   tab = if each(true, false) { driving } else { open_game() }
-  var asked_at = Map<(Int, Int), BoundingBox>()
-  _ = faults_in_any_window(tab, (width, height) => {
-    asked_at[(width, height)] = tab.bounding_box("Give up")
-    []
-  })
+  var asked_at = Map<Viewport, BoundingBox>()
+  for (width, height) in any_window {
+    viewport = resize(tab, width, height)
+    asked_at[viewport] = tab.bounding_box("Give up")
+  }
 
   tab.click("Give up")
   expect helpers.standing(tab) == ["9999", "50", "1671", "9 of 12"]
-  faults = faults_in_any_window(tab, (width, height) => {
-    asked = asked_at.get((width, height)) else panic("it was measured in every window")
+  faults = faults_in(tab, any_window, viewport => {
+    asked = asked_at.get(viewport) else panic("it was measured in every window")
 
     // Either card may be scrolled, so they have to be apart from side to side.
     strip = within_a_finger(BoundingBox { ..asked, y: -5000.0, height: 10_000.0 })
     ends_it = tab.bounding_box(css(".notice button:not(.primary)"))
-    if ends_it.overlaps(strip) { ["{width} by {height}"] } else { [] }
+    if ends_it.overlaps(strip) { ["the yes is near “Give up”"] } else { [] }
   })
 
   expect faults == []
 }
 
-// Whether all that a player needs in an evening is wholly in the window.
+// Whether all that a player needs in an evening is wholly in a window of this size.
 fn fits_for_play(tab: BrowserTab, width: Int, height: Int) -> Bool {
-  tab.resize(width, height)
-  parts = "canvas, .remark, .horn, .figures div, .standing div, .switches button"
-  tab.bounding_boxes(css(parts)).all(box => {
-    box.x >= 0.0
-      and box.y >= 0.0
-      and box.x + box.width <= F64(width)
-      and box.y + box.height <= F64(height)
-  })
+  needed = "canvas, .remark, .horn, .figures div, .standing div, .switches button"
+  cut_off(tab, resize(tab, width, height), [needed]).is_empty()
 }
 
 test "an evening of the long harvest fits a small phone on its side, until its card shows" {
@@ -344,8 +356,7 @@ test "an evening of the long harvest fits any window that Wednesday does, by tou
   tab.click("Wednesday, 3 stars")
   tab.click("Set off")
   heights = [240, 260, 280, 300, 320, 340, 400, 440, 470, 500, 530, 601]
-  windows = [280, 320, 390, 568, 667, 800, 932]
-    .flat_map(width => heights.map(height => (width, height)))
+  windows = every_pair([280, 320, 390, 568, 667, 800, 932], heights)
     .filter(((width, height)) => fits_for_play(tab, width, height))
   expect windows.size > 50
   for is_full in [false, true] {
