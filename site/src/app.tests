@@ -60,6 +60,20 @@ test "holding Space keeps the hay safe while the daylight goes" {
   expect not is_blowing(tab)
 }
 
+test "the daylight is marked low from 10 seconds, and nightfall silences a horn that's still held" {
+  set_time_limit(3m)
+  tab = start_game()
+  tab.key_down("space")
+  wait(64_500ms)
+  expect daylight(tab) == "11 s" and tab.count(css(".daylight.low")) == 0
+  wait(1s)
+  expect daylight(tab) == "10 s" and tab.count(css(".daylight.low")) == 1
+  expect tab.texts(css(".horn strong")) == ["Whoa!"]
+  wait(10s)
+  expect daylight(tab) == "0 s" and tab.texts(css(".remark")) == ["Night has fallen."]
+  expect tab.texts(css(".horn strong")) == ["Hold to halt"]
+}
+
 test "the mouse holds the horn until it's let go, even somewhere else" {
   tab = start_game()
   tab.hover(each("Horn", css("canvas")))

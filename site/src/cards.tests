@@ -1,7 +1,7 @@
 import test_tabs { becomes_true, css, role, wait }
 import ./helpers {
-  bales, daylight, finish, is_blowing, open_game, open_with_record, play_like_the_carter,
-  start_game, stored,
+  bales, daylight, finish, finished_week, is_blowing, open_game, open_with_record,
+  play_like_the_carter, play_rhythm, start_day, start_game, stored,
 }
 import ./week { Day }
 
@@ -49,6 +49,31 @@ test "a won evening earns its stars and opens the next, even after a reload" {
   tab.reload()
   expect tab.is_visible("Tuesday: Heavy going") and tab.is_enabled("Monday, 3 stars")
   expect tab.is_disabled("Wednesday, locked")
+}
+
+test "one star and two each have their own verdict" {
+  set_time_limit(3m)
+  tab = start_game()
+  play_rhythm(tab, 500ms, 1500ms)
+  expect tab.is_visible("Enough to get by")
+  expect tab.is_visible("9 bales delivered, and 6 batted away.")
+  expect tab.texts(css(".notice button")) == ["On to Tuesday", "Try again"]
+  tab.click("Try again")
+  play_rhythm(tab, 300ms, 1s)
+  expect tab.is_visible("A good evening’s work")
+  expect tab.is_visible("12 bales delivered, and 3 batted away.")
+}
+
+test "a star on Sunday ends the week, even with hay still on the road" {
+  set_time_limit(3m)
+  tab = start_day(:sunday)
+  play_rhythm(tab, 500ms, 1s)
+  expect tab.is_visible("Harvest home! The week is done")
+  expect tab.is_visible(
+    "21 bales delivered, and 0 batted away. Night fell with 15 still on the road."
+  )
+  expect tab.texts(css(".notice button"))
+    == ["On to the long harvest", "Try again", "Watch the old carter"]
 }
 
 test "night strands the hay, a held Space doesn't skip the result, and the best is kept" {
@@ -143,4 +168,17 @@ test "studying a valley names the hay that's out of the picture, and leads back 
   expect not tab.is_visible("Wednesday: Barn to barn") and tab.is_focused("Set off")
   tab.click("Back")
   expect tab.is_visible("Wednesday: Barn to barn") and tab.texts(css(".remark")) == [""]
+}
+
+test "the hay that's still in the fields is counted by its kind, in the singular for one" {
+  tab = open_with_record(finished_week)
+  for (day, hay) in [
+    ("Monday, 3 stars", "4 hay wagons"),
+    ("Tuesday, 3 stars", "1 hay wagon and 1 wain"),
+    ("Sunday, 1 star", "3 hay wagons and 3 wains"),
+  ] {
+    tab.click(day)
+    tab.click("Study the valley")
+    expect tab.texts(css(".remark")) == ["Still in the fields: {hay}."]
+  }
 }

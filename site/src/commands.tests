@@ -1,4 +1,4 @@
-import test_tabs { css, wait }
+import test_tabs { becomes_true, css, wait }
 import ./helpers { daylight, is_blowing, open_game, start_game }
 
 with test_tabs
@@ -38,6 +38,13 @@ test "M turns the sound off and on, without letting go of the horn" {
   expect tab.attribute("Sound", "aria-pressed") == "false" and is_blowing(tab)
   tab.press("m")
   expect tab.attribute("Sound", "aria-pressed") == "true"
+}
+
+test "M in one tab turns the sound off in another too" {
+  (first, second) = (open_game(), open_game())
+  expect second.attribute("Sound", "aria-pressed") == "true"
+  first.press("m")
+  expect becomes_true(3s, () => second.attribute("Sound", "aria-pressed") == "false")
 }
 
 test "a held P pauses once, and the browser keeps its own shortcuts" {

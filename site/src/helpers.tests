@@ -101,6 +101,19 @@ pub fn play_like_the_carter(tab: BrowserTab, day: Day) {
   finish(tab)
 }
 
+// Plays one blast and one silence over and over, from the first tick until the result shows.
+pub fn play_rhythm(tab: BrowserTab, blast: Duration, silence: Duration) {
+  for _ in 0..80 {
+    if tab.is_visible(css(".notice")) { return }
+    tab.key_down("space")
+    wait(blast)
+    tab.key_up("space")
+    wait(silence)
+  }
+
+  panic("the evening didn't end")
+}
+
 // Sunday has one star, and the other days have three.
 pub const finished_week = `{"best":{"monday":15,"tuesday":18,"wednesday":21,"thursday":21,"friday":21,"saturday":27,"sunday":21}}`
 
@@ -118,6 +131,13 @@ pub fn resume_harvest(number: Int, evening: Int, score: Int, lost: Int) -> Brows
   store(tab, :record, finished_week)
   store(tab, :harvest, harvest_text(number, evening, score, lost))
   reload(tab)
+  tab
+}
+
+// Harvest 8 waits at evening 3 with a score of 30, which is the best, and 3 lost.
+pub fn harvest_8_with_its_best() -> BrowserTab {
+  tab = resume_harvest(8, evening: 3, score: 30, lost: 3)
+  store(tab, :best, `{"score":30,"number":8}`)
   tab
 }
 
@@ -175,12 +195,13 @@ pub fn set_off_and_give_up(tab: BrowserTab) {
   give_up(tab)
 }
 
-// Fills the storage to Chromium's real limit. Unlike after `set_storage_full`, a value can still be
-// replaced by one that's no longer, and removing one makes room.
-pub fn fill_storage(tab: BrowserTab) {
+// Fills the storage to Chromium's real limit, but for `room` letters. Unlike after
+// `set_storage_full`, a value can still be replaced by one that's no longer, and removing one makes
+// room. This has to come before the page's first save, when Stet adds a key that tests can't see.
+pub fn fill_storage(tab: BrowserTab, room: Int = 0) {
   others = tab.stored_keys(:local).filter(key => key != "filler")
   used = others.sum(key => key.size + (tab.stored(:local, key)?.size else 0))
-  tab.store(:local, "filler", "x".repeat(5 * 1024 * 1024 - used - "filler".size))
+  tab.store(:local, "filler", "x".repeat(5 * 1024 * 1024 - used - "filler".size - room))
 }
 
 pub fn make_room(tab: BrowserTab) { tab.store(:local, "filler", none) }

@@ -1,7 +1,7 @@
 import test_tabs { BoundingBox, BrowserTab, becomes_true, css, role, wait }
 import ./helpers {
-  RefusingCopier, bales, begin_harvest, daylight, finish, harvest_text, open_game, open_with_record,
-  resume_harvest, start_game, store, visit,
+  RefusingCopier, bales, begin_harvest, daylight, finish, give_up, harvest_8_with_its_best,
+  harvest_text, open_game, open_with_record, resume_harvest, start_game, store, visit,
 }
 import ./sharing { Copier }
 
@@ -368,4 +368,22 @@ test "an evening of the long harvest fits any window that Wednesday does, by tou
     tab.click("Set off")
     expect windows.filter(((width, height)) => not fits_for_play(tab, width, height)) == []
   }
+}
+
+test "a window up to 544 pixels high hides the calendar only while the player drives a long harvest" {
+  tab = harvest_8_with_its_best()
+  calendar = css(".week")
+  tab.resize(900, 544)
+  expect tab.is_visible(calendar)
+  tab.click("Set off")
+  expect not tab.is_visible(calendar)
+  tab.press("p")
+  expect tab.is_visible("Paused") and not tab.is_visible(calendar)
+  tab.resize(900, 545)
+  expect tab.is_visible(calendar)
+  tab.resize(900, 544)
+  give_up(tab)
+  expect tab.is_visible("Harvest 8 is over") and tab.is_visible(calendar)
+  tab.click("Watch the old carter")
+  expect tab.is_visible("The old carter has the horn.") and tab.is_visible(calendar)
 }

@@ -1,8 +1,8 @@
 import test_tabs { becomes_true, css, role, wait }
 import ./helpers {
-  bales, begin_harvest, daylight, drive_until, finish, finished_week, open_with_record,
-  play_like_the_carter, reload, resume_harvest, scores, set_off_and_give_up, standing, store,
-  stored, win_evening,
+  bales, begin_harvest, daylight, drive_until, finish, finished_week, harvest_8_with_its_best,
+  open_with_record, play_like_the_carter, play_rhythm, reload, resume_harvest, scores,
+  set_off_and_give_up, standing, store, stored, win_evening,
 }
 import ./week { Day }
 
@@ -117,6 +117,28 @@ test "an evening that brings the losses to 12 ends the harvest, and its deliveri
   finish(tab)
   expect bales(tab) == ["3", "21", "0"] and standing(tab) == ["6", "4", "66", "12"]
   expect scores(tab) == "You scored 66, with 12 lost. Your best is 66, from harvest 6."
+}
+
+test "a harvest goes on after a loss, and its last card tells of the evening until a reload" {
+  set_time_limit(3m)
+  tab = harvest_8_with_its_best()
+  tab.click("Set off")
+  play_rhythm(tab, 500ms, 1500ms)
+  expect tab.is_visible("The harvest goes on") and standing(tab) == ["8", "3", "48", "6 of 12"]
+  expect tab.is_visible("18 bales delivered, and 3 batted away.")
+  tab.click("On to evening 4")
+  expect tab.texts(css(".notice p"))[0].starts_with("Bring in 24 bales. The cat won’t lie still.")
+  tab.click("Set off")
+  play_rhythm(tab, 500ms, 1s)
+  lines = css(".notice p:not(.copying)")
+  score = "You scored 66, with 12 lost. Your best is 66, from harvest 8."
+  expect tab.texts(lines) == [
+    score,
+    "This evening: 18 bales delivered, and 0 batted away. Night fell with 6 still on the road.",
+  ]
+  reload(tab)
+  expect tab.texts(lines) == [score]
+  expect stored(tab, :harvest) == `{"number":8,"evening":4,"score":66,"lost":12,"stage":"ended"}`
 }
 
 test "a harvest is only dropped once another has begun" {

@@ -2,8 +2,9 @@
 import random
 import test_tabs { BrowserTab, becomes_true, css, role, wait }
 import ../helpers {
-  comes_to_show, drive_until, fill_storage, finish, finished_week, make_room, open_game,
-  open_with_record, reload, resume_harvest, scores, standing, store, stored, win_evening,
+  comes_to_show, drive_until, fill_storage, finish, finished_week, harvest_8_with_its_best,
+  make_room, open_game, open_with_record, reload, resume_harvest, scores, standing, store, stored,
+  win_evening,
 }
 
 with test_tabs
@@ -64,8 +65,7 @@ test "an evening's result shows even if storage fills up while it's being driven
 
 // The first tab is paused in evening 3 of harvest 8, and the second was opened by a link to 7.
 fn link_in_an_unsaved_evening() -> (BrowserTab, BrowserTab) {
-  first = resume_harvest(8, evening: 3, score: 30, lost: 3)
-  store(first, :best, `{"score":30,"number":8}`)
+  first = harvest_8_with_its_best()
   fill_storage(first)
   first.click("Set off")
   first.press("p")

@@ -3,8 +3,9 @@ import json
 import random
 import test_tabs { BrowserTab, css, role }
 import ../helpers {
-  Kept, bales, fill_storage, finish, make_room, open_game, open_with_record, play_like_the_carter,
-  reload, resume_harvest, scores, set_off_and_give_up, start_game, store, stored,
+  Kept, bales, fill_storage, finish, finished_week, harvest_text, make_room, open_game,
+  open_with_record, play_like_the_carter, play_rhythm, reload, resume_harvest, scores,
+  set_off_and_give_up, start_game, store, stored, visit,
 }
 import ../long_harvest { Best }
 import ../record { Record }
@@ -109,6 +110,27 @@ test "a best score that couldn't be saved goes with the next result, even one of
   expect tab.texts(role(:alert)) == []
   reload(tab)
   expect scores(tab) == "You scored 0, with 15 lost. Your best is 30, from harvest 8."
+}
+
+test "a best score that alone couldn't be saved is named, and is saved at the next setting off" {
+  set_time_limit(3m)
+  tab = open_with_record(finished_week)
+  store(tab, :harvest, harvest_text(7, evening: 1, score: 0, lost: 0))
+
+  // Setting off puts the page's name in the harvest's text, which takes the last of the room.
+  fill_storage(tab, room: 40)
+  visit(tab, "/?harvest=7")
+  tab.click("Set off")
+  expect tab.texts(role(:alert)) == []
+  play_rhythm(tab, 300ms, 1s)
+
+  // The text is shorter again, but not by enough for the best score.
+  expect stored(tab, :harvest) == harvest_text(7, evening: 2, score: 15, lost: 0)
+  expect tab.texts(role(:alert)) == ["Your best score couldn’t be saved."]
+  make_room(tab)
+  tab.click("On to evening 2")
+  tab.click("Set off")
+  expect tab.texts(role(:alert)) == [] and stored(tab, :best) == `{"score":15,"number":7}`
 }
 
 // What may become of a saved value between two of a tab's results.
