@@ -12,6 +12,7 @@ import ./session
 import ./sharing { Copier, WebCopier }
 import ./sound/speaker { Speaker, WebSpeaker }
 import ./tally { Bales, Commentary, Standing, Supplies }
+import ./warning
 
 with Speaker = WebSpeaker {}, Copier = WebCopier {}
 
@@ -48,7 +49,7 @@ task focus_the_card_after_the_help {
 }
 
 view Page() {
-  live warning = saved.warning else invitation.complaint
+  live alert = warning.words else invitation.complaint
 
   <main
     class="game dark"
@@ -59,8 +60,8 @@ view Page() {
   >
     <header>
       // The title gives up its place to a warning, which then covers nothing that's needed in play.
-      <h1 class.sr-only={@warning is not none}>"Hay Past the Cat"</h1>
-      if @warning is some(words) { <p class="warning" role="alert">{words}</p> }
+      <h1 class.sr-only={@alert is not none}>"Hay Past the Cat"</h1>
+      if @alert is some(words) { <p class="warning" role="alert">{words}</p> }
       <Calendar/>
       <Switches/>
     </header>

@@ -14,9 +14,15 @@ const harvest_key = "hay-past-the-cat.harvest"
 const best_key = "hay-past-the-cat.best"
 
 // After a failed save a slot stops hearing other tabs, and its `change` won't save over their work.
-// So each change here is made to what this reads, and is saved with `set`. That leaves damaged text
-// alone unless the value changes, so the record's slot and the best's are then emptied first.
+// So each change starts from what this reads.
 fn newest<T: Json + Owned>(key: Str) -> T? { json.try_decode<T>(try Storage.get(:local, key)) }
+
+// A slot's `set` leaves damaged text alone unless the value changes, so this empties it first.
+fn overwrite<T: Json + Copy + Owned>(slot: storage.slot<T>, value: T, empty: T) {
+  slot.read_again()
+  if slot.is_unreadable { slot.set(empty) }
+  slot.set(value)
+}
 
 live record_slot = storage.slot(record_key, Record {}, shows_notice: false)
 
@@ -24,13 +30,12 @@ live record_slot = storage.slot(record_key, Record {}, shows_notice: false)
 var this_visit = Record {}
 
 pub live record = @record_slot.value.merged(@this_visit)
+pub live is_record_unsaved = @record_slot.has_failed
 
 pub fn note(day: Day, delivered: Int) {
   @this_visit = (newest<Record>(record_key) else Record {}).merged(@record)
   @this_visit.note(day, delivered)
-  @record_slot.read_again()
-  if @record_slot.is_unreadable { @record_slot.set(Record {}) }
-  @record_slot.set(@this_visit)
+  overwrite(@record_slot, @this_visit, empty: Record {})
 }
 
 // Each of these has its own slot, so that damage to one costs nothing else.
@@ -43,10 +48,11 @@ pub var outside_changes = 0
 // A tab that can't save the harvest removes the saved copy. So if there is one, it's the newer.
 var saved_copy = newest<LongHarvest>(harvest_key)
 var unsaved_copy: Unsaved? = none
-live is_harvest_unsaved = @saved_copy is none and @unsaved_copy is not none
+pub live is_harvest_unsaved = @saved_copy is none and @unsaved_copy is not none
 
 pub live harvest = @saved_copy else @unsaved_copy?.harvest
 pub live best = @best_slot.value
+pub live is_best_unsaved = @best_slot.has_failed
 
 // Drops whatever harvest there was, unless one of its evenings is being driven.
 pub fn begin_harvest(number: HarvestNumber) -> Bool {
@@ -176,30 +182,12 @@ task look_for_an_unsaved_evening {
 fn save_best() {
   counted = @harvest else return
   highest = long_harvest.best_after(long_harvest.higher(@best, newest<Best>(best_key)), counted)
-  if highest is none { return }
-  @best_slot.read_again()
-  if @best_slot.is_unreadable { @best_slot.set(none) }
-  @best_slot.set(highest)
+  if highest is not none { overwrite(@best_slot, highest, empty: none) }
 }
 
 live sound_slot = storage.slot("hay-past-the-cat.sound", true, shows_notice: false)
 
 pub live is_sound_on = @sound_slot.value
+pub live is_sound_unsaved = @sound_slot.has_failed
 
 pub fn switch_sound() { @sound_slot.set(not @is_sound_on) }
-
-// What to tell the player, if the browser refused the latest save of any of these. The best score
-// is only named by itself, since it's otherwise part of the harvest that couldn't be saved.
-pub live warning = warning_for([
-  ("stars", @record_slot.has_failed),
-  ("harvest", @is_harvest_unsaved),
-  ("best score", @best_slot.has_failed and not @is_harvest_unsaved),
-  ("sound setting", @sound_slot.has_failed),
-])
-
-fn warning_for(saves: [(Str, Bool)]) -> Text? {
-  var names: List<Text> = saves.filter(save => save.1).map(save => "{save.0}")
-  last = try names.pop()
-  listed = if names.is_empty() { last } else { "{names.join(", ")} and {last}" }
-  "Your {listed} couldn’t be saved."
-}

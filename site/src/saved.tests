@@ -162,14 +162,6 @@ test "a damaged harvest is dropped, and costs neither a star nor the best" {
   expect stored(tab, :record) == finished_week
 }
 
-test "the notice names everything that couldn't be saved" {
-  expect warning_for([("stars", false), ("harvest", false)]) is none
-  expect warning_for([("stars", false), ("best score", true)])
-    == "Your best score couldn’t be saved."
-  expect warning_for([("stars", true), ("harvest", true), ("sound setting", true)])
-    == "Your stars, harvest and sound setting couldn’t be saved."
-}
-
 test "whatever is pressed in two tabs, they agree on the harvest and keep the best" {
   set_time_limit(5m)
   tabs = [resume_harvest(7, evening: 3, score: 30, lost: 3), open_game()]
