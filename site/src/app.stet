@@ -9,6 +9,7 @@ import ./invitation
 import ./saved
 import ./screen { Screen }
 import ./session
+import ./shared_harvest
 import ./sharing { Copier, WebCopier }
 import ./sound/speaker { Speaker, WebSpeaker }
 import ./tally { Bales, Commentary, Standing, Supplies }
@@ -25,7 +26,7 @@ claim before saved.note(day, delivered) {
 }
 
 // The same goes for the count of a long harvest, so the carter adds nothing to that either.
-claim before saved.settle(delivered) {
+claim before shared_harvest.settle(delivered) {
   session.driver == :player
     and session.outing is :long(_, _)
     and session.game.is_settled()
@@ -33,7 +34,7 @@ claim before saved.settle(delivered) {
 }
 
 // No one press gives up an evening, whatever button or key is given the job.
-claim before saved.give_up() { session.is_asking_to_give_up }
+claim before shared_harvest.give_up() { session.is_asking_to_give_up }
 
 fn key_down(event: KeyEvent) {
   if help.is_open or event.ctrl or event.meta or event.alt { return }

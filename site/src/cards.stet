@@ -4,6 +4,7 @@ import ./harvest { Tally }
 import ./long_cards { Chooser, GiveUpButton, GiveUpQuestion, LongCard }
 import ./saved
 import ./session
+import ./shared_harvest
 import ./week { Day }
 
 pub view Card() {
@@ -14,7 +15,7 @@ pub view Card() {
     (:finished, :day(day)) => <Outcome day={day} tally={session.game.tally()}/>
     (_, :day(day)) => <Briefing day={day} key={day.name}/>
     (:choosing, :long(suggested, _)) => <Chooser suggested={suggested} key={suggested}/>
-    (_, :long(_, _)) => if saved.harvest is some(harvest) { <LongCard harvest={harvest}/> }
+    (_, :long(_, _)) => if shared_harvest.current is some(harvest) { <LongCard harvest={harvest}/> }
   }
 }
 

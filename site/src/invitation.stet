@@ -6,6 +6,7 @@ import ./link { Step }
 import ./long_harvest
 import ./saved
 import ./session
+import ./shared_harvest
 
 var step: Step? = none
 
@@ -22,7 +23,7 @@ pub live complaint: Text? = match @step {
 }
 
 fn follow(number: HarvestNumber?, has_waited: Bool = false) {
-  next = link.step_for(number, saved.record, saved.harvest, has_waited: has_waited)
+  next = link.step_for(number, saved.record, shared_harvest.current, has_waited: has_waited)
   match next {
     :begin(named) => enter(named, is_asking: false)
     :ask(named) => enter(named, is_asking: true)
@@ -44,16 +45,15 @@ task follow_at_load {
 
   // If the link stayed in the address, a reload would give a second try at the first evening.
   router.replace(Href.on_this_site(window.location.pathname) else "/")
-  await until saved.has_looked_round
+  await until shared_harvest.has_looked_round
   follow(long_harvest.read_number(typed))
 }
 
 // Session's tasks run first, so its news of the other tab doesn't replace the question.
 task follow_after_waiting {
-  run while @waiting is not none and saved.driver is none and session.outing is :long(_, _)
+  run while @waiting is not none and shared_harvest.driver is none and session.outing is :long(_, _)
 
-  // A tab that can't save removes the saved harvest, and its news may come just after that.
-  if saved.harvest is none { await sleep(500ms) }
+  await shared_harvest.wait_for_late_news()
   follow(@waiting, has_waited: true)
 }
 

@@ -5,6 +5,7 @@ import ./invitation
 import ./long_harvest { LongHarvest, losses_to_end }
 import ./saved
 import ./session
+import ./shared_harvest
 import ./sharing { SharingFooter, main_button }
 
 pub view Chooser(suggested: HarvestNumber) {
@@ -21,7 +22,7 @@ pub view Chooser(suggested: HarvestNumber) {
     <p>
       "New valleys, one after another, until {losses_to_end} bales are lost. The same number always gives the same valleys, so you can race a friend."
     </p>
-    if saved.harvest is some(harvest) and not harvest.is_over() {
+    if shared_harvest.current is some(harvest) and not harvest.is_over() {
       <p>"A new one drops harvest {harvest.number}, with its score of {harvest.score}."</p>
     }
     <form on.submit={begin()}>
@@ -35,7 +36,7 @@ pub view Chooser(suggested: HarvestNumber) {
         />
       </label>
       <button class="primary" autofocus>"Begin"</button>
-      if saved.harvest is not none {
+      if shared_harvest.current is not none {
         <button type="button" on.click={session.open_harvest()}>"Back"</button>
       }
     </form>
@@ -84,7 +85,7 @@ pub view GiveUpButton() {
 }
 
 pub view GiveUpQuestion() {
-  harvest = saved.harvest else return
+  harvest = shared_harvest.current else return
 
   <Notice title="Give up evening {harvest.evening}?">
     <p>

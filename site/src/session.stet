@@ -5,6 +5,7 @@ import ./harvest { Harvest }
 import ./loads { ticks_per_second }
 import ./long_harvest { EveningNumber }
 import ./saved
+import ./shared_harvest
 import ./sound/cues
 import ./sound/speaker { Speaker }
 import ./this_page
@@ -48,7 +49,7 @@ var ticks_owed = 0.0
 pub live has_the_horn = @phase == :playing and @driver == :player
 
 // From setting off on an evening of the long harvest until its result is settled.
-pub live is_committed = saved.driver == this_page.name
+pub live is_committed = shared_harvest.driver == this_page.name
 
 pub live is_blowing = @phase == :playing and not @game.is_over() and match @driver {
   :player => not @grips.is_empty()
@@ -72,7 +73,7 @@ tested claim if @is_committed {
 tested claim if @is_asking_to_give_up { @phase != :playing }
 
 fn first_outing() -> Outing {
-  if saved.record.is_long_harvest_open() and saved.harvest is some(harvest) {
+  if saved.record.is_long_harvest_open() and shared_harvest.current is some(harvest) {
     return :long(harvest.number, harvest.evening)
   }
 
@@ -98,7 +99,7 @@ pub fn open(chosen: Outing) {
 
 // Shows the long harvest as it now stands.
 pub fn open_harvest() {
-  harvest = saved.harvest else return choose_harvest()
+  harvest = shared_harvest.current else return choose_harvest()
   open(:long(harvest.number, harvest.evening))
 }
 
@@ -110,12 +111,12 @@ pub fn suggest_harvest(number: HarvestNumber) {
 }
 
 pub fn begin_harvest(number: HarvestNumber) {
-  _ = saved.begin_harvest(number)
+  shared_harvest.begin(number)
   open_harvest()
 }
 
 pub fn set_off() {
-  if @outing is :long(number, evening) and not saved.set_off(number, evening) {
+  if @outing is :long(number, evening) and not shared_harvest.set_off(number, evening) {
     return open_harvest()
   }
 
@@ -128,7 +129,7 @@ pub fn stop_asking() { @is_asking_to_give_up = false }
 
 pub fn give_up() {
   if not @is_asking_to_give_up { return }
-  saved.give_up()
+  shared_harvest.give_up()
   open_harvest()
 }
 
@@ -203,7 +204,7 @@ fn tick() {
     delivered = @game.tally().delivered
     match @outing {
       :day(day) => saved.note(day, delivered)
-      :long(_, _) => if not saved.settle(delivered) { return open_harvest() }
+      :long(_, _) => if not shared_harvest.settle(delivered) { return open_harvest() }
     }
   }
 
@@ -213,15 +214,16 @@ fn tick() {
   if @driver == :player { @phase = :finished } else { stop_watching() }
 }
 
+// shared_harvest.stet says how a change gets here from another tab.
 task follow_other_tabs {
-  restart on saved.outside_changes
+  restart on shared_harvest.outside_changes
 
   if @outing is :long(_, _) and not @is_committed { open_harvest() }
 }
 
 // The page couldn't know of this as it chose its first outing.
 task open_on_an_unsaved_evening {
-  await until saved.has_looked_round
+  await until shared_harvest.has_looked_round
   if first_outing() is :long(_, _) and @outing is :day(_) { open_harvest() }
 }
 

@@ -3,8 +3,8 @@ import ./harvest { Harvest }
 import ./loads { Load, ticks_per_second }
 import ./long_harvest { losses_to_end }
 import ./remarks
-import ./saved
 import ./session
+import ./shared_harvest
 
 pub view Commentary() {
   live remark = remarks.about(session.game)
@@ -29,7 +29,7 @@ fn still_to_come(game: Harvest) -> Text {
 // The score and the losses leave out the evening on the screen until that's settled.
 pub view Standing() {
   if session.outing is :long(number, evening) and session.phase != :choosing {
-    harvest = saved.harvest else return
+    harvest = shared_harvest.current else return
     <dl class="standing" aria-label="The long harvest">
       <div><dt>"Harvest"</dt><dd>{number}</dd></div>
       <div><dt>"Evening"</dt><dd>{evening}</dd></div>

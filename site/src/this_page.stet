@@ -28,14 +28,9 @@ pub fn outlive(other: Str) -> Bool {
   true
 }
 
-// Pages that do the same job take turns, with time between for one's work to reach the others.
+// Pages that do the same job do it one at a time.
 pub fn take_turn(job: Str, work: fn()) {
-  _ = await navigator.locks.request(lock_of(job), _ => {
-    work()
-    await sleep(1s)
-  }) catch _ {
-    return
-  }
+  _ = await navigator.locks.request(lock_of(job), _ => await work()) catch _ { return }
 }
 
 // Only a page that's served securely has them.

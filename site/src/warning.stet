@@ -1,12 +1,13 @@
 // The notice about saving.
 import ./saved
+import ./shared_harvest
 
 // What to tell the player, if the browser refused the latest save of any of these. The best score
 // is only named by itself, since it's otherwise part of the harvest that couldn't be saved.
 pub live words = words_for([
   ("stars", saved.is_record_unsaved),
-  ("harvest", saved.is_harvest_unsaved),
-  ("best score", saved.is_best_unsaved and not saved.is_harvest_unsaved),
+  ("harvest", shared_harvest.is_unsaved),
+  ("best score", saved.is_best_unsaved and not shared_harvest.is_unsaved),
   ("sound setting", saved.is_sound_unsaved),
 ])
 

@@ -162,6 +162,14 @@ test "a damaged harvest is dropped, and costs neither a star nor the best" {
   expect stored(tab, :record) == finished_week
 }
 
+test "of two unsaved changes that cross, both tabs keep the same one" {
+  left = News { changes: each(2, 3, 10), harvest: LongHarvest(each(7, 8, 4321)) }
+  right = News { changes: each(2, 3, 10), harvest: LongHarvest(each(7, 8, 4321)) }
+  expect left == right or left.replaces(right) != right.replaces(left)
+  expect left.changes <= right.changes or left.replaces(right)
+  expect News { ..left, changes: 1 }.replaces(right) and left.replaces(none)
+}
+
 test "whatever is pressed in two tabs, they agree on the harvest and keep the best" {
   set_time_limit(5m)
   tabs = [resume_harvest(7, evening: 3, score: 30, lost: 3), open_game()]
