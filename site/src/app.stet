@@ -1,6 +1,7 @@
 // The page: a header, the valley, and the horn between its tallies.
 import widgets/tooltips { Tooltips }
 import ./calendar { Calendar }
+import ./card_parts
 import ./cards { Card }
 import ./commands { Switches }
 import ./help { Help }
@@ -46,7 +47,7 @@ fn key_down(event: KeyEvent) {
 task focus_the_card_after_the_help {
   run while not help.is_open
 
-  Window.focus_match(".notice .primary", 0)
+  card_parts.focus_main_button()
 }
 
 view Page() {

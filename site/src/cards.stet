@@ -1,5 +1,6 @@
 // What's said before an evening, during a pause and afterward.
 import icons { Icon }
+import ./card_parts { MainButton, Notice, StudyButton, WatchButton, account }
 import ./harvest { Tally }
 import ./long_cards { Chooser, GiveUpButton, GiveUpQuestion, LongCard }
 import ./saved
@@ -12,55 +13,40 @@ pub view Card() {
     (:playing, _) => if session.driver == :carter { <Demonstration/> }
     (:studying, _) => <Study/>
     (:paused, _) => if session.is_asking_to_give_up { <GiveUpQuestion/> } else { <Pause/> }
-    (:finished, :day(day)) => <Outcome day={day} tally={session.game.tally()}/>
-    (_, :day(day)) => <Briefing day={day} key={day.name}/>
+    (:finished, :day(day)) => <DayOutcome day={day} tally={session.game.tally()}/>
+    (_, :day(day)) => <DayBriefing day={day} key={day.name}/>
     (:choosing, :long(suggested, _)) => <Chooser suggested={suggested} key={suggested}/>
     (_, :long(_, _)) => if shared_harvest.current is some(harvest) { <LongCard harvest={harvest}/> }
   }
 }
 
-pub view Notice(title: Str, children: view()) {
-  <section class="notice" aria-labelledby="notice-title">
-    <h2 id="notice-title">{title}</h2>
-    children()
-  </section>
-}
-
-view Briefing(day: Day) {
+view DayBriefing(day: Day) {
   <Notice title="{day.title}: {day.heading}">
     <p>{week.advice(day)}</p>
     <Goals day={day} delivered={saved.record.best_on(day)}/>
     <footer>
-      <button class="primary" autofocus on.click={session.set_off()}>"Set off"</button>
+      <MainButton on.click={session.set_off()}>"Set off"</MainButton>
       <StudyButton/>
       <WatchButton/>
     </footer>
   </Notice>
 }
 
-pub view StudyButton() {
-  <button class="to-study" on.click={session.switch_study()}>"Study the valley"</button>
-}
-
 // This takes the horn's place, so that none of the picture is covered.
 view Study() {
   <div class="notice study">
-    <button class="primary" autofocus on.click={session.set_off()}>"Set off"</button>
+    <MainButton on.click={session.set_off()}>"Set off"</MainButton>
     <button on.click={session.switch_study()}>"Back"</button>
   </div>
-}
-
-pub view WatchButton() {
-  <button on.click={session.watch_carter()}>"Watch the old carter"</button>
 }
 
 view Demonstration() {
   <div class="notice demonstration">
     <p>"The old carter has the horn."</p>
     if session.outing is :day(_) {
-      <button class="primary" autofocus on.click={session.start_again()}>"My turn"</button>
+      <MainButton on.click={session.start_again()}>"My turn"</MainButton>
     } else {
-      <button class="primary" autofocus on.click={session.stop_watching()}>"Back"</button>
+      <MainButton on.click={session.stop_watching()}>"Back"</MainButton>
     }
   </div>
 }
@@ -74,7 +60,7 @@ view Pause() {
       </p>
     }
     <footer class.halves={session.is_committed}>
-      <button class="primary" autofocus on.click={session.resume()}>"Carry on"</button>
+      <MainButton on.click={session.resume()}>"Carry on"</MainButton>
       if session.outing is :day(_) {
         <button on.click={session.start_again()}>"Start again"</button>
       }
@@ -83,7 +69,9 @@ view Pause() {
   </Notice>
 }
 
-view Outcome(day: Day, tally: Tally) {
+const on_to_harvest = "On to the long harvest"
+
+view DayOutcome(day: Day, tally: Tally) {
   live stars = day.stars_for(tally.delivered)
   live next_day = if @stars > 0 { day.next() } else { none }
 
@@ -92,25 +80,21 @@ view Outcome(day: Day, tally: Tally) {
     <p>{account(tally)}</p>
     <footer>
       if @next_day is some(next) {
-        <button class="primary" autofocus on.click={session.open(:day(next))}>
-          "On to {next.title}"
-        </button>
+        <MainButton on.click={session.open(:day(next))}>"On to {next.title}"</MainButton>
         <button on.click={session.start_again()}>"Try again"</button>
       } else if @stars > 0 {
-        <OnToHarvestButton class="primary" autofocus/>
+        <MainButton on.click={session.open_harvest()}>{on_to_harvest}</MainButton>
         <button on.click={session.start_again()}>"Try again"</button>
         <WatchButton/>
       } else {
-        <button class="primary" autofocus on.click={session.start_again()}>"Try again"</button>
+        <MainButton on.click={session.start_again()}>"Try again"</MainButton>
         <WatchButton/>
-        if day == :sunday and saved.record.is_long_harvest_open() { <OnToHarvestButton/> }
+        if day == :sunday and saved.record.is_long_harvest_open() {
+          <button on.click={session.open_harvest()}>{on_to_harvest}</button>
+        }
       }
     </footer>
   </Notice>
-}
-
-view OnToHarvestButton(...button) {
-  <button ... on.click={session.open_harvest()}>"On to the long harvest"</button>
 }
 
 // The three stars, each with the bales that it takes.
@@ -135,14 +119,4 @@ table verdict(stars: Int, is_last_day: Bool) -> Str {
   1 | false => "Enough to get by"
   2 | false => "A good evening’s work"
   _ | false => "Every bale is home!"
-}
-
-pub fn account(tally: Tally) -> Text {
-  stranded = if tally.traveling > 0 {
-    " Night fell with {tally.traveling} still on the road."
-  } else {
-    ""
-  }
-
-  "{tally.delivered} bales delivered, and {tally.scattered} batted away.{stranded}"
 }

@@ -1,12 +1,12 @@
 // What's said between the evenings of a long harvest.
-import ./cards { Notice, StudyButton, WatchButton }
+import ./card_parts { MainButton, Notice, StudyButton, WatchButton, account }
 import ./countryside { HarvestNumber }
 import ./invitation
 import ./long_harvest { LongHarvest, losses_to_end }
 import ./saved
 import ./session
 import ./shared_harvest
-import ./sharing { SharingFooter, main_button }
+import ./sharing { SharingFooter }
 
 pub view Chooser(suggested: HarvestNumber) {
   var typed = "{suggested}"
@@ -35,7 +35,7 @@ pub view Chooser(suggested: HarvestNumber) {
           value={edit @typed}
         />
       </label>
-      <button class="primary" autofocus>"Begin"</button>
+      <MainButton>"Begin"</MainButton>
       if shared_harvest.current is not none {
         <button type="button" on.click={session.open_harvest()}>"Back"</button>
       }
@@ -52,13 +52,13 @@ pub view LongCard(harvest: LongHarvest) {
   } else if harvest.stage is :driven(_) {
     if session.is_asking_to_give_up { <GiveUpQuestion/> } else { <Elsewhere harvest={harvest}/> }
   } else if session.phase == :finished {
-    <Outcome harvest={harvest}/>
+    <LongOutcome harvest={harvest}/>
   } else {
-    <Briefing harvest={harvest}/>
+    <LongBriefing harvest={harvest}/>
   }
 }
 
-view Briefing(harvest: LongHarvest) {
+view LongBriefing(harvest: LongHarvest) {
   <Notice title="Harvest {harvest.number}, evening {harvest.evening}">
     <p>
       "Bring in {session.game.bales} bales. "
@@ -66,9 +66,7 @@ view Briefing(harvest: LongHarvest) {
       "You have one try: once you set off, giving up, reloading or closing the page loses them all, even those at home, and ends the harvest."
     </p>
     <SharingFooter number={harvest.number} key={harvest.number}>
-      <button id={main_button} class="primary" autofocus on.click={session.set_off()}>
-        "Set off"
-      </button>
+      <MainButton on.click={session.set_off()}>"Set off"</MainButton>
       <StudyButton/>
       <NewButton/>
     </SharingFooter>
@@ -93,7 +91,7 @@ pub view GiveUpQuestion() {
     </p>
     <footer class="halves answers">
       <button on.click={session.give_up()}>"Yes, give up"</button>
-      <button class="primary" autofocus on.click={session.stop_asking()}>"Don’t give up"</button>
+      <MainButton on.click={session.stop_asking()}>"Don’t give up"</MainButton>
     </footer>
   </Notice>
 }
@@ -108,7 +106,7 @@ view Elsewhere(harvest: LongHarvest) {
   </Notice>
 }
 
-view Outcome(harvest: LongHarvest) {
+view LongOutcome(harvest: LongHarvest) {
   live tally = session.game.tally()
 
   <Notice
@@ -120,11 +118,9 @@ view Outcome(harvest: LongHarvest) {
       }
     }
   >
-    <p>{cards.account(@tally)}</p>
+    <p>{account(@tally)}</p>
     <footer>
-      <button class="primary" autofocus on.click={session.open_harvest()}>
-        "On to evening {harvest.evening}"
-      </button>
+      <MainButton on.click={session.open_harvest()}>"On to evening {harvest.evening}"</MainButton>
       <WatchButton/>
     </footer>
   </Notice>
@@ -146,17 +142,12 @@ view LastCard(harvest: LongHarvest) {
         "Evening {harvest.evening} wasn’t finished, so all {session.game.bales} of its bales were lost."
       </p>
     } else if session.phase == :finished {
-      <p>"This evening: {cards.account(session.game.tally())}"</p>
+      <p>"This evening: {account(session.game.tally())}"</p>
     }
     <SharingFooter number={harvest.number} key={harvest.number}>
-      <button
-        id={main_button}
-        class="primary"
-        autofocus
-        on.click={session.begin_harvest(harvest.number)}
-      >
+      <MainButton on.click={session.begin_harvest(harvest.number)}>
         "Harvest {harvest.number} again"
-      </button>
+      </MainButton>
       <NewButton/>
       <WatchButton/>
     </SharingFooter>

@@ -1,5 +1,6 @@
 // The buttons of a card that offers a link to its harvest, and what came of copying that.
 import browser
+import ./card_parts { focus_main_button }
 import ./countryside { HarvestNumber }
 
 // A test can't make the browser refuse to copy, but it can stand in for this.
@@ -17,9 +18,6 @@ pub WebCopier is Copier {
 
 type Copying = untried | copied | refused(link: Text)
 
-// The card's main button has this id, so that the focus can go back to it.
-pub const main_button = "main-button"
-
 pub view SharingFooter(number: HarvestNumber, children: view()) {
   var copying = Copying.untried
 
@@ -27,7 +25,7 @@ pub view SharingFooter(number: HarvestNumber, children: view()) {
     restart if running
 
     // Otherwise Space would copy the link again.
-    Window.focus(main_button)
+    focus_main_button()
     link = "{window.location.origin}{window.location.pathname}?harvest={number}"
     @copying = if await Copier.write(link) == :copied { :copied } else { :refused(link) }
   }
@@ -36,7 +34,7 @@ pub view SharingFooter(number: HarvestNumber, children: view()) {
     children()
     <button on.click={copy_link()}>"Copy link"</button>
   </footer>
-  <p class="copying" role="status" on.pointerup={Window.focus(main_button)}>
+  <p class="copying" role="status" on.pointerup={focus_main_button()}>
     match @copying {
       :untried => {}
       :copied => "Link copied."
