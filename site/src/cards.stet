@@ -1,8 +1,9 @@
-// What's said before an evening, during a pause and afterward.
+// Which card shows, and those for the week, for a pause and for the carter's drive.
 import icons { Icon }
 import ./card_parts { MainButton, Notice, StudyButton, WatchButton, account }
+import ./giving_up { GiveUpCard }
 import ./harvest { Tally }
-import ./long_cards { Chooser, GiveUpButton, GiveUpQuestion, LongCard }
+import ./long_cards { Chooser, LongCard }
 import ./saved
 import ./session
 import ./shared_harvest
@@ -12,7 +13,7 @@ pub view Card() {
   match (session.phase, session.outing) {
     (:playing, _) => if session.driver == :carter { <Demonstration/> }
     (:studying, _) => <Study/>
-    (:paused, _) => if session.is_asking_to_give_up { <GiveUpQuestion/> } else { <Pause/> }
+    (:paused, _) => if session.is_committed { <CommittedPause/> } else { <Pause/> }
     (:finished, :day(day)) => <DayOutcome day={day} tally={session.game.tally()}/>
     (_, :day(day)) => <DayBriefing day={day} key={day.name}/>
     (:choosing, :long(suggested, _)) => <Chooser suggested={suggested} key={suggested}/>
@@ -54,19 +55,26 @@ view Demonstration() {
 view Pause() {
   <Notice title="Paused">
     if session.outing is :day(day) { <p>{week.advice(day)}</p> }
-    if session.is_committed {
-      <p>
-        "Giving up loses all {session.game.bales} of this evening’s bales, even those at home, and ends the harvest."
-      </p>
-    }
-    <footer class.halves={session.is_committed}>
-      <MainButton on.click={session.resume()}>"Carry on"</MainButton>
+    <footer>
+      <CarryOnButton/>
       if session.outing is :day(_) {
         <button on.click={session.start_again()}>"Start again"</button>
       }
-      if session.is_committed { <GiveUpButton/> }
     </footer>
   </Notice>
+}
+
+view CommittedPause() {
+  <GiveUpCard title="Paused">
+    <p>
+      "Giving up loses all {session.game.bales} of this evening’s bales, even those at home, and ends the harvest."
+    </p>
+    view main_button() { <CarryOnButton/> }
+  </GiveUpCard>
+}
+
+view CarryOnButton() {
+  <MainButton on.click={session.resume()}>"Carry on"</MainButton>
 }
 
 const on_to_harvest = "On to the long harvest"

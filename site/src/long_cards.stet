@@ -1,6 +1,7 @@
 // What's said between the evenings of a long harvest.
 import ./card_parts { MainButton, Notice, StudyButton, WatchButton, account }
 import ./countryside { HarvestNumber }
+import ./giving_up { GiveUpCard }
 import ./invitation
 import ./long_harvest { LongHarvest, losses_to_end }
 import ./saved
@@ -50,7 +51,7 @@ pub view LongCard(harvest: LongHarvest) {
   if harvest.is_over() {
     <LastCard harvest={harvest}/>
   } else if harvest.stage is :driven(_) {
-    if session.is_asking_to_give_up { <GiveUpQuestion/> } else { <Elsewhere harvest={harvest}/> }
+    <Elsewhere harvest={harvest}/>
   } else if session.phase == :finished {
     <LongOutcome harvest={harvest}/>
   } else {
@@ -77,33 +78,13 @@ view NewButton() {
   <button on.click={session.choose_harvest()}>"New harvest"</button>
 }
 
-// This goes in a footer of class "halves", which keeps it clear of the question's yes.
-pub view GiveUpButton() {
-  <button on.click={session.ask_to_give_up()}>"Give up"</button>
-}
-
-pub view GiveUpQuestion() {
-  harvest = shared_harvest.current else return
-
-  <Notice title="Give up evening {harvest.evening}?">
-    <p>
-      "That loses all {session.game.bales} of this evening’s bales, even those at home, and ends harvest {harvest.number} with a score of {harvest.score}."
-    </p>
-    <footer class="halves answers">
-      <button on.click={session.give_up()}>"Yes, give up"</button>
-      <MainButton on.click={session.stop_asking()}>"Don’t give up"</MainButton>
-    </footer>
-  </Notice>
-}
-
 view Elsewhere(harvest: LongHarvest) {
-  <Notice title="Evening {harvest.evening} is being driven in another tab">
+  <GiveUpCard title="Evening {harvest.evening} is being driven in another tab">
     <p>"Finish it there. Giving up, or closing that tab, loses its bales and ends the harvest."</p>
     if invitation.waiting is some(number) {
       <p>"The link to harvest {number} will wait until this evening is over."</p>
     }
-    <footer class="halves"><GiveUpButton/></footer>
-  </Notice>
+  </GiveUpCard>
 }
 
 view LongOutcome(harvest: LongHarvest) {
