@@ -1,5 +1,5 @@
 // What the cards of the week and of the long harvest are made of.
-import ./harvest { Tally }
+import ./game { Tally }
 import ./session
 
 pub view Notice(title: Str, children: view()) {

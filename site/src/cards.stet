@@ -2,7 +2,7 @@
 import icons { Icon }
 import ./card_parts { MainButton, Notice, StudyButton, WatchButton, account }
 import ./giving_up { GiveUpCard }
-import ./harvest { Tally }
+import ./game { Tally }
 import ./long_cards { Chooser, LongCard }
 import ./saved
 import ./session

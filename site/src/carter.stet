@@ -1,6 +1,6 @@
 // The old carter, who plays an evening to show how it's done. He has only the horn, as the player
 // has. His tunes for the week were found by `find_tune`, in carter.tests.
-import ./harvest { Harvest }
+import ./game { Game }
 import ./remarks
 import ./week { Day }
 
@@ -10,7 +10,7 @@ pub data Tune { beat_ticks: Int, notes: Text } where @beat_ticks > 0
 pub fn Tune.is_blowing(self, ticks: Int) -> Bool { @notes.bytes.get(ticks / @beat_ticks) == '#' }
 
 // The game at its end, if this tune is played on the horn.
-pub fn Tune.played(self, start: Harvest) -> Harvest {
+pub fn Tune.played(self, start: Game) -> Game {
   claim result.is_over() and result.setting == start.setting and result.bales == start.bales
   claim result == @game_after(start, result.ticks - start.ticks)
 
@@ -25,7 +25,7 @@ pub fn Tune.played(self, start: Harvest) -> Harvest {
   game
 }
 
-pub spec fn Tune.game_after(self, start: Harvest, ticks: Int) -> Harvest {
+pub spec fn Tune.game_after(self, start: Game, ticks: Int) -> Game {
   if ticks <= 0 { return start }
   before = @game_after(start, ticks - 1)
   before.stepped(@is_blowing(before.ticks))
@@ -50,7 +50,7 @@ pub fn is_blowing(day: Day, ticks: Int) -> Bool { tune_for(day).is_blowing(ticks
 
 // In a valley that's new to him he follows Wednesday's advice, glancing at the line every half
 // second. So where his tune wins, a player who watches the cat has a good chance too.
-pub fn improvise(start: Harvest) -> Tune {
+pub fn improvise(start: Game) -> Tune {
   var game = copy start, made = Tune { beat_ticks: 30, notes: "" }
   while not game.is_over() {
     made.notes += if remarks.about(game) == :eyeing_hay { "#.." } else { "." }

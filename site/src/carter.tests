@@ -1,6 +1,6 @@
-import ./harvest { Harvest }
+import ./game { Game }
 
-data Attempt { game: Harvest, tune: Text }
+data Attempt { game: Game, tune: Text }
 
 // Searches for a tune that gets every bale home soon, keeping the most promising few at each beat.
 // After a change to the rules or a map, print new ones with
@@ -29,7 +29,7 @@ fn play_beat(attempt: Attempt, note: Str) -> Attempt {
 }
 
 // How good a position is, roughly in paces that the hay has come.
-fn promise(game: Harvest) -> Int {
+fn promise(game: Game) -> Int {
   is_hay_doomed = game.cat.is_pouncing()
     and game.wagons.any(wagon => wagon.is_loaded() and wagon.interest > 90_000)
   progress = game.wagons.sum(wagon => {

@@ -1,5 +1,5 @@
 import ./difficulty { bales_by_watching }
-import ./harvest { Harvest }
+import ./game { Game }
 import ./long_harvest { EveningNumber }
 import ./sketch { is_tidy }
 
@@ -8,7 +8,7 @@ fn two_hundred_valleys() -> List<Valley> {
   List.filled_by(200, i => valley_for(i / 10 + 1, i % 10 + 1))
 }
 
-fn play(evening: Evening, is_blowing: fn(Int) -> Bool) -> Harvest {
+fn play(evening: Evening, is_blowing: fn(Int) -> Bool) -> Game {
   var game = evening.begin()
   while not game.is_over() { game.step(is_blowing(game.ticks)) }
   game

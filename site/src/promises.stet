@@ -3,24 +3,24 @@
 // written out, so that a slip in one of the rules' constants can't change a promise with it.
 import ./attention
 import ./cat
-import ./harvest { Harvest }
+import ./game { Game }
 import ./loads { Load, top_speed }
 import ./remarks
 import ./valley { Point }
 import ./wagon
 
 // `games` has the game at each tick of a stretch of play, and `horn` says when the horn blew.
-pub spec fn is_play(games: [Harvest], horn: [Bool]) -> Bool {
+pub spec fn is_play(games: [Game], horn: [Bool]) -> Bool {
   games.size == horn.size + 1
     and every t in 0..horn.size { is_tick(games[t], horn[t], games[t + 1]) }
 }
 
-spec fn is_tick(before: Harvest, is_horn_blowing: Bool, after: Harvest) -> Bool {
+spec fn is_tick(before: Game, is_horn_blowing: Bool, after: Game) -> Bool {
   before.stepped(is_horn_blowing) returns _ and before.stepped(is_horn_blowing) == after
 }
 
 // The evening goes on, the wagon trots where the cat can see it, and nothing else is as tempting.
-spec fn stands_out(game: Harvest, index: Int) -> Bool {
+spec fn stands_out(game: Game, index: Int) -> Bool {
   (wagons, barns) = (game.wagons, game.setting.barns)
   not game.is_over()
     and 0 <= index < wagons.size
@@ -34,7 +34,7 @@ spec fn stands_out(game: Harvest, index: Int) -> Bool {
 }
 
 // The cat does pounce. It never watches a wagon stand out for 313 ticks without crouching.
-pub proof fn the_cat_takes_the_bait(games: [Harvest], horn: [Bool], bait: Int) {
+pub proof fn the_cat_takes_the_bait(games: [Game], horn: [Bool], bait: Int) {
   require is_play(games, horn) and horn.size == 313 and games[0].cat.mood == :watching
   require every game in games { game.cat.mood != :watching or stands_out(game, bait) }
   claim any game in games { game.cat.mood is :crouching(_, _) }
@@ -42,7 +42,7 @@ pub proof fn the_cat_takes_the_bait(games: [Harvest], horn: [Bool], bait: Int) {
   interest_mounts(games, horn, bait, horn.size)
 }
 
-proof fn interest_mounts(games: [Harvest], horn: [Bool], bait: Int, now: Int) {
+proof fn interest_mounts(games: [Game], horn: [Bool], bait: Int, now: Int) {
   require is_play(games, horn) and 0 <= now < games.size and games[0].cat.mood == :watching
   require every game in games { game.cat.mood != :watching or stands_out(game, bait) }
   claim (any game in games { game.cat.mood is :crouching(_, _) })
@@ -56,7 +56,7 @@ proof fn interest_mounts(games: [Harvest], horn: [Bool], bait: Int, now: Int) {
   }
 }
 
-proof fn looks_at_the_bait(before: Harvest, is_horn_blowing: Bool, after: Harvest, bait: Int) {
+proof fn looks_at_the_bait(before: Game, is_horn_blowing: Bool, after: Game, bait: Int) {
   require is_tick(before, is_horn_blowing, after)
   require before.cat.mood == :watching and not before.is_over() and stands_out(after, bait)
   claim after.gaze == bait
@@ -67,7 +67,7 @@ proof fn looks_at_the_bait(before: Harvest, is_horn_blowing: Bool, after: Harves
 }
 
 // The player always gets 66 ticks of crouch and 24 of leap. Then the paws land, once, on the spot.
-pub proof fn a_pounce_is_played_out(games: [Harvest], horn: [Bool], spot: Point, quarry: Load) {
+pub proof fn a_pounce_is_played_out(games: [Game], horn: [Bool], spot: Point, quarry: Load) {
   require is_play(games, horn)
   require games[0].cat.mood == :crouching(spot, quarry) and games[0].cat.ticks == 0
   claim every t in 0..games.size {
@@ -84,9 +84,9 @@ pub proof fn a_pounce_is_played_out(games: [Harvest], horn: [Bool], spot: Point,
 // The cat's aim is true. If the horn stays quiet, the paws come down right on the wagon that it
 // crouched for, unless that has by then got within their reach of the fields or the yard.
 pub proof fn the_aim_is_true(
-  before: Harvest,
+  before: Game,
   was_blowing: Bool,
-  games: [Harvest],
+  games: [Game],
   horn: [Bool],
   target: Int,
 ) {
@@ -110,7 +110,7 @@ pub proof fn the_aim_is_true(
   }
 }
 
-proof fn rolls_as_expected(games: [Harvest], horn: [Bool], index: Int, now: Int) {
+proof fn rolls_as_expected(games: [Game], horn: [Bool], index: Int, now: Int) {
   require is_play(games, horn) and not horn.has(true) and 0 <= now < games.size
   require 0 <= index < games[0].wagons.size and every t in 0..now { not games[t].is_over() }
   claim games[now].wagons.size == games[0].wagons.size
@@ -130,9 +130,9 @@ proof fn rolls_as_expected(games: [Harvest], horn: [Bool], index: Int, now: Int)
 // The commentary's advice is sound. When it says to blow to save a cart, blowing from the crouch
 // until the paws land does save it.
 pub proof fn the_horn_saves_the_cart(
-  before: Harvest,
+  before: Game,
   was_blowing: Bool,
-  games: [Harvest],
+  games: [Game],
   horn: [Bool],
   target: Int,
 ) {
@@ -151,7 +151,7 @@ pub proof fn the_horn_saves_the_cart(
   }
 }
 
-proof fn stands_clear(before: Harvest, is_blowing: Bool, after: Harvest, cart: Int, spot: Point) {
+proof fn stands_clear(before: Game, is_blowing: Bool, after: Game, cart: Int, spot: Point) {
   require is_tick(before, is_blowing, after) and before.cat.mood is :leaping(aim, _) and aim == spot
   require 0 <= cart < before.wagons.size and before.wagons[cart].place().x - spot.x > cat.reach
   require before.wagons[cart].load == :empty and before.wagons[cart].fate == :rolling
@@ -161,7 +161,7 @@ proof fn stands_clear(before: Harvest, is_blowing: Bool, after: Harvest, cart: I
 }
 
 // A cart under the horn never has more than four ticks' worth of its speed left to roll.
-proof fn stops_short(games: [Harvest], horn: [Bool], index: Int, now: Int) {
+proof fn stops_short(games: [Game], horn: [Bool], index: Int, now: Int) {
   require is_play(games, horn) and not horn.has(false) and 0 <= now < games.size
   require every t in 0..now { not games[t].is_over() and games[t].cat.landing() is none }
   require 0 <= index < games[0].wagons.size
@@ -183,7 +183,7 @@ proof fn stops_short(games: [Harvest], horn: [Bool], index: Int, now: Int) {
 }
 
 // After a landing the cat is watching again in 140 ticks, or in 270 if it caught a cart.
-pub proof fn the_cat_comes_back(games: [Harvest], horn: [Bool], spot: Point, has_catch: Bool) {
+pub proof fn the_cat_comes_back(games: [Game], horn: [Bool], spot: Point, has_catch: Bool) {
   require is_play(games, horn)
   require games[0].cat.mood == :pawing(spot, has_catch) and games[0].cat.ticks == 0
 
@@ -200,7 +200,7 @@ pub proof fn the_cat_comes_back(games: [Harvest], horn: [Bool], spot: Point, has
 }
 
 // The circle that the player sees, and for how many ticks it has been there.
-spec fn warning(game: Harvest) -> (Point, Int)? {
+spec fn warning(game: Game) -> (Point, Int)? {
   match game.cat.mood {
     :crouching(spot, _) => (spot, game.cat.ticks + 1)
     :leaping(spot, _) => (spot, 66 + game.cat.ticks + 1)
@@ -209,7 +209,7 @@ spec fn warning(game: Harvest) -> (Point, Int)? {
 }
 
 // No wagon is ever lost without a second and a half of warning, in the very place where it's lost.
-pub proof fn no_loss_without_warning(games: [Harvest], horn: [Bool], now: Int, lost: Int) {
+pub proof fn no_loss_without_warning(games: [Game], horn: [Bool], now: Int, lost: Int) {
   require is_play(games, horn) and games[0].cat.mood == :watching
   require 0 <= now < horn.size and 0 <= lost < games[now].wagons.size
   require games[now].wagons[lost].fate != :batted and games[now + 1].wagons[lost].fate == :batted
@@ -221,7 +221,7 @@ pub proof fn no_loss_without_warning(games: [Harvest], horn: [Bool], now: Int, l
   warning_has_shown(games, horn, now)
 }
 
-proof fn warning_has_shown(games: [Harvest], horn: [Bool], now: Int) {
+proof fn warning_has_shown(games: [Game], horn: [Bool], now: Int) {
   require is_play(games, horn) and games[0].cat.mood == :watching and 0 <= now < games.size
   claim if warning(games[now]) is some((spot, ticks)) {
     ticks <= now and every t in now - ticks + 1..=now {
@@ -233,7 +233,7 @@ proof fn warning_has_shown(games: [Harvest], horn: [Bool], now: Int) {
 }
 
 // An evening is over a second and a half after nightfall at the latest.
-pub proof fn every_evening_ends(games: [Harvest], horn: [Bool], now: Int) {
+pub proof fn every_evening_ends(games: [Game], horn: [Bool], now: Int) {
   require is_play(games, horn) and games[0].cat.mood == :watching and games[0].ticks == 0
   require 0 <= now < games.size and now >= games[0].setting.daylight_ticks + 90
   claim games[now].is_over()
@@ -241,7 +241,7 @@ pub proof fn every_evening_ends(games: [Harvest], horn: [Bool], now: Int) {
   pounces_begin_by_daylight(games, horn, now)
 }
 
-proof fn pounces_begin_by_daylight(games: [Harvest], horn: [Bool], now: Int) {
+proof fn pounces_begin_by_daylight(games: [Game], horn: [Bool], now: Int) {
   require is_play(games, horn) and games[0].cat.mood == :watching and games[0].ticks == 0
   require 0 <= now < games.size
   claim games[now].setting == games[0].setting

@@ -1,6 +1,6 @@
 // A running commentary, which puts the cat's eyes and tail into words.
 import ./cat
-import ./harvest { Harvest }
+import ./game { Game }
 import ./loads { Load }
 import ./valley { Point }
 import ./wagon { Wagon, full_interest }
@@ -21,7 +21,7 @@ pub table Remark | tone: Tone | words: Str {
   dark           | :calm      | "Night has fallen."
 }
 
-pub fn about(game: Harvest) -> Remark {
+pub fn about(game: Game) -> Remark {
   if game.is_over() {
     return if game.tally().traveling > 0 { :dark } else { :finished }
   }
@@ -42,7 +42,7 @@ fn about_pounce(spot: Point, quarry: Load) -> Remark {
 }
 
 // This goes by interest and not by the gaze, which flits about too quickly to read.
-fn about_watching(game: Harvest) -> Remark {
+fn about_watching(game: Game) -> Remark {
   at_hand = game.wagons.filter(it => it.fate == :rolling and valley.is_in_valley(it.place()))
   tempting = at_hand.filter(wagon => wagon.interest >= full_interest * 2 / 5)
   if tempting.any(wagon => wagon.is_loaded()) { return :eyeing_hay }
@@ -50,7 +50,7 @@ fn about_watching(game: Harvest) -> Remark {
 }
 
 // A crouch is put down to the wagon that the cat chose, and nothing changes that until it lands.
-pub proof fn names_the_quarry(before: Harvest, is_horn_blowing: Bool, after: Harvest) {
+pub proof fn names_the_quarry(before: Game, is_horn_blowing: Bool, after: Game) {
   require before.stepped(is_horn_blowing) == after and after.cat.is_pouncing()
   claim if before.cat.is_pouncing() { about(after) == about(before) }
   claim if not before.cat.is_pouncing() {
@@ -63,7 +63,7 @@ pub proof fn names_the_quarry(before: Harvest, is_horn_blowing: Bool, after: Har
 
 // Until it crouches, the line is about hay in the valley whose ring is two fifths full. Failing
 // that, it's about a cart whose ring is.
-pub proof fn puts_the_hay_first(game: Harvest) {
+pub proof fn puts_the_hay_first(game: Game) {
   require game.cat.mood == :watching and not game.is_over()
   claim (about(game) == :eyeing_hay)
     == any wagon in game.wagons { wagon.load != :empty and interest_at_hand(wagon) >= 40_000 }
@@ -72,7 +72,7 @@ pub proof fn puts_the_hay_first(game: Harvest) {
 }
 
 // Whichever line shows, it's never good news while a watching cat is keen on hay.
-pub proof fn is_never_cheerful_with_hay_at_risk(game: Harvest, hay: Wagon) {
+pub proof fn is_never_cheerful_with_hay_at_risk(game: Game, hay: Wagon) {
   require game.cat.mood == :watching and game.wagons.has(hay)
   require hay.load != :empty and interest_at_hand(hay) >= 40_000
   claim about(game).tone != :good

@@ -1,5 +1,5 @@
 import ./carter
-import ./harvest { Tally }
+import ./game { Tally }
 import ./week { Day }
 
 fn remarks_until_return(is_blowing: fn(Int) -> Bool) -> List<Remark> {

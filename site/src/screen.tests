@@ -1,5 +1,5 @@
 import test_tabs { BrowserTab, css, wait }
-import ./harvest { Harvest }
+import ./game { Game }
 import ./helpers { color_at, is_red, open_game, start_day, start_game }
 import ./valley { Point, is_hidden }
 import ./week
@@ -49,7 +49,7 @@ test "the landing circle appears with the crouch, and stays put when the horn ha
 }
 
 // Plays Monday on the page and by the rules alone: first a trot, and then the horn to the end.
-fn trot_and_halt(tab: BrowserTab, trot_ms: Int, halt_ms: Int) -> Harvest {
+fn trot_and_halt(tab: BrowserTab, trot_ms: Int, halt_ms: Int) -> Game {
   wait(Duration.from_ms(trot_ms))
   tab.key_down("space")
   wait(Duration.from_ms(halt_ms))

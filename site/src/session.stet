@@ -1,7 +1,7 @@
 // The evening that's on the screen, and the hands that are on the horn.
 import ./carter
 import ./countryside { HarvestNumber, Valley }
-import ./harvest { Harvest }
+import ./game { Game }
 import ./loads { ticks_per_second }
 import ./long_harvest { EveningNumber }
 import ./saved
@@ -38,7 +38,7 @@ pub var is_asking_to_give_up = false
 pub var attempt = 0
 
 // The player's finished evening of a long harvest, which comes back when the carter has done.
-var set_aside: Harvest? = none
+var set_aside: Game? = none
 
 var grips: List<Grip> = []
 var ticks_since_end = 0

@@ -1,6 +1,6 @@
 // Draws a valley at random. It's tidy, but nobody has yet tried to drive it.
 import random { Rng }
-import ./harvest { Setting }
+import ./game { Setting }
 import ./loads { Load, hairs_per_pace, ticks_per_second }
 import ./valley { Barn, Road }
 import ./wagon { Wagon }

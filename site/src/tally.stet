@@ -1,5 +1,5 @@
 // The figures and the commentary around the picture.
-import ./harvest { Harvest }
+import ./game { Game }
 import ./loads { Load, ticks_per_second }
 import ./long_harvest { losses_to_end }
 import ./remarks
@@ -16,7 +16,7 @@ pub view Commentary() {
 }
 
 // The picture can't show the loads that begin off its left edge.
-fn still_to_come(game: Harvest) -> Text {
+fn still_to_come(game: Game) -> Text {
   waiting = game.wagons.filter(wagon => wagon.place().x < 0)
   kinds = [(Load.half, "hay wagon"), (Load.full, "wain")].filter_map(((load, name)) => {
     count = waiting.count(wagon => wagon.load == load)

@@ -1,5 +1,5 @@
 // The seven evenings of harvest week.
-import ./harvest { Harvest, Setting }
+import ./game { Game, Setting }
 import ./loads { Load, ticks_per_second }
 import ./valley { Barn, Road }
 import ./wagon { Wagon }
@@ -31,12 +31,12 @@ pub data Lane { load: Load, road: Road, starts: List<Int> }
 
 pub data Evening { lanes: List<Lane>, setting: Setting }
 
-pub fn Evening.begin(self) -> Harvest {
+pub fn Evening.begin(self) -> Game {
   wagons = @lanes.flat_map(lane => lane.starts.map(x => Wagon(lane.load, lane.road, x)))
-  Harvest(@setting, wagons)
+  Game(@setting, wagons)
 }
 
-pub fn Day.begin(self) -> Harvest { @evening().begin() }
+pub fn Day.begin(self) -> Game { @evening().begin() }
 
 pub fn Day.next(self) -> Day? { Day.all.get(Int(self) + 1) }
 

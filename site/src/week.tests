@@ -1,15 +1,15 @@
-import ./harvest { Tally }
+import ./game { Tally }
 
 type Ticks = Int where 1 <= it <= 120
 
-fn play(day: Day, is_blowing: fn(Harvest) -> Bool) -> Harvest {
+fn play(day: Day, is_blowing: fn(Game) -> Bool) -> Game {
   var game = day.begin()
   while not game.is_over() { game.step(is_blowing(game)) }
   game
 }
 
 // Wagons of different roads may pass each other, but no two on one road may overlap.
-fn are_apart(game: Harvest) -> Bool {
+fn are_apart(game: Game) -> Bool {
   rolling = game.wagons.filter(wagon => wagon.fate == :rolling)
   rolling.all(wagon => {
     rolling.count(other => other.road == wagon.road and other.place().is_within(100, wagon.place()))

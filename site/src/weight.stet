@@ -1,12 +1,12 @@
 // How weight tells over many ticks of play, in speed and in distance. None of this runs.
-import ./harvest { Harvest }
+import ./game { Game }
 import ./loads { Load, Speed, hairs_per_pace, top_speed }
 import ./promises { is_play }
 import ./wagon
 
 // The horn is held all through this stretch of play, or else has just ended and stays quiet. The
 // evening goes on, and the wagon stays on the road.
-spec fn is_steady(games: [Harvest], horn: [Bool], is_blowing: Bool, index: Int) -> Bool {
+spec fn is_steady(games: [Game], horn: [Bool], is_blowing: Bool, index: Int) -> Bool {
   is_play(games, horn)
     and (every blown in horn { blown == is_blowing })
     and (every game in games {
@@ -16,7 +16,7 @@ spec fn is_steady(games: [Harvest], horn: [Bool], is_blowing: Bool, index: Int) 
 }
 
 // How far a wagon has gone by tick `now`, going by where it was at each tick.
-spec fn hairs_rolled(games: [Harvest], index: Int, now: Int) -> Int {
+spec fn hairs_rolled(games: [Game], index: Int, now: Int) -> Int {
   require 0 <= now < games.size and every game in games { 0 <= index < game.wagons.size }
 
   if now == 0 { return 0 }
@@ -26,13 +26,7 @@ spec fn hairs_rolled(games: [Harvest], index: Int, now: Int) -> Int {
 
 // While the horn is held, a heavier wagon that was as fast as a lighter one goes at least as far.
 // From half speed or more it goes farther, and it's still moving when the lighter one stops.
-pub proof fn heavy_wagons_roll_on(
-  games: [Harvest],
-  horn: [Bool],
-  heavy: Int,
-  light: Int,
-  now: Int,
-) {
+pub proof fn heavy_wagons_roll_on(games: [Game], horn: [Bool], heavy: Int, light: Int, now: Int) {
   require is_steady(games, horn, true, heavy) and is_steady(games, horn, true, light)
   require games[0].wagons[heavy].load.bales > games[0].wagons[light].load.bales
   require games[0].wagons[heavy].speed >= games[0].wagons[light].speed and 0 < now < games.size
@@ -51,7 +45,7 @@ pub proof fn heavy_wagons_roll_on(
 
 // Two and a half seconds of the horn halt any wagon. From a trot a cart stops dead, a hay wagon
 // rolls on for about 30 paces, and a wain for about 50.
-pub proof fn the_horn_halts_every_wagon(games: [Harvest], horn: [Bool], index: Int) {
+pub proof fn the_horn_halts_every_wagon(games: [Game], horn: [Bool], index: Int) {
   require is_steady(games, horn, true, index) and horn.size == halting_ticks
 
   spec start = games[0].wagons[index]
@@ -79,7 +73,7 @@ spec fn is_stopping_distance(load: Load, paces: Int) -> Bool {
 // When the horn ends, a lighter wagon that's as fast as a heavier one goes at least as far. If both
 // were standing, it moves off first, and is ahead from then on.
 pub proof fn light_wagons_start_sooner(
-  games: [Harvest],
+  games: [Game],
   horn: [Bool],
   heavy: Int,
   light: Int,
@@ -101,7 +95,7 @@ pub proof fn light_wagons_start_sooner(
 
 // Whatever its speed as the horn ends, a cart gains at once, a hay wagon after 10 ticks and a wain
 // after 18.
-pub proof fn each_horse_waits_its_turn(games: [Harvest], horn: [Bool], index: Int, now: Int) {
+pub proof fn each_horse_waits_its_turn(games: [Game], horn: [Bool], index: Int, now: Int) {
   require is_steady(games, horn, false, index) and 0 <= now < games.size
   require games[0].wagons[index].speed < top_speed
 
@@ -130,13 +124,7 @@ spec fn hairs_after(load: Load, from: Speed, is_blowing: Bool, ticks: Int) -> In
   hairs_after(load, from, is_blowing, ticks - 1) + speed_after(load, from, is_blowing, ticks)
 }
 
-proof fn follows_the_formulas(
-  games: [Harvest],
-  horn: [Bool],
-  is_blowing: Bool,
-  index: Int,
-  now: Int,
-) {
+proof fn follows_the_formulas(games: [Game], horn: [Bool], is_blowing: Bool, index: Int, now: Int) {
   require is_steady(games, horn, is_blowing, index) and 0 <= now < games.size
 
   spec (start, latest) = (games[0].wagons[index], games[now].wagons[index])

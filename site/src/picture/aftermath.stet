@@ -1,6 +1,6 @@
 // Where each bale goes once its wagon has left the road: onto a rick, or all over the meadow.
 import random
-import ../harvest { Harvest }
+import ../game { Game }
 import ../wagon { Wagon }
 import ./blend { Place, ease }
 import ../valley
@@ -19,7 +19,7 @@ pub const flight_seconds = 0.9
 const rick_base = 7
 const rick_bale_size = 0.8
 
-pub fn Aftermath.follow(edit self, game: Harvest, seconds: F64) {
+pub fn Aftermath.follow(edit self, game: Game, seconds: F64) {
   for edit ending in @endings { ending.since += seconds }
   for index, wagon in game.wagons {
     if wagon.fate != :rolling and not @endings.any(ending => ending.index == index) {
@@ -28,7 +28,7 @@ pub fn Aftermath.follow(edit self, game: Harvest, seconds: F64) {
   }
 }
 
-pub fn Aftermath.delivered_bales(self, game: Harvest) -> List<Bale> {
+pub fn Aftermath.delivered_bales(self, game: Game) -> List<Bale> {
   var bales = List<Bale>(), stacked = Map<Int, Int>()
   for ending in @endings {
     wagon = game.wagons[ending.index]
@@ -52,7 +52,7 @@ pub fn Aftermath.delivered_bales(self, game: Harvest) -> List<Bale> {
   bales
 }
 
-pub fn Aftermath.scattered_bales(self, game: Harvest) -> List<Bale> {
+pub fn Aftermath.scattered_bales(self, game: Game) -> List<Bale> {
   @endings.filter(ending => game.wagons[ending.index].fate == :batted).flat_map(ending => {
     wagon = game.wagons[ending.index]
     share = min(ending.since / flight_seconds, 1.0)

@@ -2,7 +2,7 @@
 import browser
 import math { pi, tau }
 import ../cat { Cat }
-import ../harvest { Harvest }
+import ../game { Game }
 import ../loads { ticks_per_second }
 import ../wagon { Wagon }
 import ./aftermath { Aftermath, Bale, flight_seconds, on_the_meadow, thrown }
@@ -10,7 +10,7 @@ import ./blend { Place, ease, share_of }
 import ./paint { Pen, at, oval }
 import ./wagons
 
-pub fn draw(pen: Pen, game: Harvest, aftermath: Aftermath) {
+pub fn draw(pen: Pen, game: Game, aftermath: Aftermath) {
   for ending in aftermath.endings {
     wagon = game.wagons[ending.index]
     if wagon.fate == :batted { draw_wreck(pen, wagon, ending.since) }
@@ -32,7 +32,7 @@ pub fn draw(pen: Pen, game: Harvest, aftermath: Aftermath) {
 }
 
 // What the cat is tossing about is drawn once more, over the cat.
-pub fn draw_flying(pen: Pen, game: Harvest, aftermath: Aftermath) {
+pub fn draw_flying(pen: Pen, game: Game, aftermath: Aftermath) {
   endings = aftermath.endings.filter(ending => {
     wagon = game.wagons[ending.index]
     wagon.fate == :batted and ending.since < seconds_in_paws(wagon) + 0.8 * flight_seconds

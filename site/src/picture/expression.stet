@@ -1,5 +1,5 @@
 // What the cat's eyes and tail are saying. These follow the game a little late, as flesh does.
-import ../harvest { Harvest }
+import ../game { Game }
 import ../wagon { full_interest }
 import ./blend { Place, catching_up, mix, share_of }
 
@@ -10,7 +10,7 @@ pub data Expression {
   tail_swing: F64 = 0.0,
 }
 
-pub fn Expression.follow(edit self, game: Harvest, seconds: F64) {
+pub fn Expression.follow(edit self, game: Game, seconds: F64) {
   if focus(game) is some(place) { @look = @look.toward(place, catching_up(14.0 * seconds)) }
   @excitement = mix(@excitement, keenness(game), catching_up(8.0 * seconds))
   is_done = game.is_over() and game.cat.mood == :watching
@@ -18,7 +18,7 @@ pub fn Expression.follow(edit self, game: Harvest, seconds: F64) {
   @tail_swing += seconds * (1.4 + 13.0 * @excitement * @excitement)
 }
 
-fn focus(game: Harvest) -> Place? {
+fn focus(game: Game) -> Place? {
   match game.cat.mood {
     :watching => game.gaze.map(target => Place.of(game.wagons[target].place()))
     :crouching(spot, _) | :leaping(spot, _) | :pawing(spot, _) | :returning(spot) => Place.of(spot)
@@ -26,7 +26,7 @@ fn focus(game: Harvest) -> Place? {
 }
 
 // How near the cat is to pouncing, from 0 to 1.
-fn keenness(game: Harvest) -> F64 {
+fn keenness(game: Game) -> F64 {
   if game.cat.is_pouncing() { return 1.0 }
   if game.is_over() { return 0.0 }
   rolling = game.wagons.filter(wagon => wagon.fate == :rolling)

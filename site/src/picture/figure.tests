@@ -3,7 +3,7 @@ import math { pi }
 import test_tabs { BrowserTab, TestColor, wait }
 import ../carter
 import ../cat
-import ../harvest { Harvest, Setting }
+import ../game { Game, Setting }
 import ../helpers { bales, color_at, is_red, open_game, start_day }
 import ../loads { Load }
 import ../sketch
@@ -34,7 +34,7 @@ fn is_fur(tab: BrowserTab, perch: Perch, behind: Int, y: Int) -> Bool {
 }
 
 // The game as the cat first crouches, if the horn stays quiet.
-fn at_the_crouch(day: Day) -> Harvest {
+fn at_the_crouch(day: Day) -> Game {
   var game = day.begin()
   while not game.cat.is_pouncing() { game.step(false) }
   game
@@ -102,7 +102,7 @@ test "the tail stays below the top of the picture in every frame of a crouch" {
 // The cat's pose in each tick, from lying down at `perch` to the end of its first crouch.
 fn poses_until_the_leap(perch: Int) -> List<Pose> {
   monday = Day.monday.begin()
-  var game = Harvest(Setting { ..monday.setting, perches: [perch] }, monday.wagons)
+  var game = Game(Setting { ..monday.setting, perches: [perch] }, monday.wagons)
   var poses = List<Pose>()
   while game.cat.mood is not :leaping(_, _) {
     poses.push(pose.of(game, F64(game.ticks) / 60.0))

@@ -1,7 +1,7 @@
 // The marks that spell out what the cat is thinking.
 import browser
 import ../cat { Cat }
-import ../harvest { Harvest }
+import ../game { Game }
 import ../wagon { Wagon, full_interest }
 import ./blend { Place, color_along, ease, share_of }
 import ./expression { Expression }
@@ -9,7 +9,7 @@ import ./paint { Pen, at, line, oval, ring, shape }
 import ../valley
 
 // A beam from the cat's eyes to whatever it's watching.
-pub fn draw_gaze(pen: Pen, game: Harvest, expression: Expression) {
+pub fn draw_gaze(pen: Pen, game: Game, expression: Expression) {
   if game.gaze is none { return }
   eye = Place { x: F64(game.eye_x()), y: F64(valley.eye_y) }
   look = expression.look
@@ -78,7 +78,7 @@ fn draw_paw_print(pen: Pen) {
 }
 
 // A dial on the ridge runs down until the cat is watching again.
-pub fn draw_respite(pen: Pen, game: Harvest) {
+pub fn draw_respite(pen: Pen, game: Game) {
   ticks = game.cat.ticks_distracted()
   if ticks == 0 or game.is_over() { return }
   next_perch =

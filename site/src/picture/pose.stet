@@ -1,7 +1,7 @@
 // Where the parts of the cat are at each moment of a pounce.
 import math { pi }
 import ../cat
-import ../harvest { Harvest }
+import ../game { Game }
 import ../valley { Point }
 import ./blend { Place, ease, mix, share_of }
 
@@ -19,7 +19,7 @@ pub data Pose {
   height: F64 = 0.0,
 }
 
-pub fn of(game: Harvest, seconds: F64) -> Pose {
+pub fn of(game: Game, seconds: F64) -> Pose {
   (perch, ticks) = (game.eye_x(), game.cat.ticks)
   match game.cat.mood {
     :watching => lying(perch, seconds)

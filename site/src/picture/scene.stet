@@ -1,7 +1,7 @@
 // The whole picture, from back to front.
 import browser
 import ../cat
-import ../harvest { Harvest }
+import ../game { Game }
 import ../valley { Barn }
 import ../wagon { Wagon }
 import ./aftermath { Aftermath }
@@ -24,7 +24,7 @@ pub data Scene {
   horn_loudness: F64 = 0.0,
 }
 
-pub fn Scene.follow(edit self, game: Harvest, is_blowing: Bool, seconds: F64) {
+pub fn Scene.follow(edit self, game: Game, is_blowing: Bool, seconds: F64) {
   @seconds += seconds
   @expression.follow(game, seconds)
   @aftermath.follow(game, seconds)
@@ -33,7 +33,7 @@ pub fn Scene.follow(edit self, game: Harvest, is_blowing: Bool, seconds: F64) {
 }
 
 // With `is_calm`, for someone who has asked for less motion, the picture as a whole keeps still.
-pub fn Scene.draw(self, pen: Pen, game: Harvest, land: HTMLCanvasElement, is_calm: Bool) {
+pub fn Scene.draw(self, pen: Pen, game: Game, land: HTMLCanvasElement, is_calm: Bool) {
   dusk = share_of(game.ticks, game.setting.daylight_ticks)
   sky.draw(pen, dusk, if is_calm { 0.0 } else { @seconds })
   at(pen, 0, if is_calm { 0.0 } else { debris.jolt(game.cat) }, () => {
@@ -52,7 +52,7 @@ pub fn Scene.draw(self, pen: Pen, game: Harvest, land: HTMLCanvasElement, is_cal
 }
 
 // The cat is behind everything while it's on the ridge, and in front once it has sprung.
-fn Scene.draw_cast(self, pen: Pen, game: Harvest) {
+fn Scene.draw_cast(self, pen: Pen, game: Game) {
   body = pose.of(game, @seconds)
   is_on_ridge = game.cat.mood is :watching | :crouching(_, _)
   if is_on_ridge { figure.draw(pen, body, game.cat.mood, @expression, @seconds) }
@@ -69,7 +69,7 @@ fn Scene.draw_cast(self, pen: Pen, game: Harvest) {
 }
 
 // The shade pales while the cat is off the ridge, and swings to its next perch as it goes back.
-fn draw_shade(pen: Pen, game: Harvest) {
+fn draw_shade(pen: Pen, game: Game) {
   eye_x = F64(game.eye_x())
   (from_x, strength) = match game.cat.mood {
     :watching | :crouching(_, _) => (eye_x, 1.0)
@@ -85,7 +85,7 @@ fn draw_shade(pen: Pen, game: Harvest) {
 }
 
 // The cat is big enough to cover several wagons, and the player mustn't lose track of them.
-fn draw_wagons_through_cat(pen: Pen, game: Harvest, body: Pose) {
+fn draw_wagons_through_cat(pen: Pen, game: Game, body: Pose) {
   pen.save()
   pen.global_alpha = 0.45
   for wagon in on_the_road(game) {
@@ -98,7 +98,7 @@ fn draw_wagons_through_cat(pen: Pen, game: Harvest, body: Pose) {
 type Thing = barn(Barn) | wagon(Wagon)
 
 // What's nearer the bottom of the picture stands in front.
-fn draw_standing_things(pen: Pen, game: Harvest) {
+fn draw_standing_things(pen: Pen, game: Game) {
   things = game.setting.barns.map(barn => (barn.y, Thing.barn(barn)))
     + on_the_road(game).map(wagon => (wagon.place().y, Thing.wagon(wagon)))
   for (_, thing) in things.sorted_by(it => it.0) {
@@ -109,7 +109,7 @@ fn draw_standing_things(pen: Pen, game: Harvest) {
   }
 }
 
-fn on_the_road(game: Harvest) -> List<Wagon> {
+fn on_the_road(game: Game) -> List<Wagon> {
   game.wagons.filter(wagon => wagon.fate == :rolling and wagon.place().x > -60)
 }
 

@@ -1,5 +1,5 @@
 // The sounds that the game makes: when each is due, and the notes that it's made of.
-import ../harvest { Harvest }
+import ../game { Game }
 
 pub type Cue = chirp | swish | thump | crash | chime
 
@@ -9,7 +9,7 @@ pub type Wave = sine | triangle | sawtooth
 pub data Note { wave: Wave, from: F64, to: F64, volume: F64, length: F64, delay: F64 = 0.0 }
 
 // What's heard in the tick that leads from one state to the next.
-pub fn between(before: Harvest, after: Harvest) -> List<Cue> {
+pub fn between(before: Game, after: Game) -> List<Cue> {
   var cues = List<Cue>()
   match (before.cat.mood, after.cat.mood) {
     (:watching, :crouching(_, _)) => cues.push(:chirp)

@@ -1,4 +1,4 @@
-// One evening's play. `Harvest.step` is the only way to change it, and claims the game's rules.
+// One evening's play. `Game.step` is the only way to change it, and claims the game's rules.
 import ./attention
 import ./cat { Cat }
 import ./valley { Barn, Point }
@@ -9,7 +9,7 @@ pub data Tally { traveling: Int, delivered: Int, scattered: Int }
 // `perches` has the places along the ridge where the cat lies. It moves on after each pounce.
 pub data Setting { barns: List<Barn>, perches: List<Int>, daylight_ticks: Int }
 
-pub type Harvest {
+pub type Game {
   pub readonly setting: Setting,
   pub readonly bales: Int,
   pub readonly wagons: List<Wagon>,
@@ -19,16 +19,16 @@ pub type Harvest {
 }
   claim @wagons.sum(wagon => wagon.load.bales) == @bales
 
-pub fn Harvest.new(take setting: Setting, take wagons: List<Wagon>) -> Harvest {
+pub fn Game.new(take setting: Setting, take wagons: List<Wagon>) -> Game {
   require not setting.perches.is_empty()
   claim result.wagons == wagons and result.setting == setting
   claim result.ticks == 0 and result.cat.mood == :watching
 
   bales = wagons.sum(wagon => wagon.load.bales)
-  Harvest { setting, bales, wagons, cat: Cat(), gaze: none, ticks: 0 }
+  Game { setting, bales, wagons, cat: Cat(), gaze: none, ticks: 0 }
 }
 
-pub fn Harvest.tally(self) -> Tally {
+pub fn Game.tally(self) -> Tally {
   // Every bale that set out is counted, once.
   claim result.traveling + result.delivered + result.scattered == @bales
 
@@ -46,23 +46,23 @@ pub fn Harvest.tally(self) -> Tally {
 
 spec fn bales_on(wagons: [Wagon]) -> Int { wagons.sum(wagon => wagon.load.bales) }
 
-fn Harvest.bales_that_are(self, fate: Fate) -> Int {
+fn Game.bales_that_are(self, fate: Fate) -> Int {
   @wagons.sum(wagon => if wagon.fate == fate { wagon.load.bales } else { 0 })
 }
 
-pub fn Harvest.eye_x(self) -> Int {
+pub fn Game.eye_x(self) -> Int {
   // The cat takes its perches in turn, and then begins again.
   claim result == @setting.perches[@cat.pounces.floor_mod(@setting.perches.size)]
 
   @perch_after(@cat.pounces)
 }
 
-pub fn Harvest.perch_after(self, pounces: Int) -> Int {
+pub fn Game.perch_after(self, pounces: Int) -> Int {
   @setting.perches[pounces.floor_mod(@setting.perches.size)]
 }
 
 // The evening ends at nightfall or with the last load, but a pounce that has begun is played out.
-pub fn Harvest.is_over(self) -> Bool {
+pub fn Game.is_over(self) -> Bool {
   spec is_dark = @ticks >= @setting.daylight_ticks
   spec is_hay_gone = every wagon in @wagons { wagon.fate != :rolling or wagon.load == :empty }
   claim result == match @cat.mood {
@@ -75,9 +75,9 @@ pub fn Harvest.is_over(self) -> Bool {
 }
 
 // The result is known once the last hay has left the road, even while a pounce is played out.
-pub fn Harvest.is_settled(self) -> Bool { @is_over() or @tally().traveling == 0 }
+pub fn Game.is_settled(self) -> Bool { @is_over() or @tally().traveling == 0 }
 
-pub fn Harvest.step(edit self, is_horn_blowing: Bool) {
+pub fn Game.step(edit self, is_horn_blowing: Bool) {
   claim cat.may_follow(old @cat, @cat)
   claim @setting == old @setting and @bales == old @bales and @wagons.size == old @wagons.size
   claim every i in 0..@wagons.size { is_fair_fate(old @wagons[i], @wagons[i], old @cat.landing()) }
@@ -251,14 +251,14 @@ fn advance(
 }
 
 // The game a tick later, for claims to speak of.
-pub fn Harvest.stepped(self, is_horn_blowing: Bool) -> Harvest {
+pub fn Game.stepped(self, is_horn_blowing: Bool) -> Game {
   var next = copy self
   next.step(is_horn_blowing)
   next
 }
 
 // The player never loses a bale that has been delivered, and loses none at all but to a landing.
-pub proof fn the_tally_is_never_undone(before: Harvest, is_horn_blowing: Bool, after: Harvest) {
+pub proof fn the_tally_is_never_undone(before: Game, is_horn_blowing: Bool, after: Game) {
   require before.stepped(is_horn_blowing) == after
   claim after.tally().delivered >= before.tally().delivered
   claim after.tally().scattered >= before.tally().scattered
@@ -267,7 +267,7 @@ pub proof fn the_tally_is_never_undone(before: Harvest, is_horn_blowing: Bool, a
   }
 }
 
-pub proof fn a_settled_result_stands(before: Harvest, is_horn_blowing: Bool, after: Harvest) {
+pub proof fn a_settled_result_stands(before: Game, is_horn_blowing: Bool, after: Game) {
   require before.stepped(is_horn_blowing) == after and before.is_settled()
   claim after.is_settled() and after.tally() == before.tally()
 
