@@ -2,6 +2,7 @@
 // has. His tunes for the week were found by `find_tune`, in carter.tests.
 import ./game { Game }
 import ./remarks
+import ./valley { Valley }
 import ./week { Day }
 
 // Each # in `notes` is a beat of the horn, and each dot is a beat of silence.
@@ -30,6 +31,9 @@ pub spec fn Tune.game_after(self, start: Game, ticks: Int) -> Game {
   before = @game_after(start, ticks - 1)
   before.stepped(@is_blowing(before.ticks))
 }
+
+// A valley, with the carter's tune that wins it.
+pub data Course { valley: Valley, tune: Tune }
 
 // He changes his mind no faster than a hand could follow.
 pub const beat_ticks = 24

@@ -1,15 +1,13 @@
 // The valleys of the long harvest. Each is the first fair one among the sketches that its two
 // numbers give. It's all in whole numbers, so every browser finds the same one.
 import random
-import ./carter { Tune }
+import ./carter { Course, Tune }
+import ./game { Game }
 import ./loads { ticks_per_second }
 import ./sketch
-import ./week { Evening }
+import ./valley { Valley }
 
 pub type HarvestNumber = Int where 1 <= it <= 9999
-
-// `tune` is the carter's, which wins it.
-pub data Valley { evening: Evening, tune: Tune }
 
 pub fn bales_on(evening: Int) -> Int {
   require evening >= 1
@@ -24,9 +22,9 @@ const silence = Tune { beat_ticks: 30, notes: "" }
 const mondays_pace = Tune { beat_ticks: 30, notes: "#..".repeat(42) }
 
 // Over a quarter of sketches are fair, so this seldom draws more than a few.
-pub fn valley_for(number: HarvestNumber, evening: Int) -> Valley {
+pub fn course_for(number: HarvestNumber, evening: Int) -> Course {
   require evening >= 1
-  spec start = result.evening.begin()
+  spec start = Game.begin_in(result.valley)
   spec won = result.tune.played(start)
   claim start.bales == bales_on(evening) and start.setting.daylight_ticks <= 3600
   claim won.tally().delivered == start.bales and won.ticks + 300 <= start.setting.daylight_ticks
@@ -37,13 +35,13 @@ pub fn valley_for(number: HarvestNumber, evening: Int) -> Valley {
   bales = bales_on(evening)
   loop {
     drawn = sketch.draw(edit rng, bales, if evening >= 4 { 3 } else { 1 }) else continue
-    if winning_tune(drawn, bales) is some(tune) { return Valley { evening: drawn, tune } }
+    if winning_tune(drawn, bales) is some(tune) { return Course { valley: drawn, tune } }
   }
 }
 
-// The carter's tune, if the evening is neither too easy nor too hard.
-fn winning_tune(evening: Evening, bales: Int) -> Tune? {
-  start = evening.begin()
+// The carter's tune, if the valley is neither too easy nor too hard.
+fn winning_tune(drawn: Valley, bales: Int) -> Tune? {
+  start = Game.begin_in(drawn)
   daylight = start.setting.daylight_ticks
   if start.bales != bales or daylight > 60 * ticks_per_second { return none }
   if 2 * silence.played(start).tally().delivered > bales { return none }

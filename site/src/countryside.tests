@@ -1,42 +1,41 @@
 import ./difficulty { bales_by_watching }
-import ./game { Game }
 import ./long_harvest { EveningNumber }
 import ./sketch { is_tidy }
 
 // The first ten evenings of harvests 1 to 20.
-fn two_hundred_valleys() -> List<Valley> {
-  List.filled_by(200, i => valley_for(i / 10 + 1, i % 10 + 1))
+fn two_hundred_courses() -> List<Course> {
+  List.filled_by(200, i => course_for(i / 10 + 1, i % 10 + 1))
 }
 
-fn play(evening: Evening, is_blowing: fn(Int) -> Bool) -> Game {
-  var game = evening.begin()
+fn play(valley: Valley, is_blowing: fn(Int) -> Bool) -> Game {
+  var game = Game.begin_in(valley)
   while not game.is_over() { game.step(is_blowing(game.ticks)) }
   game
 }
 
-fn expect_every_rule(found: Valley, evening_number: Int, bales: Int) {
-  (evening, setting) = (found.evening, found.evening.setting)
-  expect evening.begin().bales == bales and is_tidy(evening)
-  expect Set.of(setting.perches).size == if evening_number >= 4 { 3 } else { 1 }
-  won = play(evening, ticks => found.tune.is_blowing(ticks))
+fn expect_every_rule(found: Course, evening: Int, bales: Int) {
+  (valley, setting) = (found.valley, found.valley.setting)
+  expect Game.begin_in(valley).bales == bales and is_tidy(valley)
+  expect Set.of(setting.perches).size == if evening >= 4 { 3 } else { 1 }
+  won = play(valley, ticks => found.tune.is_blowing(ticks))
   expect won.tally().delivered == bales and won.ticks + 5 * 60 <= setting.daylight_ticks <= 60 * 60
-  expect 2 * play(evening, _ => false).tally().delivered <= bales
-  expect play(evening, ticks => ticks % 90 < 30).tally().delivered < bales
-  expect play(evening, ticks => ticks % 90 >= 60).tally().delivered < bales
+  expect 2 * play(valley, _ => false).tally().delivered <= bales
+  expect play(valley, ticks => ticks % 90 < 30).tally().delivered < bales
+  expect play(valley, ticks => ticks % 90 >= 60).tally().delivered < bales
 }
 
 test "the first ten evenings of harvests 1 to 20 all differ, and each keeps every rule" {
   set_time_limit(2m)
-  valleys = two_hundred_valleys()
-  for i, found in valleys {
+  courses = two_hundred_courses()
+  for i, found in courses {
     expect_every_rule(found, i % 10 + 1, [15, 18, 21, 24, 27, 30, 33, 36, 36, 36][i % 10])
-    expect valleys.count(other => other.evening.lanes == found.evening.lanes) == 1
-    expect valleys.count(other => other.evening.setting == found.evening.setting) == 1
+    expect courses.count(other => other.valley.lanes == found.valley.lanes) == 1
+    expect courses.count(other => other.valley.setting == found.valley.setting) == 1
   }
 }
 
 test "evening 50 of harvest 9999 keeps every rule for a valley" {
-  expect_every_rule(valley_for(9999, 50), 50, 36)
+  expect_every_rule(course_for(9999, 50), 50, 36)
 }
 
 test "any evening of any harvest keeps every rule for a valley" (
@@ -44,15 +43,15 @@ test "any evening of any harvest keeps every rule for a valley" (
   evening: EveningNumber,
 ) {
   set_time_limit(2m)
-  expect_every_rule(valley_for(number, evening), evening, min(12 + 3 * evening, 36))
+  expect_every_rule(course_for(number, evening), evening, min(12 + 3 * evening, 36))
 }
 
 test "with one try at each of 200 valleys, the late and uneven player delivers four fifths" {
   set_time_limit(2m)
-  valleys = two_hundred_valleys()
+  courses = two_hundred_courses()
   for seed in 1..=3 {
     var rng = random.new(seed), delivered = 0
-    for found in valleys { delivered += bales_by_watching(found.evening, edit rng) }
+    for found in courses { delivered += bales_by_watching(found.valley, edit rng) }
     expect delivered >= 4416
   }
 }
@@ -61,9 +60,9 @@ test "with one try at each of 200 valleys, the late and uneven player delivers f
 test "a number gives the valleys that it always has" {
   set_time_limit(2m)
   var digest: u64 = 0
-  for found in two_hundred_valleys() {
-    setting = found.evening.setting
-    figures = found.evening.lanes.flat_map(it => it.road.bends[..] + it.starts + [it.load.bales])
+  for found in two_hundred_courses() {
+    setting = found.valley.setting
+    figures = found.valley.lanes.flat_map(it => it.road.bends[..] + it.starts + [it.load.bales])
       + setting.barns.flat_map(barn => [barn.left, barn.right, barn.y])
       + setting.perches
       + [setting.daylight_ticks]

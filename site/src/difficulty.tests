@@ -1,7 +1,9 @@
 // Who can win each evening. From Wednesday on, it has to be a player who watches the cat.
 import random { Rng }
+import ./game { Game }
 import ./remarks
-import ./week { Day, Evening }
+import ./valley { Valley }
+import ./week { Day }
 
 const later_days: List<Day> = [:wednesday, :thursday, :friday, :saturday, :sunday]
 
@@ -48,8 +50,8 @@ fn misjudgment(edit rng: Rng) -> Int { rng.below(9) - 4 }
 
 // Plays as Wednesday's advice says, going only by the line under the valley. While that warns of
 // the hay, it's half a second of horn and a second of quiet. Otherwise everything runs.
-pub fn bales_by_watching(evening: Evening, edit rng: Rng) -> Int {
-  var game = evening.begin(), warnings = List<Bool>()
+pub fn bales_by_watching(valley: Valley, edit rng: Rng) -> Int {
+  var game = Game.begin_in(valley), warnings = List<Bool>()
   var is_blowing = false, ticks_left = 0, error = misjudgment(edit rng)
   while not game.is_over() {
     warnings.push(remarks.about(game) == :eyeing_hay)
@@ -76,7 +78,7 @@ test "a late and uneven player who follows the advice wins at least 10 of 30 tri
   for day in later_days {
     var wins = 0
     for _ in 0..30 {
-      if day.stars_for(bales_by_watching(day.evening(), edit rng)) == 3 { wins += 1 }
+      if day.stars_for(bales_by_watching(day.valley(), edit rng)) == 3 { wins += 1 }
     }
 
     expect wins >= 10

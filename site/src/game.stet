@@ -1,13 +1,10 @@
 // One evening's play. `Game.step` is the only way to change it, and claims the game's rules.
 import ./attention
 import ./cat { Cat }
-import ./valley { Barn, Point }
+import ./valley { Barn, Point, Setting, Valley }
 import ./wagon { Fate, Wagon, full_interest }
 
 pub data Tally { traveling: Int, delivered: Int, scattered: Int }
-
-// `perches` has the places along the ridge where the cat lies. It moves on after each pounce.
-pub data Setting { barns: List<Barn>, perches: List<Int>, daylight_ticks: Int }
 
 pub type Game {
   pub readonly setting: Setting,
@@ -26,6 +23,11 @@ pub fn Game.new(take setting: Setting, take wagons: List<Wagon>) -> Game {
 
   bales = wagons.sum(wagon => wagon.load.bales)
   Game { setting, bales, wagons, cat: Cat(), gaze: none, ticks: 0 }
+}
+
+pub fn Game.begin_in(valley: Valley) -> Game {
+  wagons = valley.lanes.flat_map(lane => lane.starts.map(x => Wagon(lane.load, lane.road, x)))
+  Game(valley.setting, wagons)
 }
 
 pub fn Game.tally(self) -> Tally {

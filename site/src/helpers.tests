@@ -169,7 +169,7 @@ pub fn scores(tab: BrowserTab) -> Text { tab.texts(css(".scores")).join("") }
 
 // Plays the carter's tune for an evening of a long harvest on the Space bar, until `is_done`.
 pub fn drive_until(tab: BrowserTab, number: HarvestNumber, evening: Int, is_done: fn() -> Bool) {
-  for note in countryside.valley_for(number, evening).tune.notes.bytes {
+  for note in countryside.course_for(number, evening).tune.notes.bytes {
     if is_done() { return }
     if note == '#' { tab.key_down("space") }
     wait(500ms)

@@ -58,7 +58,7 @@ fn paint_backdrop(backdrop: HTMLCanvasElement, pixels: Int) {
     :long(number, evening) => number + evening
   }
 
-  if resized(backdrop, pixels) is some(pen) { land.draw(pen, session.valley.evening, seed) }
+  if resized(backdrop, pixels) is some(pen) { land.draw(pen, session.course.valley, seed) }
 }
 
 // Enough for a sharp picture at the largest size that fits the window.

@@ -11,7 +11,7 @@ test "the shade that's drawn is the ground that the cat can't see" {
   wait(300ms)
 
   // From the eyes at 600, 150, the barn from 822 to 938 hides the hay road from 885 to about 1024.
-  road = week.Day.monday.evening().lanes[1].road
+  road = week.Day.monday.valley().lanes[1].road
   shaded = [700, 875, 895, 1012, 1036].map(x => color_at(tab, x, road.point_at(x).y).r < 190)
   expect shaded == [false, false, true, true, false]
 }
@@ -19,7 +19,7 @@ test "the shade that's drawn is the ground that the cat can't see" {
 test "every barn has its shade, which swings when the cat lies somewhere new" {
   set_time_limit(3m)
   tab = start_day(:saturday)
-  barns = week.Day.saturday.evening().setting.barns
+  barns = week.Day.saturday.valley().setting.barns
 
   // Left alone, the cat is back from its first pounce after 9 s.
   for (time, eye_x) in [(300ms, 420), (9s, 760)] {

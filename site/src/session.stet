@@ -1,6 +1,6 @@
 // The evening that's on the screen, and the hands that are on the horn.
-import ./carter
-import ./countryside { HarvestNumber, Valley }
+import ./carter { Course }
+import ./countryside { HarvestNumber }
 import ./game { Game }
 import ./loads { ticks_per_second }
 import ./long_harvest { EveningNumber }
@@ -28,8 +28,8 @@ const lingering_ticks = 90
 pub var phase = Phase.briefing
 pub var driver = Driver.player
 pub var outing = first_outing()
-pub var valley = valley_of(@outing)
-pub var game = @valley.evening.begin()
+pub var course = course_of(@outing)
+pub var game = Game.begin_in(@course.valley)
 
 // Whether the card is asking if the player means to give up.
 pub var is_asking_to_give_up = false
@@ -53,7 +53,7 @@ pub live is_committed = shared_harvest.driver == this_page.name
 
 pub live is_blowing = @phase == :playing and not @game.is_over() and match @driver {
   :player => not @grips.is_empty()
-  :carter => @valley.tune.is_blowing(@game.ticks)
+  :carter => @course.tune.is_blowing(@game.ticks)
 }
 
 // From the moment that the player's result can't change, it's in the record.
@@ -80,17 +80,17 @@ fn first_outing() -> Outing {
   :day(saved.record.day_to_play())
 }
 
-fn valley_of(chosen: Outing) -> Valley {
+fn course_of(chosen: Outing) -> Course {
   match chosen {
-    :day(day) => Valley { evening: day.evening(), tune: carter.tune_for(day) }
-    :long(number, evening) => countryside.valley_for(number, evening)
+    :day(day) => Course { valley: day.valley(), tune: carter.tune_for(day) }
+    :long(number, evening) => countryside.course_for(number, evening)
   }
 }
 
 pub fn open(chosen: Outing) {
-  if chosen != @outing { @valley = valley_of(chosen) }
+  if chosen != @outing { @course = course_of(chosen) }
   @outing = chosen
-  @game = @valley.evening.begin()
+  @game = Game.begin_in(@course.valley)
   @attempt += 1
   @ticks_since_end = 0
   @is_asking_to_give_up = false

@@ -1,10 +1,9 @@
 // Draws a valley at random. It's tidy, but nobody has yet tried to drive it.
 import random { Rng }
-import ./game { Setting }
 import ./loads { Load, hairs_per_pace, ticks_per_second }
-import ./valley { Barn, Road }
+import ./valley { Barn, Lane, Road, Setting, Valley }
 import ./wagon { Wagon }
-import ./week { Evening, Lane }
+import ./week
 
 // The roads keep between the cat's paws and the foot of the picture, with a wain's height between.
 const highest_road = 335
@@ -19,13 +18,13 @@ pub const leftmost_perch = 400
 pub const rightmost_perch = 800
 
 // This is none if the roads happen to leave no room for two barns.
-pub fn draw(edit rng: Rng, bales: Int, perch_count: Int) -> Evening? {
+pub fn draw(edit rng: Rng, bales: Int, perch_count: Int) -> Valley? {
   lanes = draw_lanes(edit rng, bales)
   barns = draw_barns(edit rng, lanes.map(lane => lane.road))
   if barns.size < 2 { return none }
   var perches = spread(edit rng, perch_count, leftmost_perch, rightmost_perch, gap: 90)
   rng.shuffle(edit perches)
-  Evening { lanes, setting: Setting { barns, perches, daylight_ticks: daylight_for(lanes) } }
+  Valley { lanes, setting: Setting { barns, perches, daylight_ticks: daylight_for(lanes) } }
 }
 
 // There's a road of wains, a road of hay wagons, and one or two of empty carts, in any order.

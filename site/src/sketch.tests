@@ -1,8 +1,10 @@
+import ./game { Game }
+
 type Loads = Int where 5 <= it <= 12
 
 // Roads are 31 paces wide with their verges. A barn's roof is 67 high, and sticks out by 6.
-pub fn is_tidy(evening: Evening) -> Bool {
-  (lanes, barns) = (evening.lanes, evening.setting.barns)
+pub fn is_tidy(drawn: Valley) -> Bool {
+  (lanes, barns) = (drawn.lanes, drawn.setting.barns)
   for x in 0..1200 {
     ys = lanes.map(lane => lane.road.point_at(x).y).sorted()
     if ys[0] < 330 or ys[ys.size - 1] > 675 { return false }
@@ -17,7 +19,7 @@ pub fn is_tidy(evening: Evening) -> Bool {
 
   barns.size >= 2
     and lanes.all(lane => keeps_apart(lane) and lane.load.bales * lane.starts.size <= 28)
-    and evening.setting.perches.all(perch => leftmost_perch <= perch <= rightmost_perch)
+    and drawn.setting.perches.all(perch => leftmost_perch <= perch <= rightmost_perch)
 }
 
 // A road's wagons all move alike, and a cart comes round again after 1320 paces.
@@ -35,10 +37,10 @@ test "a sketch is tidy, and has the bales and the perches that were asked for" (
   var rng = random.new(seed)
   perch_count = each(1, 3)
   for _ in 0..5 {
-    evening = draw(edit rng, 3 * loads, perch_count) else continue
-    expect is_tidy(evening) and evening.begin().bales == 3 * loads
-    expect Set.of(evening.setting.perches).size == perch_count
-    expect evening.setting.daylight_ticks <= 60 * 60
+    drawn = draw(edit rng, 3 * loads, perch_count) else continue
+    expect is_tidy(drawn) and Game.begin_in(drawn).bales == 3 * loads
+    expect Set.of(drawn.setting.perches).size == perch_count
+    expect drawn.setting.daylight_ticks <= 60 * 60
   }
 }
 
@@ -47,12 +49,12 @@ test "Monday's pace runs out of daylight, wherever in its beat it begins" (
   loads: Loads,
 ) {
   var rng = random.new(seed)
-  evening = draw(edit rng, 3 * loads, 1) else return
+  drawn = draw(edit rng, 3 * loads, 1) else return
 
   // There's no cat here, and the hay rolls for as long as a last pounce could let it.
   for offset in 0..90 {
-    var hay = evening.begin().wagons.filter(wagon => wagon.is_loaded())
-    for tick in 0..evening.setting.daylight_ticks + 90 {
+    var hay = Game.begin_in(drawn).wagons.filter(wagon => wagon.is_loaded())
+    for tick in 0..drawn.setting.daylight_ticks + 90 {
       for edit wagon in hay { wagon.roll((tick + offset) % 90 < 30) }
     }
 

@@ -1,5 +1,6 @@
 // The lie of the land, and what can be seen across it. Distances are in paces. The fields are on
 // the left, home is on the right, and the cat lies along the top.
+import ./loads { Load }
 
 pub const width = 1200
 pub const height = 720
@@ -87,3 +88,13 @@ pub fn Road.point_at(self, x: Int) -> Point {
   eased = along * along * (3 * stretch - 2 * along)
   Point { x, y: from + (to - from) * eased / (stretch * stretch * stretch) }
 }
+
+// All the wagons on a road have the same load, so they move alike and never run into each other.
+// `starts` has the x at which each begins.
+pub data Lane { load: Load, road: Road, starts: List<Int> }
+
+// `perches` has the places along the ridge where the cat lies. It moves on after each pounce.
+pub data Setting { barns: List<Barn>, perches: List<Int>, daylight_ticks: Int }
+
+// All that there is to know about an evening before it begins.
+pub data Valley { lanes: List<Lane>, setting: Setting }

@@ -1,8 +1,7 @@
 // The seven evenings of harvest week.
-import ./game { Game, Setting }
+import ./game { Game }
 import ./loads { Load, ticks_per_second }
-import ./valley { Barn, Road }
-import ./wagon { Wagon }
+import ./valley { Barn, Lane, Road, Setting, Valley }
 
 // The last two columns are the bales that earn one star and two. The third is for every bale.
 pub table Day | title: Str  | heading: Str        | one_star: Int | two_stars: Int {
@@ -25,18 +24,7 @@ pub table advice(day: Day) -> Str {
   :sunday    => "All that’s left in the fields, and a cat that won’t lie still. Bring it home."
 }
 
-// All the wagons on a road have the same load, so they move alike and never run into each other.
-// `starts` has the x at which each begins.
-pub data Lane { load: Load, road: Road, starts: List<Int> }
-
-pub data Evening { lanes: List<Lane>, setting: Setting }
-
-pub fn Evening.begin(self) -> Game {
-  wagons = @lanes.flat_map(lane => lane.starts.map(x => Wagon(lane.load, lane.road, x)))
-  Game(@setting, wagons)
-}
-
-pub fn Day.begin(self) -> Game { @evening().begin() }
+pub fn Day.begin(self) -> Game { Game.begin_in(@valley()) }
 
 pub fn Day.next(self) -> Day? { Day.all.get(Int(self) + 1) }
 
@@ -46,18 +34,18 @@ pub fn Day.goals(self) -> List<Int> { [@one_star, @two_stars, @bales()] }
 pub fn Day.stars_for(self, delivered: Int) -> Int { @goals().count(needed => delivered >= needed) }
 
 pub fn Day.bales(self) -> Int {
-  @evening().lanes.sum(lane => lane.load.bales * lane.starts.size)
+  @valley().lanes.sum(lane => lane.load.bales * lane.starts.size)
 }
 
 // From Wednesday on, the daylight is too short for a steady beat, and even a small move of a wagon
 // or a barn changes who can win. difficulty.tests checks that.
-pub fn Day.evening(self) -> Evening {
+pub fn Day.valley(self) -> Valley {
   match self {
-    :monday => evening(seconds: 75, perches: [600], barns: [barn(880, 500)], lanes: [
+    :monday => lay_out(seconds: 75, perches: [600], barns: [barn(880, 500)], lanes: [
       lane(:empty, [400, 375, 395, 365, 385], [1000, 740, 480, 220, 1240]),
       lane(:half, [590, 620, 590, 600, 575], [150, -50, -250, -450, -650]),
     ])
-    :tuesday => evening(
+    :tuesday => lay_out(
       seconds: 55,
       perches: [560],
       barns: [barn(300, 452), barn(740, 590)],
@@ -67,7 +55,7 @@ pub fn Day.evening(self) -> Evening {
         lane(:full, [630, 650, 640, 655, 630], [130, -200]),
       ],
     )
-    :wednesday => evening(
+    :wednesday => lay_out(
       seconds: 35,
       perches: [620],
       barns: [barn(320, 385), barn(620, 372), barn(850, 392)],
@@ -77,7 +65,7 @@ pub fn Day.evening(self) -> Evening {
         lane(:full, [655, 660, 650, 665, 650], [-90, -470]),
       ],
     )
-    :thursday => evening(
+    :thursday => lay_out(
       seconds: 39,
       perches: [600],
       barns: [barn(520, 395), barn(160, 600)],
@@ -87,7 +75,7 @@ pub fn Day.evening(self) -> Evening {
         lane(:full, [650, 655, 600, 590, 640], [-40, -560]),
       ],
     )
-    :friday => evening(
+    :friday => lay_out(
       seconds: 42,
       perches: [660],
       barns: [barn(280, 455), barn(930, 590)],
@@ -97,7 +85,7 @@ pub fn Day.evening(self) -> Evening {
         lane(:full, [640, 630, 655, 650, 635], [-10, -290]),
       ],
     )
-    :saturday => evening(
+    :saturday => lay_out(
       seconds: 43,
       perches: [420, 760, 560],
       barns: [barn(290, 452), barn(590, 445), barn(810, 458)],
@@ -107,7 +95,7 @@ pub fn Day.evening(self) -> Evening {
         lane(:full, [630, 615, 645, 625, 645], [90, -260, -710]),
       ],
     )
-    :sunday => evening(
+    :sunday => lay_out(
       seconds: 43,
       perches: [600, 400, 780],
       barns: [barn(390, 402), barn(790, 400), barn(590, 622)],
@@ -121,13 +109,13 @@ pub fn Day.evening(self) -> Evening {
   }
 }
 
-fn evening(
+fn lay_out(
   seconds: Int,
   take perches: List<Int>,
   take barns: List<Barn>,
   take lanes: List<Lane>,
-) -> Evening {
-  Evening { lanes, setting: Setting { barns, perches, daylight_ticks: seconds * ticks_per_second } }
+) -> Valley {
+  Valley { lanes, setting: Setting { barns, perches, daylight_ticks: seconds * ticks_per_second } }
 }
 
 fn lane(load: Load, bends: [Int; 5], take starts: List<Int>) -> Lane {

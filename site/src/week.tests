@@ -72,9 +72,9 @@ test "quick taps never get the hay going" {
 }
 
 test "no road runs through a barn" {
-  evening = each(Day.all).evening()
-  for barn in evening.setting.barns {
-    for lane in evening.lanes {
+  valley = each(Day.all).valley()
+  for barn in valley.setting.barns {
+    for lane in valley.lanes {
       for x in barn.left..=barn.right {
         expect not (barn.y - 72 < lane.road.point_at(x).y < barn.y + 30)
       }

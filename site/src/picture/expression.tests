@@ -16,9 +16,9 @@ test "the eyes follow the target, and the tail quickens as interest grows" {
 }
 
 test "the cat shows its interest in a cart too, before it crouches" {
-  evening = Day.monday.evening()
-  road = evening.lanes[0].road
-  var game = Game(evening.setting, [Wagon(:empty, road, 1000), Wagon(:half, road, -5000)])
+  valley = Day.monday.valley()
+  road = valley.lanes[0].road
+  var game = Game(valley.setting, [Wagon(:empty, road, 1000), Wagon(:half, road, -5000)])
   var expression = Expression {}
   while not game.cat.is_pouncing() {
     expression.follow(game, 1.0 / 60.0)

@@ -3,10 +3,11 @@ import math { pi }
 import test_tabs { BrowserTab, TestColor, wait }
 import ../carter
 import ../cat
-import ../game { Game, Setting }
+import ../game { Game }
 import ../helpers { bales, color_at, is_red, open_game, start_day }
 import ../loads { Load }
 import ../sketch
+import ../valley { Setting }
 import ../wagon { Wagon }
 import ../week { Day }
 
@@ -120,7 +121,7 @@ fn tails_through_a_lash(body: Pose, excitement: F64) -> List<List<Place>> {
 }
 
 test "all of the tail shows while the cat watches or crouches, wherever it lies and either way" {
-  perch = each(Day.all.flat_map(day => day.evening().setting.perches))
+  perch = each(Day.all.flat_map(day => day.valley().setting.perches))
   expect_whole_tail(each(perch, 1200 - perch))
 }
 

@@ -1,23 +1,22 @@
 // Everything on the ground that never moves. It's painted once for each evening.
 import browser
 import random { Rng }
-import ../valley { Point, Road }
-import ../week { Evening, Lane }
+import ../valley { Lane, Point, Road, Valley }
 import ./blend { Place }
 import ./paint { Pen, at, block, line, oval, shape }
 
-pub fn draw(pen: Pen, evening: Evening, seed: Int) {
+pub fn draw(pen: Pen, valley: Valley, seed: Int) {
   var rng = random.new(seed)
   draw_hills(pen, edit rng)
   draw_meadow(pen)
-  for index, lane in evening.lanes {
+  for index, lane in valley.lanes {
     if index % 2 == 0 { draw_stubble(pen, lane.road) }
   }
 
   draw_yard(pen)
   for _ in 0..520 { draw_tuft(pen, edit rng) }
-  for lane in evening.lanes { draw_road(pen, lane.road) }
-  draw_fence(pen, evening.lanes)
+  for lane in valley.lanes { draw_road(pen, lane.road) }
+  draw_fence(pen, valley.lanes)
   draw_farmhouse(pen)
 }
 
