@@ -51,7 +51,9 @@ task follow_at_load {
 
 // Session's tasks run first, so its news of the other tab doesn't replace the question.
 task follow_after_waiting {
-  run while @waiting is not none and shared_harvest.driver is none and session.outing is :long(_, _)
+  run while @waiting is not none
+    and shared_harvest.driving_page is none
+    and session.outing is :long(_, _)
 
   await shared_harvest.wait_for_late_news()
   follow(@waiting, has_waited: true)

@@ -36,12 +36,12 @@ pub fn step_for(
 
   // Nobody loses a score that could still grow without being asked, or bales that are on the road.
   claim if result is :begin(_) and harvest is some(held) {
-    (held.lost >= 12 or held.score == 0) and held.driver() is none
+    (held.lost >= 12 or held.score == 0) and held.driving_page() is none
   }
 
   named = number else return :no_good
   if not record.is_long_harvest_open() { return :needs_star(named) }
-  if harvest?.driver() is not none { return :wait(named) }
+  if harvest?.driving_page() is not none { return :wait(named) }
   if has_waited and harvest?.stage != :given_up { return :ask(named) }
   if harvest is some(held) and not held.is_over() and held.evening > 1 { return :ask(named) }
   :begin(named)

@@ -59,7 +59,7 @@ pub fn LongHarvest.new(number: HarvestNumber) -> LongHarvest {
 
 pub fn LongHarvest.is_over(self) -> Bool { @stage is :ended | :given_up }
 
-pub fn LongHarvest.driver(self) -> Text? {
+pub fn LongHarvest.driving_page(self) -> Text? {
   if @stage is :driven(page) { page } else { none }
 }
 

@@ -49,7 +49,7 @@ var ticks_owed = 0.0
 pub live has_the_horn = @phase == :playing and @driver == :player
 
 // From setting off on an evening of the long harvest until its result is settled.
-pub live is_committed = shared_harvest.driver == this_page.name
+pub live is_committed = shared_harvest.driving_page == this_page.name
 
 pub live is_blowing = @phase == :playing and not @game.is_over() and match @driver {
   :player => not @grips.is_empty()

@@ -32,14 +32,14 @@ pub live current = @known.stored else @known.news?.harvest
 pub live is_unsaved = @known.stored is none and @known.news is not none
 
 // The page that's driving an evening, which other tabs were told before its first tick.
-pub live driver = @current?.driver()
+pub live driving_page = @current?.driving_page()
 
 // 1. Making a move. One that's refused leaves `current` up to date.
 
 // Drops whatever harvest there was, unless one of its evenings is being driven.
 pub fn begin(number: HarvestNumber) {
   catch_up()
-  if @driver is none { pass_on(LongHarvest(number)) }
+  if @driving_page is none { pass_on(LongHarvest(number)) }
 }
 
 pub fn set_off(number: Int, evening: Int) -> Bool {
@@ -53,7 +53,7 @@ pub fn settle(delivered: Int) -> Bool {
 }
 
 pub fn give_up() {
-  if @driver is some(quitter) { give_up_for(quitter) }
+  if @driving_page is some(quitter) { give_up_for(quitter) }
 }
 
 fn give_up_for(quitter: Str) { _ = make_move(it => it.give_up(quitter)) }
@@ -96,7 +96,7 @@ fn open_channel() -> BroadcastChannel? {
 // while this page is frozen, and ends when it's closed. Only the page that's driving does this,
 // since another's copy could be stale, and offer an evening again.
 task leave_news_for_new_tabs {
-  run while @driver == this_page.name
+  run while @driving_page == this_page.name
 
   if @known.news is some(news) { await this_page.hold("{topic}{json.encode(news)}") }
 }
@@ -166,16 +166,16 @@ pub fn wait_for_late_news() {
 
 // 4. Giving up for a page that has been closed or reloaded.
 
-var driver_at_load = @driver
+var driving_page_at_load = @driving_page
 
-task watch_the_driver {
-  restart on @driver
+task watch_the_driving_page {
+  restart on @driving_page
 
-  other = @driver else return
+  other = @driving_page else return
   if other == this_page.name { return }
   if await this_page.outlive(other) {
     give_up_in_turn(copy other)
-  } else if other == @driver_at_load {
+  } else if other == @driving_page_at_load {
     give_up_for(other)
   }
 }

@@ -36,11 +36,11 @@ pub proof fn heavy_wagons_roll_on(games: [Game], horn: [Bool], heavy: Int, light
       and (games[now - 1].wagons[light].speed == 0 or games[now].wagons[heavy].speed > 0)
   }
 
-  (wain, cart) = (games[0].wagons[heavy], games[0].wagons[light])
+  (heavier, lighter) = (games[0].wagons[heavy], games[0].wagons[light])
   follows_the_formulas(games, horn, true, heavy, now)
   follows_the_formulas(games, horn, true, light, now)
   follows_the_formulas(games, horn, true, light, now - 1)
-  heavier_goes_farther(wain.load, cart.load, wain.speed, cart.speed, now)
+  heavier_goes_farther(heavier.load, lighter.load, heavier.speed, lighter.speed, now)
 }
 
 // Two and a half seconds of the horn halt any wagon. From a trot a cart stops dead, a hay wagon
@@ -87,10 +87,10 @@ pub proof fn light_wagons_start_sooner(
     hairs_rolled(games, light, now) > hairs_rolled(games, heavy, now)
   }
 
-  (wain, cart) = (games[0].wagons[heavy], games[0].wagons[light])
+  (heavier, lighter) = (games[0].wagons[heavy], games[0].wagons[light])
   follows_the_formulas(games, horn, false, heavy, now)
   follows_the_formulas(games, horn, false, light, now)
-  lighter_gets_ahead(wain.load, cart.load, wain.speed, cart.speed, now)
+  lighter_gets_ahead(heavier.load, lighter.load, heavier.speed, lighter.speed, now)
 }
 
 // Whatever its speed as the horn ends, a cart gains at once, a hay wagon after 10 ticks and a wain

@@ -153,7 +153,7 @@ type Move = fill | make_room | reload | follow_link | begin | set_off | give_up
 data Tabs {
   all: List<BrowserTab>,
   number: Int = 1,
-  driver: BrowserTab? = none,
+  driving_tab: BrowserTab? = none,
   is_over: Bool = false,
   link: (BrowserTab, Int)? = none,
   has_room: Bool = true,
@@ -174,7 +174,7 @@ fn Tabs.begin(edit self, number: Int) {
 }
 
 fn Tabs.end_evening(edit self) {
-  @driver = none
+  @driving_tab = none
   @is_over = true
   @note_change()
   if @link.take() is some((_, number)) { @begin(number) }
@@ -189,27 +189,27 @@ fn Tabs.make(edit self, move: Move, tab: BrowserTab, new_number: Int) {
     :reload => {
       reload(tab)
       if @link?.0 == tab { @link = none }
-      if @driver == tab { @end_evening() }
-      if @driver is none and not @is_saved { @unaware.push(tab) }
-      if @driver is none { tab.click("Long harvest") }
+      if @driving_tab == tab { @end_evening() }
+      if @driving_tab is none and not @is_saved { @unaware.push(tab) }
+      if @driving_tab is none { tab.click("Long harvest") }
     }
-    :follow_link if @link is none and @driver != tab => {
+    :follow_link if @link is none and @driving_tab != tab => {
       helpers.visit(tab, "/?harvest={new_number}")
-      if @driver is none { @begin(new_number) } else { @link = (tab, new_number) }
+      if @driving_tab is none { @begin(new_number) } else { @link = (tab, new_number) }
     }
-    :begin if @driver is none => {
+    :begin if @driving_tab is none => {
       if tab.is_visible("New harvest") { tab.click("New harvest") }
       tab.type("Harvest number", "{new_number}")
       tab.click("Begin")
       @begin(new_number)
     }
-    :set_off if @driver is none and not @is_over and not @unaware.has(tab) => {
+    :set_off if @driving_tab is none and not @is_over and not @unaware.has(tab) => {
       tab.click("Set off")
       tab.press("p")
-      @driver = tab
+      @driving_tab = tab
       @note_change()
     }
-    :give_up if @driver is not none => {
+    :give_up if @driving_tab is not none => {
       helpers.give_up(tab)
       @end_evening()
     }
@@ -218,8 +218,8 @@ fn Tabs.make(edit self, move: Move, tab: BrowserTab, new_number: Int) {
 }
 
 fn Tabs.title_in(self, tab: BrowserTab) -> Text {
-  match @driver {
-    some(driver) => if driver == tab {
+  match @driving_tab {
+    some(driving_tab) => if driving_tab == tab {
       "Paused"
     } else {
       "Evening 1 is being driven in another tab"

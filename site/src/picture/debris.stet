@@ -75,7 +75,7 @@ fn draw_wreck(pen: Pen, wagon: Wagon, since: F64) {
   })
 }
 
-// Nobody is hurt. The driver gets on the horse, and they bolt.
+// Nobody is hurt. The wagoner gets on the horse, and they bolt.
 fn draw_escape(pen: Pen, wagon: Wagon, since: F64) {
   heading = if wagon.is_loaded() { 1.0 } else { -1.0 }
   paces = 40.0 + 170.0 * since

@@ -1,4 +1,4 @@
-// A wagon, with its horse, its driver and as many bales as it really carries.
+// A wagon, with its horse, its wagoner and as many bales as it really carries.
 import browser
 import ../loads { Load, hairs_per_pace, top_speed }
 import ../wagon { Wagon }
@@ -22,12 +22,12 @@ pub fn draw(pen: Pen, wagon: Wagon, has_hay: Bool = true) {
     // Whatever rides on the wagon bounces, and more so at a trot.
     pen.translate(0, -2.0 * effort * (paces / 4.0).sin().abs())
     if has_hay { draw_hay(pen, wagon.load) }
-    draw_driver(pen, wagon.load)
+    draw_wagoner(pen, wagon.load)
   })
 }
 
 pub fn draw_rider(pen: Pen, load: Load, paces: F64) {
-  at(pen, -16, -1, () => draw_driver(pen, load))
+  at(pen, -16, -1, () => draw_wagoner(pen, load))
   draw_horse(pen, load, paces, 1.0)
 }
 
@@ -78,7 +78,7 @@ fn draw_hay(pen: Pen, load: Load) {
   }
 }
 
-fn draw_driver(pen: Pen, load: Load) {
+fn draw_wagoner(pen: Pen, load: Load) {
   block(pen, if load == :empty { "#fbf1d9" } else { "#3d5a8a" }, 11, -30, 8, 11, corner: 3)
   oval(pen, "#f0c29a", 15.5, -33, 3.6, 3.6)
   line(pen, "#7a5226", 2.2, "M10 -35.5 H21 M14 -37.5 H17")
