@@ -5,10 +5,17 @@ import ./remarks
 import ./valley { Valley }
 import ./week { Day }
 
-// Each # in `notes` is a beat of the horn, and each dot is a beat of silence.
-pub data Tune { beat_ticks: Int, notes: Text } where @beat_ticks > 0
+// Each # in `notes` is a beat of the horn, and each dot is a beat of silence. After the last, the
+// horn stays quiet unless the tune repeats.
+pub data Tune { beat_ticks: Int, notes: Text, repeats: Bool = false } where @beat_ticks > 0
 
-pub fn Tune.is_blowing(self, ticks: Int) -> Bool { @notes.bytes.get(ticks / @beat_ticks) == '#' }
+// What Monday's advice teaches: half a second of horn, and then a second of quiet.
+pub const mondays_pace = Tune { beat_ticks: 30, notes: "#..", repeats: true }
+
+pub fn Tune.is_blowing(self, ticks: Int) -> Bool {
+  beat = ticks / @beat_ticks
+  @notes.bytes.get(if @repeats { beat % @notes.size } else { beat }) == '#'
+}
 
 // The game at its end, if this tune is played on the horn.
 pub fn Tune.played(self, start: Game) -> Game {
@@ -50,14 +57,12 @@ table tune(day: Day) -> Str {
 
 pub fn tune_for(day: Day) -> Tune { Tune { beat_ticks, notes: tune(day) } }
 
-pub fn is_blowing(day: Day, ticks: Int) -> Bool { tune_for(day).is_blowing(ticks) }
-
 // In a valley that's new to him he follows Wednesday's advice, glancing at the line every half
 // second. So where his tune wins, a player who watches the cat has a good chance too.
 pub fn improvise(start: Game) -> Tune {
-  var game = copy start, made = Tune { beat_ticks: 30, notes: "" }
+  var game = copy start, made = Tune { beat_ticks: mondays_pace.beat_ticks, notes: "" }
   while not game.is_over() {
-    made.notes += if remarks.about(game) == :eyeing_hay { "#.." } else { "." }
+    made.notes += if remarks.about(game) == :eyeing_hay { mondays_pace.notes } else { "." }
     while not game.is_over() and game.ticks < made.notes.size * made.beat_ticks {
       game.step(made.is_blowing(game.ticks))
     }

@@ -42,7 +42,7 @@ fn promise(game: Game) -> Int {
 test "the carter gets every bale home with five seconds to spare, so each evening can be won" {
   day = each(Day.all)
   var game = day.begin()
-  while not game.is_over() { game.step(is_blowing(day, game.ticks)) }
+  while not game.is_over() { game.step(tune_for(day).is_blowing(game.ticks)) }
   expect game.tally().delivered == day.bales()
   expect game.setting.daylight_ticks - game.ticks >= 5 * 60
   if day is :monday | :tuesday { expect game.ticks < game.setting.daylight_ticks * 2 / 3 }
@@ -50,4 +50,8 @@ test "the carter gets every bale home with five seconds to spare, so each evenin
 
 test "the search still finds the tune that's written down" {
   expect find_tune(:friday) == tune(:friday)
+}
+
+test "Monday's pace is half a second of horn and a second of quiet, for as long as it's played" {
+  for ticks in 0..10_000 { expect mondays_pace.is_blowing(ticks) == (ticks % 90 < 30) }
 }

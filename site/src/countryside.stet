@@ -1,7 +1,7 @@
 // The valleys of the long harvest. Each is the first fair one among the sketches that its two
 // numbers give. It's all in whole numbers, so every browser finds the same one.
 import random
-import ./carter { Course, Tune }
+import ./carter { Course, Tune, mondays_pace }
 import ./game { Game }
 import ./loads { ticks_per_second }
 import ./sketch
@@ -16,10 +16,7 @@ pub fn bales_on(evening: Int) -> Int {
   12 + 3 * min(evening, 8)
 }
 
-const silence = Tune { beat_ticks: 30, notes: "" }
-
-// Half a second of horn and a second of quiet, for longer than any evening lasts.
-const mondays_pace = Tune { beat_ticks: 30, notes: "#..".repeat(42) }
+const silence = Tune { beat_ticks: 1, notes: "" }
 
 // Over a quarter of sketches are fair, so this seldom draws more than a few.
 pub fn course_for(number: HarvestNumber, evening: Int) -> Course {

@@ -92,7 +92,7 @@ pub fn finish(tab: BrowserTab) {
 // Plays the carter's tune on the Space bar, until the result shows.
 pub fn play_like_the_carter(tab: BrowserTab, day: Day) {
   for beat in 0..80 {
-    is_blast = carter.is_blowing(day, beat * carter.beat_ticks)
+    is_blast = carter.tune_for(day).is_blowing(beat * carter.beat_ticks)
     if is_blast { tab.key_down("space") }
     wait(400ms)
     if is_blast { tab.key_up("space") }

@@ -11,10 +11,10 @@ pub type Speed = Int where 0 <= it <= top_speed
 
 // `delay` is how many ticks the horse takes to pull after the horn ends. `inertia` is about how
 // many ticks a change of speed takes. `lure` is how much the cat likes the look of the load.
-pub table Load | bales: Int | delay: Int | inertia: Int | lure: Int | title: Str {
-  empty        | 0          | 0          | 5            | 4         | "an empty cart"
-  half         | 3          | 10         | 36           | 7         | "a hay wagon"
-  full         | 6          | 18         | 72           | 8         | "a heavy wain"
+pub table Load | bales: Int | delay: Int | inertia: Int | lure: Int {
+  empty        | 0          | 0          | 5            | 4
+  half         | 3          | 10         | 36           | 7
+  full         | 6          | 18         | 72           | 8
 }
 
 // Without this least change in each tick, a wagon would never quite stop or reach its top speed.

@@ -22,7 +22,7 @@ test "the commentary follows a pounce on a cart" {
     == [:idle, :eyeing_cart, :crouch_at_cart, :playing, :returning]
 
   // The carter cuts it fine. The hay's ring is nine tenths full when the cart's fills.
-  expect remarks_until_return(ticks => carter.is_blowing(:monday, ticks))
+  expect remarks_until_return(ticks => carter.tune_for(:monday).is_blowing(ticks))
     == [:idle, :eyeing_hay, :crouch_at_cart, :playing, :returning]
 }
 
@@ -83,7 +83,7 @@ test "the cat is still going for hay that has got home, with no wagon left on an
 }
 
 test "the cat is going for a cart until it catches it" {
-  expect pounce_from(:monday, 497, ticks => carter.is_blowing(:monday, ticks)) == Pounce {
+  expect pounce_from(:monday, 497, ticks => carter.tune_for(:monday).is_blowing(ticks)) == Pounce {
     heard: [:crouch_at_cart],
     landed_at: 587,
     afterward: :playing,

@@ -1,5 +1,6 @@
 // Draws a valley at random. It's tidy, but nobody has yet tried to drive it.
 import random { Rng }
+import ./carter { mondays_pace }
 import ./loads { Load, hairs_per_pace, ticks_per_second }
 import ./valley { Barn, Lane, Road, Setting, Valley }
 import ./wagon { Wagon }
@@ -131,7 +132,7 @@ fn daylight_for(lanes: [Lane]) -> Int {
 fn ticks_at_mondays_pace(lane: Lane) -> Int {
   var last = Wagon(lane.load, lane.road, lane.starts[lane.starts.size - 1]), ticks = 0
   while last.hairs_across < valley.fence_x * hairs_per_pace {
-    last.roll(ticks % 90 < 30)
+    last.roll(mondays_pace.is_blowing(ticks))
     ticks += 1
   }
 

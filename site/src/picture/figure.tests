@@ -211,7 +211,7 @@ test "the eyes and their beam go to the hay on the left, and then to a cart on t
   tab.click("Watch the old carter")
   var game = Day.monday.begin()
   for (ticks, load, side) in [(90, Load.half, -1), (66, Load.empty, 1)] {
-    for _ in 0..ticks { game.step(carter.is_blowing(:monday, game.ticks)) }
+    for _ in 0..ticks { game.step(carter.tune_for(:monday).is_blowing(game.ticks)) }
     wait_ticks(ticks)
     watched = game.wagons[game.gaze else panic("the cat is watching something")]
     in_valley = game.wagons.filter(wagon => 50 < wagon.place().x < 1040)

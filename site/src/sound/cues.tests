@@ -22,7 +22,7 @@ test "a lost load is heard as a warning, a leap, a landing and a crash" {
 }
 
 test "a won evening has a chime for each load, and no crash" {
-  all = heard(:monday, tick => carter.is_blowing(:monday, tick))
+  all = heard(:monday, tick => carter.tune_for(:monday).is_blowing(tick))
   expect all.count(cue => cue == :chime) == 5 and not all.has(:crash)
 }
 
