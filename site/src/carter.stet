@@ -7,7 +7,8 @@ import ./week { Day }
 
 // Each # in `notes` is a beat of the horn, and each dot is a beat of silence. After the last, the
 // horn stays quiet unless the tune repeats.
-pub data Tune { beat_ticks: Int, notes: Text, repeats: Bool = false } where @beat_ticks > 0
+pub data Tune { beat_ticks: Int, notes: Text, repeats: Bool = false }
+  where @beat_ticks > 0 and (@notes.size > 0 or not @repeats)
 
 // What Monday's advice teaches: half a second of horn, and then a second of quiet.
 pub const mondays_pace = Tune { beat_ticks: 30, notes: "#..", repeats: true }
