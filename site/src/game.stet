@@ -80,16 +80,10 @@ pub fn Game.is_over(self) -> Bool {
 pub fn Game.is_settled(self) -> Bool { @is_over() or @tally().traveling == 0 }
 
 pub fn Game.step(edit self, is_horn_blowing: Bool) {
-  claim cat.may_follow(old @cat, @cat)
-  claim @setting == old @setting and @bales == old @bales and @wagons.size == old @wagons.size
-  claim every i in 0..@wagons.size { is_fair_fate(old @wagons[i], @wagons[i], old @cat.landing()) }
+  // --- The evening ---
 
-  // No hay is left waiting at the fence.
-  claim if not old @is_over() {
-    every wagon in @wagons {
-      wagon.fate != :rolling or wagon.load == :empty or wagon.place().x < valley.fence_x
-    }
-  }
+  // The valley and its wagons stay the same ones.
+  claim @setting == old @setting and @bales == old @bales and @wagons.size == old @wagons.size
 
   // The sun sinks until the evening is over, and after that nothing can change the result.
   claim if old @is_over() {
@@ -97,6 +91,8 @@ pub fn Game.step(edit self, is_horn_blowing: Bool) {
   } else {
     @ticks == old @ticks + 1
   }
+
+  // --- The horn ---
 
   // Every wagon on the road answers the horn by its weight, and the rest stay where they are.
   claim if not old @is_over() {
@@ -112,15 +108,19 @@ pub fn Game.step(edit self, is_horn_blowing: Bool) {
     }
   }
 
-  // Interest grows in the wagon that's watched and fades in the rest, and a landing wipes it out.
+  // --- The bales ---
+
+  // Hay is only lost under the paws, and only delivered at the fence.
+  claim every i in 0..@wagons.size { is_fair_fate(old @wagons[i], @wagons[i], old @cat.landing()) }
+
+  // No hay is left waiting at the fence.
   claim if not old @is_over() {
-    every i in 0..@wagons.size {
-      kept = if old @cat.landing() is none { old @wagons[i].interest } else { 0 }
-      @wagons[i].fate != :rolling
-        or @wagons[i].interest
-          == attention.next_interest(Wagon { ..@wagons[i], interest: kept }, @gaze == i)
+    every wagon in @wagons {
+      wagon.fate != :rolling or wagon.load == :empty or wagon.place().x < valley.fence_x
     }
   }
+
+  // --- The cat's attention ---
 
   // A wagon's surprise goes by whether a barn hides it, where it now is.
   claim if not old @is_over() {
@@ -131,6 +131,29 @@ pub fn Game.step(edit self, is_horn_blowing: Bool) {
           == Wagon { ..@wagons[i], surprise: old @wagons[i].surprise }.next_surprise(is_hidden)
     }
   }
+
+  // A watching cat's eyes are on the most tempting motion that it can see, if there is any.
+  claim if old @cat.mood == :watching and not old @is_over() {
+    attention.is_right_gaze(@gaze, @wagons, @setting.barns, @eye_x())
+  }
+
+  // Otherwise it looks at nothing.
+  claim if old @cat.mood != :watching or old @is_over() { @gaze is none }
+
+  // Interest grows in the wagon that's watched and fades in the rest, and a landing wipes it out.
+  claim if not old @is_over() {
+    every i in 0..@wagons.size {
+      kept = if old @cat.landing() is none { old @wagons[i].interest } else { 0 }
+      @wagons[i].fate != :rolling
+        or @wagons[i].interest
+          == attention.next_interest(Wagon { ..@wagons[i], interest: kept }, @gaze == i)
+    }
+  }
+
+  // --- The pounce ---
+
+  // The cat always crouches before it strikes, and from then on its landing spot is fixed.
+  claim cat.may_follow(old @cat, @cat)
 
   // A watching cat crouches as soon as its interest in what it's looking at is full. Otherwise its
   // pounce goes on, whatever the horn does, and it has a catch just when it bats an empty cart.
@@ -155,13 +178,6 @@ pub fn Game.step(edit self, is_horn_blowing: Bool) {
       and @wagons[target].fate == :rolling
       and attention.is_in_view(@wagons[target], @setting.barns, @eye_x())
   }
-
-  // Long before that, its eyes are on the most tempting motion that it can see, if there is any.
-  claim if old @cat.mood == :watching and not old @is_over() {
-    attention.is_right_gaze(@gaze, @wagons, @setting.barns, @eye_x())
-  }
-
-  claim if old @cat.mood != :watching or old @is_over() { @gaze is none }
 
   // When it's all over, the cat still has to get back to bed.
   if @is_over() {
