@@ -80,104 +80,31 @@ pub fn Game.is_over(self) -> Bool {
 pub fn Game.is_settled(self) -> Bool { @is_over() or @tally().traveling == 0 }
 
 pub fn Game.step(edit self, is_horn_blowing: Bool) {
-  // --- The evening ---
-
-  // The valley and its wagons stay the same ones.
+  // The evening
   claim @setting == old @setting and @bales == old @bales and @wagons.size == old @wagons.size
+  claim the_sun_sinks(old self, self)
 
-  // The sun sinks until the evening is over, and after that nothing can change the result.
-  claim if old @is_over() {
-    @is_over() and @wagons == old @wagons and @ticks == old @ticks
-  } else {
-    @ticks == old @ticks + 1
-  }
+  // The horn
+  claim wagons_move_by_weight(old self, self, is_horn_blowing)
+  claim the_horn_slows_them_all(old self, self, is_horn_blowing)
 
-  // --- The horn ---
-
-  // Every wagon on the road answers the horn by its weight, and the rest stay where they are.
-  claim if not old @is_over() {
-    every i in 0..@wagons.size { is_fair_move(old @wagons[i], @wagons[i], is_horn_blowing) }
-  }
-
-  // One horn slows every wagon that's still on the road.
-  claim if is_horn_blowing and not old @is_over() {
-    every i in 0..@wagons.size {
-      @wagons[i].fate != :rolling
-        or @wagons[i].speed < old @wagons[i].speed
-        or @wagons[i].speed == 0
-    }
-  }
-
-  // --- The bales ---
-
-  // Hay is only lost under the paws, and only delivered at the fence.
+  // The bales
   claim every i in 0..@wagons.size { is_fair_fate(old @wagons[i], @wagons[i], old @cat.landing()) }
+  claim no_hay_waits_at_the_fence(old self, self)
 
-  // No hay is left waiting at the fence.
-  claim if not old @is_over() {
-    every wagon in @wagons {
-      wagon.fate != :rolling or wagon.load == :empty or wagon.place().x < valley.fence_x
-    }
-  }
-
-  // --- The cat's attention ---
-
-  // A wagon's surprise goes by whether a barn hides it, where it now is.
-  claim if not old @is_over() {
-    every i in 0..@wagons.size {
-      is_hidden = valley.is_hidden(@wagons[i].place(), @setting.barns, old @eye_x())
-      @wagons[i].fate != :rolling
-        or @wagons[i].surprise
-          == Wagon { ..@wagons[i], surprise: old @wagons[i].surprise }.next_surprise(is_hidden)
-    }
-  }
-
-  // A watching cat's eyes are on the most tempting motion that it can see, if there is any.
+  // The cat's attention
+  claim surprise_follows_the_barns(old self, self)
+  claim interest_follows_the_gaze(old self, self)
+  claim if old @cat.mood != :watching or old @is_over() { @gaze is none }
   claim if old @cat.mood == :watching and not old @is_over() {
     attention.is_right_gaze(@gaze, @wagons, @setting.barns, @eye_x())
   }
 
-  // Otherwise it looks at nothing.
-  claim if old @cat.mood != :watching or old @is_over() { @gaze is none }
-
-  // Interest grows in the wagon that's watched and fades in the rest, and a landing wipes it out.
-  claim if not old @is_over() {
-    every i in 0..@wagons.size {
-      kept = if old @cat.landing() is none { old @wagons[i].interest } else { 0 }
-      @wagons[i].fate != :rolling
-        or @wagons[i].interest
-          == attention.next_interest(Wagon { ..@wagons[i], interest: kept }, @gaze == i)
-    }
-  }
-
-  // --- The pounce ---
-
-  // The cat always crouches before it strikes, and from then on its landing spot is fixed.
+  // The pounce
   claim cat.may_follow(old @cat, @cat)
-
-  // A watching cat crouches as soon as its interest in what it's looking at is full. Otherwise its
-  // pounce goes on, whatever the horn does, and it has a catch just when it bats an empty cart.
-  claim if @gaze is some(target) and @wagons[target].interest == full_interest {
-    @cat.mood is :crouching(_, _) and @cat.ticks == 0
-  } else {
-    cat.is_a_tick_later(old @cat, @cat, is_cart_lost(old @wagons, @wagons))
-  }
-
-  // The cat only crouches at the most tempting motion that it can see.
-  claim if old @cat.mood == :watching and @cat.mood is :crouching(spot, _) {
-    @gaze is some(target)
-      and attention.is_most_tempting(target, @wagons, @setting.barns, @eye_x())
-      and @wagons[target].interest == full_interest
-      and spot == aim_at(@wagons[target])
-  }
-
-  // The player is never pounced on for a wagon that's standing still, gone or out of sight.
-  claim if old @cat.mood == :watching and @cat.mood != :watching {
-    @gaze is some(target)
-      and @wagons[target].speed > 0
-      and @wagons[target].fate == :rolling
-      and attention.is_in_view(@wagons[target], @setting.barns, @eye_x())
-  }
+  claim full_interest_brings_a_crouch(old self, self)
+  claim crouches_at_the_most_tempting(old self, self)
+  claim never_pounces_on_the_unseen(old self, self)
 
   // When it's all over, the cat still has to get back to bed.
   if @is_over() {
@@ -210,14 +137,21 @@ pub fn Game.step(edit self, is_horn_blowing: Bool) {
   prove if is_watching { @cat.pounces == old @cat.pounces }
 }
 
-// Hay is only lost under the cat's paws as they land, and only delivered at the fence. Whatever
-// the paws land on is lost, and what's delivered or lost stays so.
-spec fn is_fair_fate(before: Wagon, after: Wagon, landing: Point?) -> Bool {
-  is_under_paws = landing is some(spot) and before.place().is_within(cat.reach, spot)
-  after.load == before.load and match before.fate {
-    :rolling => (after.fate == :batted) == is_under_paws
-      and if after.fate == :home { after.load != :empty and after.place().x >= valley.fence_x }
-    else => after.fate == before.fate
+// The rules that `step` claims, in the same order.
+
+// The sun sinks until the evening is over, and after that nothing can change the result.
+spec fn the_sun_sinks(before: Game, after: Game) -> Bool {
+  if before.is_over() {
+    after.is_over() and after.wagons == before.wagons and after.ticks == before.ticks
+  } else {
+    after.ticks == before.ticks + 1
+  }
+}
+
+// Every wagon on the road answers the horn by its weight, and the rest stay where they are.
+spec fn wagons_move_by_weight(before: Game, after: Game, is_horn_blowing: Bool) -> Bool {
+  before.is_over() or every i in 0..after.wagons.size {
+    is_fair_move(before.wagons[i], after.wagons[i], is_horn_blowing)
   }
 }
 
@@ -229,9 +163,85 @@ spec fn is_fair_move(before: Wagon, after: Wagon, is_horn_blowing: Bool) -> Bool
   }
 }
 
+// One horn slows every wagon that's still on the road.
+spec fn the_horn_slows_them_all(before: Game, after: Game, is_horn_blowing: Bool) -> Bool {
+  not is_horn_blowing or before.is_over() or every i in 0..after.wagons.size {
+    after.wagons[i].fate != :rolling
+      or after.wagons[i].speed < before.wagons[i].speed
+      or after.wagons[i].speed == 0
+  }
+}
+
+// Hay is only lost under the cat's paws as they land, and only delivered at the fence. Whatever
+// the paws land on is lost, and what's delivered or lost stays so.
+spec fn is_fair_fate(before: Wagon, after: Wagon, landing: Point?) -> Bool {
+  is_under_paws = landing is some(spot) and before.place().is_within(cat.reach, spot)
+  after.load == before.load and match before.fate {
+    :rolling => (after.fate == :batted) == is_under_paws
+      and if after.fate == :home { after.load != :empty and after.place().x >= valley.fence_x }
+    else => after.fate == before.fate
+  }
+}
+
+spec fn no_hay_waits_at_the_fence(before: Game, after: Game) -> Bool {
+  before.is_over() or every wagon in after.wagons {
+    wagon.fate != :rolling or wagon.load == :empty or wagon.place().x < valley.fence_x
+  }
+}
+
+// A wagon's surprise goes by whether a barn hides it, where it now is.
+spec fn surprise_follows_the_barns(before: Game, after: Game) -> Bool {
+  before.is_over() or every i in 0..after.wagons.size {
+    is_hidden = valley.is_hidden(after.wagons[i].place(), after.setting.barns, before.eye_x())
+    after.wagons[i].fate != :rolling
+      or after.wagons[i].surprise
+        == Wagon { ..after.wagons[i], surprise: before.wagons[i].surprise }.next_surprise(is_hidden)
+  }
+}
+
+// Interest grows in the wagon that's watched and fades in the rest, and a landing wipes it out.
+spec fn interest_follows_the_gaze(before: Game, after: Game) -> Bool {
+  before.is_over() or every i in 0..after.wagons.size {
+    kept = if before.cat.landing() is none { before.wagons[i].interest } else { 0 }
+    after.wagons[i].fate != :rolling
+      or after.wagons[i].interest
+        == attention.next_interest(Wagon { ..after.wagons[i], interest: kept }, after.gaze == i)
+  }
+}
+
+// A watching cat crouches as soon as its interest in what it's looking at is full. Otherwise its
+// pounce goes on, whatever the horn does, and it has a catch just when it bats an empty cart.
+spec fn full_interest_brings_a_crouch(before: Game, after: Game) -> Bool {
+  if after.gaze is some(target) and after.wagons[target].interest == full_interest {
+    after.cat.mood is :crouching(_, _) and after.cat.ticks == 0
+  } else {
+    cat.is_a_tick_later(before.cat, after.cat, is_cart_lost(before.wagons, after.wagons))
+  }
+}
+
 spec fn is_cart_lost(before: [Wagon], after: [Wagon]) -> Bool {
   any i in 0..min(before.size, after.size) {
     before[i].load == :empty and before[i].fate == :rolling and after[i].fate == :batted
+  }
+}
+
+// The cat only crouches at the most tempting motion that it can see.
+spec fn crouches_at_the_most_tempting(before: Game, after: Game) -> Bool {
+  if before.cat.mood == :watching and after.cat.mood is :crouching(spot, _) {
+    after.gaze is some(target)
+      and attention.is_most_tempting(target, after.wagons, after.setting.barns, after.eye_x())
+      and after.wagons[target].interest == full_interest
+      and spot == aim_at(after.wagons[target])
+  }
+}
+
+// The player is never pounced on for a wagon that's standing still, gone or out of sight.
+spec fn never_pounces_on_the_unseen(before: Game, after: Game) -> Bool {
+  if before.cat.mood == :watching and after.cat.mood != :watching {
+    after.gaze is some(target)
+      and after.wagons[target].speed > 0
+      and after.wagons[target].fate == :rolling
+      and attention.is_in_view(after.wagons[target], after.setting.barns, after.eye_x())
   }
 }
 
