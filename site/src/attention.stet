@@ -55,8 +55,7 @@ pub spec fn is_right_gaze(gaze: Int?, wagons: [Wagon], barns: [Barn], eye_x: Int
 
 // The cat has only one gaze, so a cart that holds it lets every other wagon be forgotten.
 pub fn next_interest(wagon: Wagon, is_watched: Bool) -> Interest {
-  claim if not is_watched { result <= wagon.interest }
-  claim if not is_watched and wagon.interest > 0 { result < wagon.interest }
+  claim if not is_watched { result < wagon.interest or result == 0 }
   claim if is_watched {
     result == min(wagon.interest + wagon.temptation(), full_interest)
   }

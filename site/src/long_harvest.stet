@@ -133,8 +133,7 @@ pub fn best_after(best: Best?, harvest: LongHarvest) -> Best? {
     result == best
   }
 
-  if harvest.score <= (best?.score else 0) { return best }
-  Best { score: harvest.score, number: harvest.number }
+  higher(best, Best { score: harvest.score, number: harvest.number })
 }
 
 pub fn read_number(typed: Str) -> HarvestNumber? {

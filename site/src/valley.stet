@@ -27,8 +27,6 @@ pub data Barn { left: Int, right: Int, y: Int } where y > eye_y
 // Whether the straight line from the cat's eyes to `point` runs into this barn on the way.
 pub fn Barn.hides(self, point: Point, eye_x: Int) -> Bool {
   claim result == blocks_sight(self, point, eye_x)
-  claim if point.y <= @y { not result }
-  claim if point.x == eye_x and eye_y < @y < point.y { result == (@left <= eye_x <= @right) }
 
   if not (eye_y < @y < point.y) { return false }
 
